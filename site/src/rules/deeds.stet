@@ -1,0 +1,201 @@
+// The repertoire: what each operatic deed requires, and what it does.
+import ./cast { Prop, Singer }
+import ./world { Condition, World }
+
+pub type Deed =
+  | fetch(Prop)
+  | steal(Prop, Singer)
+  | serenade(Singer)
+  | bewitch(Singer)
+  | kneel(Singer)
+  | wed(Singer)
+  | insult(Singer)
+  | duel(Singer)
+  | poison(Singer)
+  | denounce(Singer)
+  | haunt(Singer)
+  | rescue(Singer)
+  | escape
+  | rally
+  | crown
+  | usurp(Singer)
+
+// The character that a deed is done to, if there is one.
+pub fn Deed.target(self) -> Singer? {
+  match self {
+    :steal(_, other) | :serenade(other) | :bewitch(other) | :kneel(other) | :wed(other) => other
+    :insult(other) | :duel(other) | :poison(other) | :denounce(other) => other
+    :haunt(other) | :rescue(other) | :usurp(other) => other
+    :fetch(_) | :escape | :rally | :crown => none
+  }
+}
+
+// Requirements are data, so that the planner can ask which one is missing and the page can list
+// them.
+pub type Need =
+  | here(Singer, Condition)
+  | alive(Singer)
+  | unclaimed(Prop)
+  | holds(Singer, Prop)
+  | heart_free(Singer)
+  | loves(Singer, Singer)
+  | no_love(Singer, Singer)
+  | hates(Singer, Singer)
+  | no_grudge(Singer, Singer)
+  | unmarried(Singer)
+  | chorus(Singer)
+  | no_chorus(Singer)
+  | reigns(Singer)
+  | empty_throne
+  | judge_for(Singer)
+
+pub fn Need.is_met(self, world: World) -> Bool {
+  match self {
+    :here(who, condition) => world.is_here(who, condition)
+    :alive(who) => world.is_here_alive(who)
+    :unclaimed(prop) => world.holder(prop) is none
+    :holds(who, prop) => world.holder(prop) == who
+    :heart_free(who) => world.beloved(who) is none
+    :loves(who, other) => world.wants(who, :love(other))
+    :no_love(who, other) => not world.wants(who, :love(other))
+    :hates(who, other) => world.wants(who, :revenge(other))
+    :no_grudge(who, other) => not world.wants(who, :revenge(other))
+    :unmarried(who) => world.spouse(who) is none
+    :chorus(who) => world.favorite == who
+    :no_chorus(who) => world.favorite != who
+    :reigns(who) => world.monarch == who
+    :empty_throne => world.monarch is none
+    :judge_for(who) => world.monarch is some(judge) and judge != who and world.is_here(judge, :free)
+  }
+}
+
+// The condition that a character has to be in to do this deed.
+fn Deed.need_of_doer(self, doer: Singer) -> Need {
+  match self {
+    :haunt(_) => :here(doer, :ghost)
+    :escape => :here(doer, :jailed)
+    :rally => :alive(doer)
+    else => :here(doer, :free)
+  }
+}
+
+fn Deed.need_of_target(self, target: Singer) -> Need {
+  :here(target, if self is :rescue(_) { :jailed } else { :free })
+}
+
+// What a deed requires, apart from the presence of those who take part in it.
+pub table plot_needs(deed: Deed, doer: Singer) -> List<Need> {
+  :fetch(prop)        | _ => [:unclaimed(prop)]
+  :steal(prop, other) | _ => [:holds(other, prop), :holds(doer, :cloak)]
+  :serenade(other)    | _ => [:heart_free(other), :no_grudge(other, doer)]
+  :bewitch(other)     | _ => [:holds(doer, :honey), :no_love(other, doer)]
+  :kneel(other)       | _ => [:hates(other, doer)]
+  :wed(other)         | _ => [:loves(other, doer), :unmarried(doer), :unmarried(other)]
+  :insult(other)      | _ => [:no_grudge(other, doer), :no_love(doer, other)]
+  :duel(other)        | _ => [:holds(doer, :sword), :hates(other, doer), :no_love(doer, other)]
+  :poison(other)      | _ => [:holds(doer, :vinegar), :no_grudge(other, doer), :no_love(doer, other)]
+  :denounce(other)    | _ => [:holds(doer, :letter), :judge_for(other), :no_love(doer, other)]
+  :haunt(other)       | _ => [:hates(doer, other)]
+  :rescue(_)          | _ => [:holds(doer, :cloak)]
+  :escape             | _ => [:chorus(doer)]
+  :rally              | _ => [:no_chorus(doer)]
+  :crown              | _ => [:empty_throne, :chorus(doer)]
+  :usurp(other)       | _ => [:reigns(other), :holds(doer, :sword), :chorus(doer)]
+}
+
+pub fn Deed.needs(self, doer: Singer) -> List<Need> {
+  var needs = plot_needs(self, doer)
+  needs.push(@need_of_doer(doer))
+  if @target() is some(other) { needs.push(@need_of_target(other)) }
+  needs
+}
+
+pub fn Deed.is_possible(self, doer: Singer, world: World) -> Bool {
+  // A borrowed utensil neither does a deed nor has one done to it.
+  claim if result { not world.is_borrowed(doer) }
+  claim if result and @target() is some(other) { not world.is_borrowed(other) }
+
+  @target() != doer and @needs(doer).all(need => need.is_met(world))
+}
+
+// How things stand once the deed is done.
+pub fn Deed.outcome(self, doer: Singer, before: World) -> World {
+  // No deed has any say over the cook.
+  claim result.borrowed == before.borrowed
+
+  var world = before
+  match self {
+    :fetch(prop) | :steal(prop, _) => world.holders[Int(prop)] = doer
+    :serenade(other) => world.kindle(other, :love(doer))
+    :bewitch(other) => bewitch(edit world, doer, other)
+    :kneel(other) => world.role(other).desires.retain(desire => desire != :revenge(doer))
+    :wed(other) => wed(edit world, doer, other)
+    :insult(other) => world.kindle(other, :revenge(doer))
+    :duel(other) | :poison(other) => slay(edit world, doer, other)
+    :denounce(other) => jail(edit world, doer, other)
+    :haunt(other) => {
+      world.role(doer).haunting = other
+      world.dethrone(other)
+    }
+    :rescue(other) => world.role(other).condition = :free
+    :escape => world.role(doer).condition = :free
+    :rally => world.favorite = doer
+    :crown => world.monarch = doer
+    :usurp(other) => {
+      world.monarch = doer
+      world.kindle(other, :revenge(doer))
+    }
+  }
+
+  if @prop_used() is some(prop) { world.holders[Int(prop)] = none }
+  world
+}
+
+// The prop that goes back to the back of the drawer afterward.
+pub fn Deed.prop_used(self) -> Prop? {
+  match self {
+    :steal(_, _) | :rescue(_) => :cloak
+    :bewitch(_) => :honey
+    :duel(_) | :usurp(_) => :sword
+    :poison(_) => :vinegar
+    :denounce(_) => :letter
+    else => none
+  }
+}
+
+fn bewitch(edit world: World, doer: Singer, victim: Singer) {
+  if world.spouse(victim) is some(jilted) and jilted != doer {
+    world.end_marriage(victim)
+    world.kindle(jilted, :revenge(doer))
+  }
+
+  world.kindle(victim, :love(doer))
+}
+
+// Whoever loves one of the couple swears revenge on the other.
+fn wed(edit world: World, doer: Singer, other: Singer) {
+  world.role(doer).spouse = other
+  world.role(other).spouse = doer
+  for guest in Singer.all {
+    if guest == doer or guest == other { continue }
+    if world.wants(guest, :love(doer)) { world.kindle(guest, :revenge(other)) }
+    if world.wants(guest, :love(other)) { world.kindle(guest, :revenge(doer)) }
+  }
+}
+
+fn slay(edit world: World, killer: Singer, victim: Singer) {
+  for mourner in Singer.all {
+    if world.wants(mourner, :love(victim)) { world.kindle(mourner, :revenge(killer)) }
+  }
+
+  world.mourn(victim)
+  world.drop_props(victim)
+  world.role(victim).condition = :ghost
+  world.role(victim).desires = [:revenge(killer)]
+}
+
+fn jail(edit world: World, accuser: Singer, accused: Singer) {
+  world.role(accused).condition = :jailed
+  world.drop_props(accused)
+  world.kindle(accused, :revenge(accuser))
+}
