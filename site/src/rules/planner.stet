@@ -1,0 +1,111 @@
+// How a character works out what to do next. The search only proposes: `Scheme.is_sound` decides.
+import ./cast { Desire, Prop, Singer }
+import ./deeds { Deed, Need }
+import ./scheme { Scheme }
+import ./world { World }
+
+// Nobody in an opera thinks further ahead than this.
+pub const max_steps = 5
+
+// A scheme for each character who has one, in the order of the cast.
+pub fn schemes(world: World) -> List<Scheme> {
+  Singer.all.filter_map(who => scheme_for(who, world))
+}
+
+// A character pursues the newest desire that it can see a way to win.
+pub fn scheme_for(who: Singer, world: World) -> Scheme? {
+  claim if result is some(scheme) { scheme.who == who and scheme.is_sound(world) }
+
+  if world.is_borrowed(who) { return none }
+  for desire in world.role(who).desires {
+    steps = shortest_plan(who, desire, world) else continue
+    deed = steps.first() else continue
+    scheme = Scheme { who, desire, deed, later: steps[1..] }
+    if scheme.is_sound(world) { return scheme }
+  }
+
+  none
+}
+
+// This is a breadth-first search, which tries only the deeds that bear on the desire.
+fn shortest_plan(who: Singer, desire: Desire, start: World) -> List<Deed>? {
+  if start.has_won(who, desire) { return List<Deed>() }
+  var seen = Set.of([start])
+  var queue = Deque<(World, List<Deed>)>()
+  queue.push_back((start, []))
+  while queue.pop_front() is some((world, steps)) {
+    for deed in useful_deeds(who, desire, world) {
+      next = deed.outcome(who, world)
+      if next.has_won(who, desire) { return steps + [deed] }
+      if steps.size + 1 == max_steps or seen.has(next) { continue }
+      seen.add(next)
+      queue.push_back((next, steps + [deed]))
+    }
+  }
+
+  none
+}
+
+// Works back from the deeds that could win a desire, through whatever each of them lacks, to those
+// that can be done now.
+fn useful_deeds(who: Singer, desire: Desire, world: World) -> List<Deed> {
+  var wanted = winning_deeds(who, desire, world)
+  var at = 0
+  while at < wanted.size {
+    lacking = wanted[at].needs(who).filter(need => not need.is_met(world))
+    for remedy in lacking.flat_map(need => remedies(need, who, world)) {
+      if not wanted.has(remedy) { wanted.push(remedy) }
+    }
+
+    at += 1
+  }
+
+  wanted.filter(deed => deed.is_possible(who, world))
+}
+
+fn winning_deeds(who: Singer, desire: Desire, world: World) -> List<Deed> {
+  match desire {
+    :love(beloved) => [:wed(beloved)]
+    :revenge(enemy) =>
+      vengeances(who, enemy) + aimed_at(world.beloved(enemy), prize => [:wed(prize)])
+    :throne => aimed_at(world.monarch, ruler => [:usurp(ruler), :wed(ruler)]) + [Deed.crown]
+  }
+}
+
+// Of two plans that are equally short, each character prefers the one that comes first here.
+table vengeances(who: Singer, enemy: Singer) -> List<Deed> {
+  :zuppo or :forchetta  | _ => [:duel(enemy), :poison(enemy), :denounce(enemy), :haunt(enemy)]
+  :dolcina or :meringa  | _ => [:poison(enemy), :denounce(enemy), :duel(enemy), :haunt(enemy)]
+  :mestolo or :coltello | _ => [:denounce(enemy), :duel(enemy), :poison(enemy), :haunt(enemy)]
+}
+
+// The deeds by which `who` might meet a need that isn't met.
+fn remedies(need: Need, who: Singer, world: World) -> List<Deed> {
+  match need {
+    :here(other, :free) if world.is_here(other, :jailed) => [
+      if other == who { :escape } else { :rescue(other) },
+    ]
+    :holds(other, prop) if other == who => ways_to_get(prop, world)
+    :heart_free(other) => aimed_at(world.beloved(other), murders)
+    :loves(other, _) => [:serenade(other), :bewitch(other)]
+    :hates(other, _) if other != who => [:insult(other)]
+    :no_grudge(other, _) => [:kneel(other), :bewitch(other)]
+    :unmarried(other) => aimed_at(world.spouse(other), murders) + [Deed.bewitch(other)]
+    :chorus(_) => [:rally]
+    :empty_throne => aimed_at(world.monarch, murders)
+    :judge_for(_) => aimed_at(world.monarch, ruler => [:usurp(ruler)]) + [Deed.crown]
+    else => []
+  }
+}
+
+// Whoever is killed or jailed drops what they hold.
+fn ways_to_get(prop: Prop, world: World) -> List<Deed> {
+  owner = world.holder(prop) else return [:fetch(prop)]
+  [:steal(prop, owner), :denounce(owner), :poison(owner), :duel(owner)]
+}
+
+fn murders(victim: Singer) -> List<Deed> { [:poison(victim), :duel(victim)] }
+
+fn aimed_at(target: Singer?, deeds: fn(Singer) -> List<Deed>) -> List<Deed> {
+  deeds(target else return [])
+}

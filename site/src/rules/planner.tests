@@ -1,0 +1,84 @@
+fn plan_of(who: Singer, world: World) -> List<Deed> {
+  scheme_for(who, world).map(scheme => scheme.steps()) else []
+}
+
+test "everyone opens the evening with a plan" {
+  world = World.opening()
+  expect plan_of(:zuppo, world) == [:wed(:dolcina)]
+  expect plan_of(:mestolo, world) == [:serenade(:forchetta), :wed(:forchetta)]
+  expect plan_of(:coltello, world) == [:fetch(:sword), :rally, :usurp(:mestolo)]
+  expect plan_of(:forchetta, world) == [:fetch(:vinegar), :poison(:coltello)]
+  expect plan_of(:meringa, world) == [:fetch(:honey), :bewitch(:mestolo), :wed(:mestolo)]
+}
+
+test "a prop that someone else holds is stolen, if there's no shorter way" {
+  var world = World.opening()
+  for prop in [Prop.honey, :vinegar] { world = Deed.fetch(prop).outcome(:zuppo, world) }
+  expect plan_of(:meringa, world)
+    == [:fetch(:cloak), :steal(:honey, :zuppo), :bewitch(:mestolo), :wed(:mestolo)]
+}
+
+test "a prop that can't be stolen is had by jailing its owner" {
+  var world = World.opening()
+  for prop in [Prop.honey, :cloak, :vinegar] { world = Deed.fetch(prop).outcome(:zuppo, world) }
+  expect plan_of(:meringa, world)[..3] == [:fetch(:letter), :denounce(:zuppo), :fetch(:honey)]
+}
+
+test "a character falls back on an older desire while the newest is out of reach" {
+  var world = World.opening()
+  world.borrowed[Int(Singer.mestolo)] = true
+  expect scheme_for(:coltello, world)?.desire == :love(:dolcina)
+  expect scheme_for(:meringa, world) is none
+}
+
+fn whole_repertoire() -> List<Deed> {
+  var deeds: List<Deed> = [:escape, :rally, :crown]
+  for prop in Prop.all { deeds.push(:fetch(prop)) }
+  for other in Singer.all {
+    deeds.extend([:serenade(other), :bewitch(other), :kneel(other), :wed(other), :insult(other)])
+    deeds.extend([:duel(other), :poison(other), :denounce(other), :haunt(other)])
+    deeds.extend([:rescue(other), :usurp(other)])
+    for prop in Prop.all { deeds.push(:steal(prop, other)) }
+  }
+
+  deeds
+}
+
+// A slow model of the planner, which tries every deed at every step.
+fn can_win(who: Singer, desire: Desire, world: World, steps: Int) -> Bool {
+  if world.has_won(who, desire) { return true }
+  steps > 0 and whole_repertoire().any(deed => {
+    deed.is_possible(who, world) and can_win(who, desire, deed.outcome(who, world), steps - 1)
+  })
+}
+
+// A tangled plot, made by deeds that are possible but have no purpose.
+fn muddle(whims: [(Singer, u8)]) -> World {
+  var world = World.opening()
+  for (who, pick) in whims {
+    possible = whole_repertoire().filter(deed => deed.is_possible(who, world))
+    if not possible.is_empty() {
+      world = possible[Int(pick) % possible.size].outcome(who, world)
+    }
+  }
+
+  world
+}
+
+test "the planner misses no plan of up to three steps" (whims: List<(Singer, u8)>, who: Singer) {
+  set_time_limit(120s)
+  world = muddle(whims)
+  for desire in world.role(who).desires {
+    fewest = [0, 1, 2, 3].first_where(steps => can_win(who, desire, world, steps)) else continue
+    expect shortest_plan(who, desire, world)?.size == fewest
+  }
+}
+
+test "every plan that's found is a sound scheme" (whims: List<(Singer, u8)>, who: Singer) {
+  world = muddle(whims)
+  for desire in world.role(who).desires {
+    steps = shortest_plan(who, desire, world) else continue
+    deed = steps.first() else continue
+    expect Scheme { who, desire, deed, later: steps[1..] }.is_sound(world)
+  }
+}
