@@ -1,0 +1,97 @@
+// What happens to the story when a singer is borrowed, explained away, and returned.
+import ./cast { Excuse, Singer }
+import ./world { World }
+
+pub fn borrow(who: Singer, before: World) -> World {
+  claim every other: Singer {
+    result.is_borrowed(other) == (other == who or before.is_borrowed(other))
+  }
+
+  var world = before
+  world.drop_props(who)
+  world.borrowed[Int(who)] = true
+  world
+}
+
+fn living_neighbors(who: Singer, world: World) -> List<Singer> {
+  who.neighbors().filter(other => world.is_here_alive(other))
+}
+
+// The character who takes this one's absence hardest.
+pub fn dearest(who: Singer, world: World) -> Singer? {
+  living_neighbors(who, world).min_by(other => {
+    (
+      not world.wants(other, :love(who)),
+      world.spouse(who) != other,
+      world.wants(other, :revenge(who)),
+    )
+  })
+}
+
+// The character who has most to gain from it: an enemy, a rival in love, or the monarch.
+pub fn rival(who: Singer, world: World) -> Singer? {
+  beloved = world.beloved(who)
+  friend = dearest(who, world)
+  suspects = living_neighbors(who, world).filter(other => friend != other and beloved != other)
+  suspects.min_by(other => {
+    is_suitor =
+      beloved is some(prize) and (world.wants(other, :love(prize)) or world.spouse(prize) == other)
+    (not world.wants(other, :revenge(who)), not is_suitor, world.monarch != other)
+  })
+}
+
+// Each excuse gives the absentee's dearest a different passion: the throne, love or revenge.
+pub fn explain(who: Singer, excuse: Excuse, before: World) -> World {
+  claim result.borrowed == before.borrowed
+
+  var world = before
+  world.role(who).excuse = excuse
+  match excuse {
+    :exile => world.dethrone(who)
+    :enchantment => {}
+    :death => world.mourn(who)
+  }
+
+  friend = dearest(who, before) else return world
+  match (excuse, rival(who, before)) {
+    (:exile, _) => world.kindle(friend, :throne)
+    (:enchantment, some(other)) => world.kindle(friend, :love(other))
+    (:death, some(other)) => world.kindle(friend, :revenge(other))
+    (_, none) => {}
+  }
+
+  world
+}
+
+// The character that a returning singer runs into. `last_schemer` had the latest scene.
+pub fn greeter(who: Singer, last_schemer: Singer?, world: World) -> Singer? {
+  expected = match world.role(who).excuse {
+    some(:enchantment) => last_schemer
+    some(:death) => rival(who, world)
+    some(:exile) | none => world.monarch
+  }
+
+  living_neighbors(who, world).min_by(other => expected != other)
+}
+
+// Everything comes out in the wash, including prison sentences and death.
+pub fn bring_back(who: Singer, met: Singer?, before: World) -> World {
+  claim every other: Singer {
+    result.is_borrowed(other) == (other != who and before.is_borrowed(other))
+  }
+
+  var world = before
+  world.borrowed[Int(who)] = false
+  edit role = world.role(who)
+  role.condition = :free
+  role.haunting = none
+  role.excuse = none
+  match (before.role(who).excuse, met) {
+    (some(:exile), _) => world.kindle(who, :throne)
+    (some(:enchantment), some(other)) => world.kindle(who, :love(other))
+    (some(:death), some(other)) => world.kindle(who, :revenge(other))
+    else => {}
+  }
+
+  world
+}
