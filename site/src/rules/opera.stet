@@ -1,0 +1,80 @@
+// One evening's performance, which grows by a scene with each of the player's moves.
+import json { Json }
+import ./absences
+import ./cast { Excuse, Singer }
+import ./planner
+import ./scene { Event, Scene }
+import ./season { Cue, Night, running_order }
+import ./world { World }
+
+pub type Move = go_on | explain(Excuse) | follow(Singer)
+
+pub Move is Json
+
+pub type Opera { pub readonly night: Night, pub readonly scenes: List<Scene> }
+  claim 1 <= @scenes.size <= running_order.size
+  // Each scene begins where the one before it ended.
+  claim every i in 1..@scenes.size { @scenes[i].before == @scenes[i - 1].after }
+
+pub fn Opera.new(night: Night) -> Opera {
+  Opera { night, scenes: [Scene(:overture, World.opening())] }
+}
+
+// Plays these moves from the overture, as far as the first that isn't allowed.
+pub fn Opera.replay(night: Night, moves: [Move]) -> Opera {
+  var opera = Opera(night)
+  for move in moves {
+    if not opera.play(move) { break }
+  }
+
+  opera
+}
+
+pub fn Opera.latest(self) -> read Scene { @scenes[@scenes.size - 1] }
+
+// This is none once the finale has been sung.
+pub fn Opera.next_cue(self) -> Cue? { running_order.get(@scenes.size)?.cue }
+
+pub fn Opera.is_over(self) -> Bool { @next_cue() is none }
+
+// The moves that replay to this opera.
+pub fn Opera.moves(self) -> List<Move> {
+  @scenes[1..].map(scene => match scene.event {
+    :explanation(_, excuse) => Move.explain(excuse)
+    :deed(scheme) => Move.follow(scheme.who)
+    else => Move.go_on
+  })
+}
+
+// Returns false if the move isn't one that can be made now.
+pub fn Opera.play(edit self, move: Move) -> Bool {
+  claim if result { @scenes[..@scenes.size - 1] == old @scenes } else { identical(self, old self) }
+
+  event = @event_for(move) else return false
+  @scenes.push(Scene(event, @latest().after))
+  true
+}
+
+fn Opera.event_for(self, move: Move) -> Event? {
+  world = @latest().after
+  match (try @next_cue(), move) {
+    (:borrowing(course), :go_on) => :borrowing(@night.errands[course])
+    (:explanation(course), :explain(excuse)) => :explanation(@night.errands[course].singer, excuse)
+    (:scheme, :follow(who)) => :deed(try planner.scheme_for(who, world))
+    (:scheme, :go_on) if planner.schemes(world).is_empty() => :intermezzo
+    (:homecoming(course), :go_on) => {
+      who = @night.errands[course].singer
+      :homecoming(who, absences.greeter(who, @last_schemer(), world))
+    }
+    (:finale, :go_on) => :finale
+    else => none
+  }
+}
+
+fn Opera.last_schemer(self) -> Singer? {
+  for scene in reverse @scenes {
+    if scene.event is :deed(scheme) { return scheme.who }
+  }
+
+  none
+}

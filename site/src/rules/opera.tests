@@ -1,0 +1,64 @@
+import random
+
+pub fn allowed_moves(opera: Opera) -> List<Move> {
+  moves =
+    [Move.go_on] + Excuse.all.map(it => Move.explain(it)) + Singer.all.map(it => Move.follow(it))
+  moves.filter(move => opera.event_for(move) is not none)
+}
+
+// A whole evening, chosen by a player who more often than not stays with the same schemer.
+pub fn random_opera(night: Night, seed: Int) -> Opera {
+  var rng = random.new(seed)
+  var opera = Opera(night)
+  while not opera.is_over() {
+    moves = allowed_moves(opera)
+    var move = rng.choice(moves) else panic("the plot has stopped")
+    if opera.last_schemer() is some(who) and moves.has(:follow(who)) and rng.chance(0.6) {
+      move = :follow(who)
+    }
+
+    expect opera.play(move)
+  }
+
+  opera
+}
+
+test "every night begins with the tenor being taken to stir the soup" (night: Night) {
+  scene = copy Opera.replay(night, [:go_on]).latest()
+  expect scene.event == :borrowing(:soup)
+  expect Singer.all.filter(who => scene.after.is_borrowed(who)) == [:zuppo]
+}
+
+test "an absence has to be explained, and the absentee gets no scene" {
+  var opera = Opera.replay(:monday, [:go_on])
+  expect allowed_moves(opera) == [:explain(:exile), :explain(:enchantment), :explain(:death)]
+  expect opera.play(:explain(:exile))
+  expect allowed_moves(opera) == Singer.zuppo.neighbors().map(who => Move.follow(who))
+}
+
+test "a replay stops at the first move that isn't allowed" {
+  expect Opera.replay(:monday, [:go_on, :follow(:zuppo), :explain(:exile)]).moves() == [:go_on]
+}
+
+test "any evening reaches its finale, and replays the same" (night: Night, seed: Int) {
+  set_time_limit(120s)
+  opera = random_opera(night, seed)
+  expect opera.latest().event == :finale and allowed_moves(opera).is_empty()
+  expect Opera.replay(night, opera.moves()) == opera
+}
+
+test "the story always makes sense" (night: Night, seed: Int) {
+  set_time_limit(120s)
+  for scene in random_opera(night, seed).scenes {
+    world = scene.after
+    for who in Singer.all {
+      if scene.event.borrows(who) { expect not scene.before.is_borrowed(who) }
+      if scene.event.returns(who) { expect scene.before.is_borrowed(who) }
+      if world.spouse(who) is some(spouse) { expect spouse != who and world.spouse(spouse) == who }
+      if world.holders.has(some(who)) { expect world.is_here(who, :free) }
+      if world.monarch == who { expect world.role(who).condition == :free }
+      if world.role(who).condition == :ghost { expect world.spouse(who) is none }
+      expect not world.wants(who, :love(who)) and not world.wants(who, :revenge(who))
+    }
+  }
+}

@@ -1,0 +1,48 @@
+// One scene of the opera. Its claims hold of every scene that can be made.
+import ./absences
+import ./cast { Excuse, Singer }
+import ./scheme { Scheme }
+import ./season { Errand }
+import ./world { World }
+
+// The chorus fills in with an intermezzo when nobody has a scheme.
+pub type Event =
+  | overture
+  | borrowing(Errand)
+  | explanation(Singer, Excuse)
+  | deed(Scheme)
+  | intermezzo
+  | homecoming(who: Singer, greeter: Singer?)
+  | finale
+
+pub fn Event.borrows(self, who: Singer) -> Bool {
+  self is :borrowing(errand) and errand.singer == who
+}
+
+pub fn Event.returns(self, who: Singer) -> Bool { self is :homecoming(singer, _) and singer == who }
+
+pub type Scene { pub readonly event: Event, pub readonly before: World, pub readonly after: World }
+  // A deed is done only as a step toward one of the doer's desires, with its requirements met.
+  claim if @event is :deed(scheme) { scheme.is_sound(@before) }
+  // The deed then has just the effect that its doer counted on.
+  claim if @event is :deed(scheme) { @after == scheme.deed.outcome(scheme.who, @before) }
+  // Only the cook takes a singer away, and only a homecoming brings one back.
+  claim every who: Singer {
+    @after.is_borrowed(who)
+      == (@event.borrows(who) or (@before.is_borrowed(who) and not @event.returns(who)))
+  }
+
+pub fn Scene.new(event: Event, before: World) -> Scene {
+  proved require if event is :deed(scheme) { scheme.is_sound(before) }
+  claim result.event == event and result.before == before
+
+  after = match event {
+    :borrowing(errand) => absences.borrow(errand.singer, before)
+    :explanation(who, excuse) => absences.explain(who, excuse, before)
+    :deed(scheme) => scheme.deed.outcome(scheme.who, before)
+    :homecoming(who, greeter) => absences.bring_back(who, greeter, before)
+    :overture | :intermezzo | :finale => before
+  }
+
+  Scene { event, before, after }
+}
