@@ -23,6 +23,21 @@ pub fn random_opera(night: Night, seed: Int) -> Opera {
   opera
 }
 
+// Plays choices such as "exile dolcina", and goes on by itself wherever there's nothing to choose.
+// It stops after the last choice, unless only the finale is left.
+pub fn directed(night: Night, choices: Str) -> Opera {
+  var opera = Opera(night)
+  for word in choices.split(' ') {
+    while opera.play(:go_on) {}
+    move = Excuse.from_name(word).map(excuse => Move.explain(excuse))
+      else Move.follow(Singer.from_name(word) else panic("there's no such singer"))
+    expect opera.play(move)
+  }
+
+  if opera.next_cue() == :finale { expect opera.play(:go_on) }
+  opera
+}
+
 test "every night begins with the tenor being taken to stir the soup" (night: Night) {
   scene = copy Opera.replay(night, [:go_on]).latest()
   expect scene.event == :borrowing(:soup)

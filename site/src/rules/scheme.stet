@@ -17,6 +17,8 @@ pub fn leads_to(desire: Desire, who: Singer, deeds: [Deed], world: World) -> Boo
 // The desire is the character's own and isn't yet won, and the deed's requirements are met. The
 // rest of the plan then wins the desire, and wouldn't if the deed were left out.
 pub fn Scheme.is_sound(self, world: World) -> Bool {
+  claim terminates
+
   world.wants(@who, @desire)
     and not world.has_won(@who, @desire)
     and @deed.is_possible(@who, world)

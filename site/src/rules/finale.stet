@@ -1,0 +1,72 @@
+// What has become of everyone when the curtain falls.
+import ./cast { Desire, Excuse, Singer }
+import ./world { World }
+
+pub type Fate =
+  | missing(Excuse?)
+  | ghost
+  | jailed
+  | crowned
+  | married(Singer)
+  | avenged(Singer)
+  | thwarted(Desire)
+  | untroubled
+
+pub data Ending { key who: Singer, fate: Fate }
+
+pub fn endings(world: World) -> List<Ending> {
+  // The finale accounts for every named character exactly once, and says only what's true.
+  claim every who: Singer { result.count(ending => ending.who == who) == 1 }
+  claim every ending in result { is_true(ending.fate, ending.who, world) }
+
+  Singer.all.map(who => Ending { who, fate: fate_of(who, world) })
+}
+
+spec fn is_true(fate: Fate, who: Singer, world: World) -> Bool {
+  is_free = world.is_here(who, :free)
+  match fate {
+    :missing(excuse) => world.is_borrowed(who) and world.role(who).excuse == excuse
+    :ghost => world.is_here(who, :ghost)
+    :jailed => world.is_here(who, :jailed)
+    :crowned => is_free and world.monarch == who
+    :married(spouse) => is_free and world.spouse(who) == spouse
+    :avenged(enemy) =>
+      is_free and world.wants(who, :revenge(enemy)) and world.has_won(who, :revenge(enemy))
+    :thwarted(desire) => is_free and world.wants(who, desire) and not world.has_won(who, desire)
+    :untroubled => is_free and world.role(who).desires.all(desire => world.has_won(who, desire))
+  }
+}
+
+// Where several things are true of a character, this is the most dramatic.
+fn fate_of(who: Singer, world: World) -> Fate {
+  role = world.role(who)
+  if world.is_borrowed(who) { return :missing(role.excuse) }
+  if role.condition == :ghost { return :ghost }
+  if role.condition == :jailed { return :jailed }
+  if world.monarch == who { return :crowned }
+  if role.spouse is some(spouse) { return :married(spouse) }
+  for desire in role.desires {
+    if desire is :revenge(enemy) and world.has_won(who, desire) { return :avenged(enemy) }
+  }
+
+  :thwarted(
+    role.desires.first_where(desire => not world.has_won(who, desire)) else return :untroubled
+  )
+}
+
+test "each character gets the most dramatic fate that's true" {
+  var world = World.opening()
+  world.borrowed[Int(Singer.zuppo)] = true
+  world.role(:zuppo).excuse = :exile
+  world.role(:coltello).condition = :ghost
+  world.role(:mestolo).spouse = :meringa
+  world.role(:meringa).spouse = :mestolo
+  expect endings(world).map(ending => ending.fate) == [
+    :missing(:exile),
+    :thwarted(:love(:zuppo)),
+    :crowned,
+    :ghost,
+    :avenged(:coltello),
+    :married(:mestolo),
+  ]
+}
