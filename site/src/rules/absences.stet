@@ -1,5 +1,5 @@
 // What happens to the story when a singer is borrowed, explained away, and returned.
-import ./cast { Excuse, Singer }
+import ./cast { Desire, Excuse, Singer }
 import ./world { World }
 
 pub fn borrow(who: Singer, before: World) -> World {
@@ -40,7 +40,19 @@ pub fn rival(who: Singer, world: World) -> Singer? {
   })
 }
 
+pub data Passion { who: Singer, desire: Desire }
+
 // Each excuse gives the absentee's dearest a different passion: the throne, love or revenge.
+pub fn reaction(who: Singer, excuse: Excuse, world: World) -> Passion? {
+  desire: Desire = match excuse {
+    :exile => :throne
+    :enchantment => :love(try rival(who, world))
+    :death => :revenge(try rival(who, world))
+  }
+
+  Passion { who: try dearest(who, world), desire }
+}
+
 pub fn explain(who: Singer, excuse: Excuse, before: World) -> World {
   claim result.borrowed == before.borrowed
 
@@ -52,14 +64,7 @@ pub fn explain(who: Singer, excuse: Excuse, before: World) -> World {
     :death => world.mourn(who)
   }
 
-  friend = dearest(who, before) else return world
-  match (excuse, rival(who, before)) {
-    (:exile, _) => world.kindle(friend, :throne)
-    (:enchantment, some(other)) => world.kindle(friend, :love(other))
-    (:death, some(other)) => world.kindle(friend, :revenge(other))
-    (_, none) => {}
-  }
-
+  if reaction(who, excuse, before) is some(passion) { world.kindle(passion.who, passion.desire) }
   world
 }
 

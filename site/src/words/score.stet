@@ -1,0 +1,100 @@
+// Who sings what in each scene. The stage, the sound and the libretto all take their words from
+// here.
+import ../rules/absences
+import ../rules/cast { Excuse, Singer }
+import ../rules/opera { Opera }
+import ../rules/scene { Scene }
+import ../rules/scheme { Scheme }
+import ../rules/world { World }
+import ./lyrics
+
+pub type Voice = solo(Singer) | chorus
+
+pub data Verse { voice: Voice, couplet: Text }
+
+// A turn to sing, with the couplets that would suit it.
+data Part { voice: Voice, couplets: List<Text> }
+
+// The verses of each scene of the opera.
+pub fn verses(opera: Opera) -> List<List<Verse>> {
+  claim result.size == opera.scenes.size
+  claim every i in 0..result.size {
+    every verse in result[i] { can_sing(verse.voice, opera.scenes[i].after) }
+  }
+
+  var sung = List<List<Verse>>()
+  for scene in opera.scenes {
+    sung.push(parts(scene)
+      .map(part => Verse { voice: part.voice, couplet: freshest(part.couplets, sung) }))
+  }
+
+  sung
+}
+
+spec fn can_sing(voice: Voice, world: World) -> Bool {
+  not (voice is :solo(who) and world.is_borrowed(who))
+}
+
+// From the scene in which a utensil is borrowed, it sings nothing until a scene returns it.
+pub proof fn silent_until_returned(opera: Opera, who: Singer, taken: Size, now: Size) {
+  require taken <= now < opera.scenes.size and opera.scenes[taken].event.borrows(who)
+  require every i in taken..=now { not opera.scenes[i].event.returns(who) }
+  claim opera.scenes[now].after.is_borrowed(who)
+  claim every verse in verses(opera)[now] { verse.voice != :solo(who) }
+
+  if taken < now { silent_until_returned(opera, who, taken, now - 1) }
+}
+
+// The first of the couplets that have been sung least.
+fn freshest(couplets: [Text], sung: [List<Verse>]) -> Text {
+  couplets.min_by(couplet => sung.count(scene => scene.any(verse => verse.couplet == couplet)))
+    else panic("a part has no words")
+}
+
+fn parts(scene: Scene) -> List<Part> {
+  claim every part in result { can_sing(part.voice, scene.after) }
+
+  world = scene.after
+  match scene.event {
+    :overture => solo(:dolcina, [lyrics.overture_soprano], world)
+      + solo(:zuppo, [lyrics.overture_tenor], world)
+    :borrowing(errand) => match absences.dearest(errand.singer, world) {
+      some(witness) => solo(witness, [lyrics.gasp(witness), lyrics.any_gasp], world)
+      none => chorus([lyrics.any_gasp])
+    }
+    :explanation(who, excuse) => chorus(lyrics.proclamations(excuse))
+      + solo(absences.reaction(who, excuse, scene.before)?.who, lyrics.laments(excuse), world)
+    :deed(scheme) => deed_parts(scheme, world)
+    :intermezzo => chorus([lyrics.intermezzo])
+    :homecoming(who, greeter) => {
+      excuse = scene.before.role(who).excuse else return []
+      solo(who, lyrics.entrances(excuse), world) + solo(greeter, lyrics.greetings(excuse), world)
+    }
+    :finale => chorus([lyrics.moral(Singer.all.count(who => world.is_here(who, :ghost)))])
+  }
+}
+
+fn deed_parts(scheme: Scheme, world: World) -> List<Part> {
+  var calls = lyrics.calls(scheme.deed)
+  if calls.is_empty() {
+    calls.push(lyrics.ambition(scheme.who, scheme.desire))
+    calls.extend(lyrics.reprises)
+  }
+
+  responses = lyrics.responses(scheme.deed)
+  answer = if scheme.deed.target() is some(other) {
+    solo(other, responses, world)
+  } else {
+    chorus(responses)
+  }
+
+  solo(scheme.who, calls, world) + answer
+}
+
+// Every solo is handed out here, and only to a singer who's in the drawer.
+fn solo(singer: Singer?, couplets: List<Text>, world: World) -> List<Part> {
+  who = singer else return []
+  if world.is_borrowed(who) { [] } else { [Part { voice: :solo(who), couplets }] }
+}
+
+fn chorus(couplets: List<Text>) -> List<Part> { [Part { voice: :chorus, couplets }] }

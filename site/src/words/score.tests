@@ -1,0 +1,27 @@
+import ../rules/season { Night }
+
+test "a deed is sung by its doer, and answered by its target or the chorus" {
+  sung = verses(opera.directed(:monday, "death forchetta forchetta"))
+  expect sung.map(scene => scene.map(verse => verse.voice)) == [
+    [:solo(:dolcina), :solo(:zuppo)],
+    [:solo(:dolcina)],
+    [:chorus, :solo(:dolcina)],
+    [:solo(:forchetta), :chorus],
+    [:solo(:forchetta), :solo(:coltello)],
+  ]
+  expect sung[3][0].couplet.starts_with("I have four points to make")
+  expect sung[4][1].couplet.ends_with("with the butter down.")
+}
+
+test "an excuse that's used twice gets new words" {
+  sung = verses(opera.directed(:monday, "exile coltello meringa exile"))
+  expect sung[2][0].couplet.starts_with("Banished!") and sung[6][0].couplet.starts_with("Exiled!")
+}
+
+test "every scene has something to sing, in couplets" (night: Night, seed: Int) {
+  set_time_limit(120s)
+  for scene in verses(opera.random_opera(night, seed)) {
+    expect not scene.is_empty()
+    expect scene.all(verse => verse.couplet.split('/').list().size == 2)
+  }
+}
