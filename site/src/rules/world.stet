@@ -82,7 +82,7 @@ pub fn World.has_won(self, who: Singer, desire: Desire) -> Bool {
 }
 
 // A heart has room for one love and one grudge, and never for the same character.
-table displaces(newer: Desire, older: Desire) -> Bool {
+pub table displaces(newer: Desire, older: Desire) -> Bool {
   :love(a)    | :revenge(b) => a == b
   :revenge(a) | :love(b)    => a == b
   :love(_)    | :love(_)    => true

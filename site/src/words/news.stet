@@ -1,0 +1,70 @@
+// What a scene has changed. It's found by comparing two worlds, so it can't drift from the rules.
+import ../rules/cast { Prop, Singer }
+import ../rules/world { World, displaces }
+
+pub fn between(before: World, after: World) -> List<Text> {
+  var news = Singer.all.filter_map(who => of_condition(who, before, after))
+  news.append(Singer.all.filter_map(who => of_marriage(who, before, after)))
+  if after.monarch != before.monarch {
+    news.push(after.monarch.map(who => "{who.title} wears the crown.") else "The throne is empty.")
+  }
+
+  if after.favorite is some(who) and before.favorite != who {
+    news.push("The peas back {who.title}.")
+  }
+
+  for prop in Prop.all {
+    if after.holder(prop) is some(who) and before.holder(prop) != who {
+      news.push("{who.title} has {prop.title}.")
+    }
+  }
+
+  news.append(Singer.all.filter_map(who => of_new_desire(who, before, after)))
+  news + Singer.all.filter_map(who => of_lost_desire(who, before, after))
+}
+
+fn of_condition(who: Singer, before: World, after: World) -> Text? {
+  (was, now) = (before.role(who).condition, after.role(who).condition)
+  if was == now { return none }
+  match now {
+    :ghost => "{who.title} is a ghost."
+    :jailed => "{who.title} is in jail."
+    :free => if was == :ghost {
+      "{who.title} is alive again."
+    } else {
+      "{who.title} is out of jail."
+    }
+  }
+}
+
+// A couple is reported under whichever of the two comes first in the cast.
+fn of_marriage(who: Singer, before: World, after: World) -> Text? {
+  if before.spouse(who) == after.spouse(who) { return none }
+  other = after.spouse(who) else try before.spouse(who)
+  if Int(other) < Int(who) { return none }
+  state = if after.spouse(who) is none { "no longer married" } else { "married" }
+  "{who.title} and {other.title} are {state}."
+}
+
+// A desire that's been pushed out by a new one goes without saying, and so do those of the dead.
+fn of_lost_desire(who: Singer, before: World, after: World) -> Text? {
+  if after.role(who).condition == :ghost { return none }
+  now = after.role(who).desires
+  match try before.role(who).desires
+      .first_where(older => not now.any(newer => displaces(newer, older))) {
+    :love(other) => "{who.title} no longer loves {other.title}."
+    :revenge(other) => "{who.title} forgives {other.title}."
+    :throne => none
+  }
+}
+
+// If the desires haven't merely thinned out, then the first of them has just been kindled.
+fn of_new_desire(who: Singer, before: World, after: World) -> Text? {
+  now = after.role(who).desires
+  if now == before.role(who).desires.filter(desire => now.has(desire)) { return none }
+  match now[0] {
+    :love(other) => "{who.title} falls for {other.title}."
+    :revenge(other) => "{who.title} swears revenge on {other.title}."
+    :throne => "{who.title} sets {who.their} heart on the throne."
+  }
+}

@@ -1,0 +1,91 @@
+// The rules' own terms, in English.
+import ../rules/cast { Desire, Excuse, Singer }
+import ../rules/critic { Wish }
+import ../rules/deeds { Deed }
+import ../rules/finale { Ending }
+import ../rules/world { World }
+
+pub fn capitalized(words: Str) -> Text { words.first_bytes(1).upper_ascii() + words[1..] }
+
+// This follows "wants".
+pub table desire(wanted: Desire) -> Text {
+  :love(other)    => "to marry {other.title}"
+  :revenge(other) => "revenge on {other.title}"
+  :throne         => "the throne"
+}
+
+pub table step(deed: Deed) -> Text {
+  :fetch(prop)        => "Fetch {prop.title}"
+  :steal(prop, other) => "Steal {prop.title} from {other.title}"
+  :serenade(other)    => "Serenade {other.title}"
+  :bewitch(other)     => "Bewitch {other.title}"
+  :kneel(other)       => "Kneel to {other.title}"
+  :wed(other)         => "Marry {other.title}"
+  :insult(other)      => "Insult {other.title}"
+  :duel(other)        => "Duel with {other.title}"
+  :poison(other)      => "Poison {other.title}"
+  :denounce(other)    => "Denounce {other.title}"
+  :haunt(other)       => "Haunt {other.title}"
+  :rescue(other)      => "Rescue {other.title}"
+  :escape             => "Escape from jail"
+  :rally              => "Rally the peas"
+  :crown              => "Take the crown"
+  :usurp(other)       => "Overthrow {other.title}"
+}
+
+pub table excuse_name(excuse: Excuse) -> Str {
+  :exile       => "Exile"
+  :enchantment => "Enchantment"
+  :death       => "A supposed death"
+}
+
+pub table excused(excuse: Excuse) -> Str {
+  :exile       => "exiled"
+  :enchantment => "enchanted"
+  :death       => "presumed dead"
+}
+
+// Why a character has no scheme to offer.
+pub fn idleness(who: Singer, world: World) -> Text {
+  role = world.role(who)
+  if role.excuse is some(excuse) { return "is {excused(excuse)} (in the dishwasher)." }
+  if role.desires.first_where(it => not world.has_won(who, it)) is some(wanted) {
+    return "wants {desire(wanted)}, but sees no way."
+  }
+
+  "wants nothing more, for now."
+}
+
+// This follows the character's name.
+pub fn fate(ending: Ending) -> Text {
+  match ending.fate {
+    :missing(some(excuse)) => "is still {excused(excuse)}, and will be out when the cycle ends."
+    :missing(none) => "is still with the cook."
+    :ghost => "is dead, and takes a bow regardless."
+    :jailed => "languishes in the toast rack."
+    :crowned => "reigns over the drawer."
+    :married(spouse) => "is married to {spouse.title}."
+    :avenged(enemy) => "has had {ending.who.their} revenge on {enemy.title}."
+    :thwarted(wanted) => "still wants {desire(wanted)}."
+    :untroubled => "wants nothing but a good polish."
+  }
+}
+
+pub table wish(wished: Wish) -> Text {
+  :crowned(who)        => "{who.title} wearing the crown"
+  :married(one, other) => "{one.title} married to {other.title}"
+  :dead(who)           => "{who.title}'s ghost on stage"
+  :jailed(who)         => "{who.title} in jail"
+  :haunted(who)        => "{who.title} haunted"
+  :empty_throne        => "An empty throne"
+  :no_ghosts           => "No ghosts on stage"
+}
+
+pub table review(stars: Int) -> Str {
+  0    => "I have had more moving evenings at the back of the cupboard."
+  1    => "Underseasoned, though one moment made me sneeze with feeling."
+  2    => "A stirring affair, and only a pinch short of greatness."
+  else => "Sterling! I wept until I clogged."
+}
+
+expect capitalized("the honey") == "The honey"
