@@ -1,15 +1,11 @@
 import ./art/paints { Paints }
-import ./art/utensils { Portrait }
-import ./rules/cast { Singer }
+import ./art/tableau { Tableau }
+import ./rules/opera { Opera }
 
 view Page() {
   <main>
     <Paints/>
     <h1>"The Cutlery Drawer Opera"</h1>
-    <ul class="row">
-      for who in Singer.all {
-        <li><Portrait who={who} mood={:happy}/>"{who.title}, {who.voice}"</li>
-      }
-    </ul>
+    <Tableau scene={Opera(:monday).latest()} act={:first} singing={[:solo(:zuppo)]}/>
   </main>
 }

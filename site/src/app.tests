@@ -1,6 +1,7 @@
 import test_tabs { css, open_tab }
 
-test "the page introduces the company" with test_tabs {
+test "the curtain rises on the whole company, with the ladle as king" with test_tabs {
   tab = open_tab("/")
-  expect tab.count(css(".portrait")) == 6 and tab.is_visible("Zuppo, tenor")
+  expect tab.count(css(".figure")) == 6
+  expect tab.count(css(".crown")) == 1 and tab.count(css("[data-singer=mestolo] .crown")) == 1
 }

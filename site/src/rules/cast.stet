@@ -22,6 +22,14 @@ pub table Prop | title: Str {
 
 pub type Desire = love(Singer) | revenge(Singer) | throne
 
+// The character that a desire is about, if there is one.
+pub fn Desire.object(self) -> Singer? {
+  match self {
+    :love(other) | :revenge(other) => other
+    :throne => none
+  }
+}
+
 // What the audience is told when the cook takes a singer away.
 pub type Excuse = exile | enchantment | death
 
