@@ -7,7 +7,32 @@
   --font-heading: var(--font-sans);
   --font-size: 17px;
   --ink: #2b1d2a;
+  --faded-ink: #65525a;
+  --cream: #fbf2dc;
+  --rule: #e0cfa8;
+  --gold: #efc765;
+  --velvet: #8f1830;
+  --house: #231019;
 }
+
+html { background: var(--house) }
+body { background: radial-gradient(70rem 34rem at 35% 0, #4a1a2a, transparent) no-repeat }
+
+.paper { padding: 0.8rem 1.1rem; border-radius: 0.5rem; background: var(--cream); color: var(--ink) }
+.caption { margin: 0; font-size: 0.75rem; letter-spacing: 0.09em; text-transform: uppercase; color: var(--faded-ink) }
+
+/* The one button that moves the evening on. */
+.cue {
+  height: auto;
+  padding: 0.7rem 1.2rem;
+  border: none;
+  background: var(--gold);
+  color: var(--ink);
+  font-size: 1.15rem;
+  font-weight: 700;
+}
+
+.cue:hover { background: #ffe08e }
 
 /* Each singer's color is that of their costume. */
 .zuppo { --costume: #2569a6 }
@@ -30,3 +55,6 @@
   border-radius: 2rem 2rem 0.4rem 0.4rem;
   background: color-mix(in srgb, var(--costume) 45%, #f6e7c8);
 }
+
+.tableau { display: block; width: 100%; height: auto; border-radius: 0.8rem 0.8rem 0 0 }
+.spectral { opacity: 0.72; filter: grayscale(1) brightness(1.35) drop-shadow(0 0 7px #9fe8ff); translate: 0 -16px }

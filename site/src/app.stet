@@ -1,11 +1,18 @@
 import ./art/paints { Paints }
-import ./art/tableau { Tableau }
-import ./rules/opera { Opera }
+import ./evening
+import ./views/choices { Choices }
+import ./views/stage { Stage }
 
 view Page() {
-  <main>
+  <div class="house dark">
     <Paints/>
-    <h1>"The Cutlery Drawer Opera"</h1>
-    <Tableau scene={Opera(:monday).latest()} act={:first} singing={[:solo(:zuppo)]}/>
-  </main>
+    <header class="masthead">
+      <h1>"The Cutlery Drawer Opera"</h1>
+      <p>"{evening.performance.night.day}: "<cite>{evening.performance.night.title}</cite></p>
+    </header>
+    <main class="auditorium">
+      <Stage/>
+      <Choices/>
+    </main>
+  </div>
 }

@@ -1,7 +1,78 @@
-import test_tabs { css, open_tab }
+import test_tabs { css, open_tab, wait }
+import ./playing { play, scene_title }
 
-test "the curtain rises on the whole company, with the ladle as king" with test_tabs {
+with test_tabs
+
+test "the curtain rises on the whole company, with the ladle as king" {
   tab = open_tab("/")
   expect tab.count(css(".figure")) == 6
   expect tab.count(css(".crown")) == 1 and tab.count(css("[data-singer=mestolo] .crown")) == 1
+}
+
+test "the hand takes the tenor, and each excuse does what its card says" {
+  (excuse, effects) = each(
+    ("exile", "Dolcina sets her heart on the throne."),
+    ("enchantment", "Dolcina falls for Coltello."),
+    ("death", "Dolcina swears revenge on Coltello. Dolcina no longer loves Zuppo."),
+  )
+  tab = open_tab("/")
+  tab.click("Cue the tenor's high note")
+  expect tab.count(css("[data-singer=zuppo] .hand")) == 1
+  expect tab.has_text(css(".direction"), "The cook needs the tenor to stir the soup.")
+  expect tab.texts(css("[data-excuse={excuse}] .effects")) == [effects]
+  play(tab, excuse)
+  expect tab.texts(css(".news")) == [effects]
+  expect tab.count(css("[data-singer=zuppo], [data-schemer=zuppo]")) == 0
+}
+
+test "everyone who's left has a scheme, and only a changed one is marked as new" {
+  tab = open_tab("/")
+  play(tab, "exile")
+  expect tab.texts(css(".motive")) == [
+    "Dolcina wants the throne",
+    "Mestolo wants to marry Forchetta",
+    "Coltello wants the throne",
+    "Forchetta wants revenge on Coltello",
+    "Meringa wants to marry Mestolo",
+  ]
+  expect tab.texts(css(".bystander")) == ["Zuppo is exiled (in the dishwasher)."]
+  expect tab.count(css(".afresh")) == 1 and tab.count(css("[data-schemer=dolcina] .afresh")) == 1
+}
+
+test "a scene plays the first step of a scheme, and rivals plan round it" {
+  tab = open_tab("/")
+  play(tab, "exile")
+  steps = css("[data-schemer=dolcina] .step")
+  expect tab.texts(steps) == ["Fetch the cocktail sword", "Rally the peas", "Overthrow Mestolo"]
+  play(tab, "dolcina")
+  expect tab.count(css("[data-singer=dolcina] .prop.sword")) == 1
+  expect tab.texts(steps) == ["Rally the peas", "Overthrow Mestolo"]
+  expect tab.count(css(".afresh")) == 1 and tab.count(css("[data-schemer=coltello] .afresh")) == 1
+}
+
+test "a character with no scheme says why" {
+  tab = open_tab("/")
+  play(tab, "exile forchetta forchetta enchantment")
+  expect tab.is_visible("Forchetta wants nothing more, for now.")
+  expect tab.is_visible("Dolcina wants the throne, and to marry Zuppo. But she sees no way.")
+  expect tab.count(css(".spectral")) == 1
+    and tab.count(css("[data-singer=coltello] .spectral")) == 1
+}
+
+test "the singers take turns, and the tenor stops the moment that he's borrowed" {
+  tab = open_tab("/")
+  expect tab.attribute(css(".singing"), "data-singer") == "dolcina"
+  wait(6s)
+  expect tab.attribute(css(".singing"), "data-singer") == "zuppo"
+  tab.click(css(".cue"))
+  expect tab.attribute(css(".singing"), "data-singer") == "dolcina"
+  wait(6s)
+  expect tab.count(css(".singing")) == 0
+}
+
+test "a double click plays one scene" {
+  tab = open_tab("/")
+  play(tab, "exile")
+  tab.double_click(css("[data-schemer=forchetta]"))
+  expect scene_title(tab) == "Forchetta fetches the vinegar"
 }

@@ -42,7 +42,7 @@ fn in_line(who: Singer, world: World) -> Mark {
 fn downstage(leading: [Lead], place: Size, scene: Scene) -> Mark {
   Lead { who, mood, tilt } = leading[place]
   if scene.event.borrows(who) {
-    return Mark { who, x: 590, y: 335, scale: 1.2, tilt, gaze: 1, mood }
+    return Mark { who, x: 545, y: 305, scale: 1.2, tilt, gaze: 1, mood }
   }
 
   // An explanation leaves room in the middle for the absentee's stand-in.
@@ -111,7 +111,5 @@ pub table mood_for(desire: Desire) -> Mood {
 pub fn resting_mood(who: Singer, world: World) -> Mood {
   if world.is_borrowed(who) { return :shocked }
   if world.is_here(who, :jailed) { return :sad }
-  mood_for(
-    world.role(who).desires.first_where(desire => not world.has_won(who, desire)) else return :happy
-  )
+  mood_for(world.unmet_desires(who).first() else return :happy)
 }

@@ -4,6 +4,7 @@ import ./absences
 import ./cast { Excuse, Singer }
 import ./planner
 import ./scene { Event, Scene }
+import ./scheme { Scheme }
 import ./season { Cue, Night, running_order }
 import ./world { World }
 
@@ -69,6 +70,13 @@ fn Opera.event_for(self, move: Move) -> Event? {
     (:finale, :go_on) => :finale
     else => none
   }
+}
+
+// Whether a character has changed its mind since the last time that a scheme could be chosen.
+pub fn Opera.is_new_plan(self, scheme: Scheme) -> Bool {
+  scene = @scenes.last_where(it => it.event is :overture | :deed(_) | :intermezzo) else return true
+  earlier = planner.scheme_for(scheme.who, scene.before) else return true
+  earlier != scheme and (earlier.desire != scheme.desire or earlier.later != scheme.steps())
 }
 
 fn Opera.last_schemer(self) -> Singer? {

@@ -81,6 +81,10 @@ pub fn World.has_won(self, who: Singer, desire: Desire) -> Bool {
   }
 }
 
+pub fn World.unmet_desires(self, who: Singer) -> List<Desire> {
+  @role(who).desires.filter(desire => not @has_won(who, desire))
+}
+
 // A heart has room for one love and one grudge, and never for the same character.
 pub table displaces(newer: Desire, older: Desire) -> Bool {
   :love(a)    | :revenge(b) => a == b

@@ -45,15 +45,28 @@ pub table excused(excuse: Excuse) -> Str {
   :death       => "presumed dead"
 }
 
+// What an excuse has in store for the singer's return.
+pub table foreboding(excuse: Excuse, who: Singer) -> Text {
+  :exile       | _ => "If {who.they} returns, {who.they}'ll want the throne."
+  :enchantment | _ => "If {who.they} returns, {who.they}'ll love the first one {who.they} meets: most likely whoever had the last scene."
+  :death       | _ => "If {who.they} returns, {who.they}'ll want revenge on a rival."
+}
+
+// What a character is still after. This follows the character's name.
+pub fn standing(who: Singer, world: World) -> Text {
+  if world.role(who).excuse is some(excuse) { return "is {excused(excuse)} (in the dishwasher)." }
+  unmet = world.unmet_desires(who)
+  if unmet.is_empty() {
+    "wants nothing more, for now."
+  } else {
+    "wants {unmet.map(desire).join(", and ")}."
+  }
+}
+
 // Why a character has no scheme to offer.
 pub fn idleness(who: Singer, world: World) -> Text {
-  role = world.role(who)
-  if role.excuse is some(excuse) { return "is {excused(excuse)} (in the dishwasher)." }
-  if role.desires.first_where(it => not world.has_won(who, it)) is some(wanted) {
-    return "wants {desire(wanted)}, but sees no way."
-  }
-
-  "wants nothing more, for now."
+  is_stuck = not world.is_borrowed(who) and not world.unmet_desires(who).is_empty()
+  standing(who, world) + (if is_stuck { " But {who.they} sees no way." } else { "" })
 }
 
 // This follows the character's name.

@@ -1,0 +1,12 @@
+// Helpers for the page tests.
+import test_tabs { BrowserTab, css }
+
+// Makes choices such as "exile dolcina", and presses whatever cue comes before each.
+pub fn play(tab: BrowserTab, choices: Str) {
+  for word in choices.split(' ') {
+    while tab.count(css(".choice")) == 0 { tab.click(css(".cue")) }
+    tab.click(css("[data-excuse={word}], [data-schemer={word}]"))
+  }
+}
+
+pub fn scene_title(tab: BrowserTab) -> Text { tab.texts(css(".surtitles h2")).join("") }

@@ -1,0 +1,39 @@
+.choices { grid-area: choices; display: flex; flex-direction: column; gap: 0.7rem; outline: none }
+h2 { margin: 0; font-size: 1.4rem; color: var(--gold) }
+p { margin: 0; line-height: 1.35 }
+
+.choice {
+  position: relative;
+  display: flex;
+  align-items: center;
+  gap: 0.8rem;
+  padding: 0.65rem 0.8rem;
+  text-align: start;
+  white-space: normal;
+  cursor: pointer;
+  transition: box-shadow 0.15s;
+}
+
+.choice:hover, .choice:focus-visible { box-shadow: 0 0 0 2px var(--house), 0 0 0 5px var(--gold); outline-color: transparent }
+.wording { display: grid; flex: 1; gap: 0.25rem; line-height: 1.3 }
+strong { font-size: 1.15rem; color: var(--costume, var(--velvet)) }
+em { font-size: 0.95rem; color: var(--faded-ink) }
+.steps { display: flex; flex-wrap: wrap; align-items: baseline; gap: 0.15rem 0.35rem; font-size: 0.95rem }
+.step { color: var(--faded-ink) }
+.step:not(.next)::before { content: "→ " }
+.step.next { padding: 0.1rem 0.55rem; border-radius: 1rem; background: var(--costume); color: #fff }
+
+.afresh {
+  position: absolute;
+  top: -0.4rem;
+  right: 0.6rem;
+  padding: 0 0.45rem;
+  border-radius: 0.2rem;
+  background: var(--gold);
+  font-size: 0.78rem;
+  font-weight: 700;
+  rotate: 2deg;
+}
+
+.bystander { --portrait-width: 2.6rem; display: flex; align-items: center; gap: 0.8rem; padding-inline: 0.8rem }
+.bystander.away { opacity: 0.7; filter: grayscale(1) }

@@ -1,0 +1,143 @@
+// What the player can do next.
+import icons { Icon }
+import ../art/blocking
+import ../art/utensils { Portrait }
+import ../evening
+import ../rules/absences
+import ../rules/cast { Desire, Excuse, Singer }
+import ../rules/opera { Move }
+import ../rules/planner
+import ../rules/scheme { Scheme }
+import ../words/news
+import ../words/phrases
+
+pub view Choices() {
+  <section class="choices" aria-label="Your choice" tabindex="-1">
+    match evening.performance.next_cue() {
+      some(:overture | :borrowing(0)) => <Welcome/>
+      some(:borrowing(_)) => <Interruption
+        title="Footsteps in the kitchen"
+        detail="A shadow falls over the drawer."
+        button="Sing on regardless"
+      />
+      some(:explanation(course)) => <Excuses
+        who={evening.performance.night.errands[course].singer}
+      />
+      some(:scheme) => <Schemes/>
+      some(:homecoming(_)) => <Interruption
+        title="The dishwasher has gone quiet"
+        detail="Somebody is about to come back, and it's not a good moment."
+        button="Make room"
+      />
+      some(:finale) => <Interruption
+        title="Supper is over"
+        detail="There's no more time for schemes."
+        button="Sing the finale"
+      />
+      none => <h2>"The curtain has fallen"</h2>
+    }
+  </section>
+}
+
+// The second half of a double click would land on a choice that the player hasn't read.
+fn choose(move: Move, click: PointerEvent) {
+  if click.click_count > 1 { return }
+  evening.play(move)
+  Window.scroll_into_view("stage")
+}
+
+view Welcome() {
+  <h2>"Tonight, you're the prompter"</h2>
+  <p>
+    "The spoons are performing a tragedy, and the cook is making supper. Whenever a singer is borrowed, you'll explain it to the audience. The rest will scheme afresh, and you'll choose whose scheme gets the next scene."
+  </p>
+  <button class="cue" on.click={choose(:go_on, event)}>"Cue the tenor's high note"</button>
+  for who in Singer.all {
+    wants = evening.scene.after.unmet_desires(who).map(phrases.desire).join(", and ")
+    <Bystander who={who} words="the {who.utensil} wants {wants}."/>
+  }
+}
+
+view Interruption(title: Str, detail: Str, button: Str) {
+  <h2>{title}</h2>
+  <p>{detail}</p>
+  <button class="cue" on.click={choose(:go_on, event)}>{button}</button>
+  for who in Singer.all {
+    <Bystander who={who} words={phrases.standing(who, evening.scene.after)}/>
+  }
+}
+
+view Bystander(who: Singer, words: Str) {
+  <div class="bystander" class.away={evening.scene.after.is_borrowed(who)}>
+    <Portrait who={who} mood={blocking.resting_mood(who, evening.scene.after)}/>
+    <p><b>{who.title}</b>" {words}"</p>
+  </div>
+}
+
+view Excuses(who: Singer) {
+  world = evening.scene.after
+
+  <h2>"What has become of {who.title}?"</h2>
+  <p>"The audience mustn't hear about the cook. What will you tell them?"</p>
+  for excuse in Excuse.all {
+    changes = news.between(world, absences.explain(who, excuse, world))
+    <button
+      class="choice plain paper light"
+      data-excuse={excuse.name}
+      on.click={choose(:explain(excuse), event)}
+    >
+      <span class="wording">
+        <strong>{phrases.excuse_name(excuse)}</strong>
+        <span class="effects">
+          if changes.is_empty() { "Nothing changes, for now." } else { {changes.join(" ")} }
+        </span>
+        <em>{phrases.foreboding(excuse, who)}</em>
+      </span>
+    </button>
+  }
+}
+
+view Schemes() {
+  live schemes = planner.schemes(evening.scene.after)
+
+  if @schemes.is_empty() {
+    <h2>"Nobody has a scheme"</h2>
+    <button class="cue" on.click={choose(:go_on, event)}>"Send on the peas"</button>
+  } else {
+    <h2>"Whose scheme gets the next scene?"</h2>
+  }
+  for scheme in @schemes { <SchemeCard scheme={scheme}/> }
+  for who in Singer.all.filter(it => not @schemes.any(scheme => scheme.who == it)) {
+    <Bystander who={who} words={phrases.idleness(who, evening.scene.after)}/>
+  }
+}
+
+view SchemeCard(scheme: Scheme) {
+  <button
+    class="choice plain paper light {scheme.who.name}"
+    data-schemer={scheme.who.name}
+    on.click={choose(:follow(scheme.who), event)}
+  >
+    <Portrait who={scheme.who} mood={blocking.mood_for(scheme.desire)}/>
+    <span class="wording">
+      <span class="motive">
+        <strong>{scheme.who.title}</strong>
+        " wants {phrases.desire(scheme.desire)} "
+        <DesireIcon desire={scheme.desire}/>
+      </span>
+      <span class="steps">
+        <span class="step next">{phrases.step(scheme.deed)}</span>
+        for i, deed in scheme.later key i { <span class="step">{phrases.step(deed)}</span> }
+      </span>
+    </span>
+    if evening.performance.is_new_plan(scheme) { <span class="afresh">"New plan"</span> }
+  </button>
+}
+
+view DesireIcon(desire: Desire) {
+  match desire {
+    :love(_) => <Icon name={icons.heart}/>
+    :revenge(_) => <Icon name={icons.swords}/>
+    :throne => <Icon name={icons.crown}/>
+  }
+}
