@@ -58,3 +58,29 @@ body { background: radial-gradient(70rem 34rem at 35% 0, #4a1a2a, transparent) n
 
 .tableau { display: block; width: 100%; height: auto; border-radius: 0.8rem 0.8rem 0 0 }
 .spectral { opacity: 0.72; filter: grayscale(1) brightness(1.35) drop-shadow(0 0 7px #9fe8ff); translate: 0 -16px }
+
+/* Only the stage moves. The same pictures stand still in the libretto. */
+@media (prefers-reduced-motion: no-preference) {
+  #stage .figure { transition: transform 0.7s ease-in-out; animation: enter 0.6s ease-out }
+  #stage .figure.lifted { transition-delay: 0.5s }
+  #stage .hand { animation: reach 0.5s ease-out }
+  #stage .singing .body { animation: sway 1.1s ease-in-out infinite alternate }
+  #stage .body.spectral { animation: hover 1.6s ease-in-out infinite alternate }
+  #stage .singing .pea, #stage .mote { animation: bob 1.2s ease-in-out infinite alternate }
+  #stage .singing .pea { animation-duration: 0.25s }
+  #stage .flame { animation: flicker 0.9s ease-in-out infinite alternate }
+
+  #stage .open-mouth {
+    transform-box: fill-box;
+    transform-origin: top;
+    animation: sing 0.22s ease-in-out infinite alternate;
+  }
+}
+
+@keyframes enter { from { opacity: 0; translate: 0 -60px } }
+@keyframes reach { from { translate: 330px -380px } }
+@keyframes sway { from { rotate: -1.5deg } to { rotate: 1.5deg } }
+@keyframes hover { to { translate: 0 -26px } }
+@keyframes bob { to { translate: 0 -5px } }
+@keyframes flicker { to { opacity: 0.7 } }
+@keyframes sing { to { scale: 0.9 0.55 } }

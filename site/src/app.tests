@@ -22,6 +22,7 @@ test "the hand takes the tenor, and each excuse does what its card says" {
   expect tab.texts(css("[data-excuse={excuse}] .effects")) == [effects]
   play(tab, excuse)
   expect tab.texts(css(".news")) == [effects]
+  expect tab.count(css(".stand-in")) == 1 and tab.count(css(".stand-in.zuppo.{excuse}")) == 1
   expect tab.count(css("[data-singer=zuppo], [data-schemer=zuppo]")) == 0
 }
 

@@ -4,6 +4,9 @@ import ../rules/season { Act }
 import ../words/directions
 import ../words/score { Voice }
 import ./blocking
+import ./effects { Effects }
+import ./stand_ins { StandIn }
+import ../rules/cast { Singer }
 import ./figure { Figure }
 import ./scenery { Backdrop, Proscenium }
 
@@ -11,12 +14,28 @@ pub view Tableau(scene: Scene, act: Act, singing: [Voice]) {
   <svg class="tableau" viewBox="0 0 960 500" role="img" aria-label={directions.title(scene)}>
     <Backdrop act={act}/>
     <path d="M420 0H540L690 430Q480 470 270 430Z" fill="url(#beam)"/>
+    <StandIns scene={scene}/>
     for mark in blocking.marks(scene) {
       <Figure mark={mark} scene={scene} is_singing={singing.has(:solo(mark.who))}/>
     }
+    <Effects event={scene.event}/>
     <Proscenium/>
     <Chorus is_singing={singing.has(:chorus)}/>
   </svg>
+}
+
+// An absentee's stand-in is shown when the excuse is made, and again at the curtain call.
+view StandIns(scene: Scene) {
+  for who in Singer.all {
+    excuse = scene.after.role(who).excuse else continue
+    if scene.event == :explanation(who, excuse) {
+      <g transform="translate(480 432) scale(1.1)"><StandIn who={who} excuse={excuse}/></g>
+    } else if scene.event == :finale {
+      <g transform="translate({blocking.place_in_line(who)} 416)">
+        <StandIn who={who} excuse={excuse}/>
+      </g>
+    }
+  }
 }
 
 view Chorus(is_singing: Bool) {

@@ -15,6 +15,7 @@ p { margin: 0; line-height: 1.35 }
 }
 
 .choice:hover, .choice:focus-visible { box-shadow: 0 0 0 2px var(--house), 0 0 0 5px var(--gold); outline-color: transparent }
+.emblem { flex: none; width: 4.4rem }
 .wording { display: grid; flex: 1; gap: 0.25rem; line-height: 1.3 }
 strong { font-size: 1.15rem; color: var(--costume, var(--velvet)) }
 em { font-size: 0.95rem; color: var(--faded-ink) }

@@ -2,6 +2,7 @@
 import icons { Icon }
 import ../art/blocking
 import ../art/utensils { Portrait }
+import ../art/stand_ins { StandIn }
 import ../evening
 import ../rules/absences
 import ../rules/cast { Desire, Excuse, Singer }
@@ -86,6 +87,9 @@ view Excuses(who: Singer) {
       data-excuse={excuse.name}
       on.click={choose(:explain(excuse), event)}
     >
+      <svg class="emblem" viewBox="-66 -130 132 134" aria-hidden="true">
+        <StandIn who={who} excuse={excuse}/>
+      </svg>
       <span class="wording">
         <strong>{phrases.excuse_name(excuse)}</strong>
         <span class="effects">
