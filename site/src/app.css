@@ -5,12 +5,12 @@ h1 { margin: 0; font-size: 1.65rem; font-style: italic; color: var(--gold) }
 
 .auditorium {
   display: grid;
-  grid-template: "stage choices" auto / minmax(0, 1fr) minmax(20rem, 33%);
+  grid-template: "stage choices" auto "book choices" 1fr / minmax(0, 1fr) minmax(20rem, 33%);
   align-items: start;
   gap: 0.9rem 1.4rem;
 }
 
 @media (max-width: 56rem) {
   .house { padding-inline: 0.6rem }
-  .auditorium { grid-template: "stage" "choices" / minmax(0, 1fr) }
+  .auditorium { grid-template: "stage" "choices" "book" / minmax(0, 1fr) }
 }

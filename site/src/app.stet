@@ -1,6 +1,8 @@
+import widgets/tooltips
 import ./art/paints { Paints }
 import ./evening
 import ./views/choices { Choices }
+import ./views/prompt_book { PromptBook }
 import ./views/stage { Stage }
 
 view Page() {
@@ -13,6 +15,8 @@ view Page() {
     <main class="auditorium">
       <Stage/>
       <Choices/>
+      <PromptBook/>
     </main>
+    <tooltips.Tooltips/>
   </div>
 }
