@@ -15,8 +15,10 @@
   --house: #231019;
 }
 
-html { background: var(--house) }
-body { background: radial-gradient(70rem 34rem at 35% 0, #4a1a2a, transparent) no-repeat }
+@media screen {
+  html { background: var(--house) }
+  body { background: radial-gradient(70rem 34rem at 35% 0, #4a1a2a, transparent) no-repeat }
+}
 
 .paper { padding: 0.8rem 1.1rem; border-radius: 0.5rem; background: var(--cream); color: var(--ink) }
 .caption { margin: 0; font-size: 0.75rem; letter-spacing: 0.09em; text-transform: uppercase; color: var(--faded-ink) }

@@ -2,6 +2,8 @@
 .masthead { display: flex; flex-wrap: wrap; align-items: center; gap: 0.1rem 1rem; padding: 0.7rem 0 }
 h1 { margin: 0; font-size: 1.65rem; font-style: italic; color: var(--gold) }
 .masthead p { margin: 0 auto 0 0 }
+.screen { margin: 0; padding: 0 }
+.bookstall { justify-content: center; margin-bottom: 0.8rem }
 
 .auditorium {
   display: grid;
@@ -13,4 +15,8 @@ h1 { margin: 0; font-size: 1.65rem; font-style: italic; color: var(--gold) }
 @media (max-width: 56rem) {
   .house { padding-inline: 0.6rem }
   .auditorium { grid-template: "stage" "choices" "book" / minmax(0, 1fr) }
+}
+
+@media print {
+  .masthead, .bookstall { display: none }
 }

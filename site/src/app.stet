@@ -1,22 +1,62 @@
+import icons { Icon }
+import widgets/tabs
 import widgets/tooltips
 import ./art/paints { Paints }
 import ./evening
 import ./views/choices { Choices }
+import ./views/libretto { Libretto }
 import ./views/prompt_book { PromptBook }
 import ./views/stage { Stage }
+
+table Screen | label: Str {
+  stage      | "Stage"
+  libretto   | "Libretto"
+}
 
 view Page() {
   <div class="house dark">
     <Paints/>
-    <header class="masthead">
-      <h1>"The Cutlery Drawer Opera"</h1>
-      <p>"{evening.performance.night.day}: "<cite>{evening.performance.night.title}</cite></p>
-    </header>
-    <main class="auditorium">
-      <Stage/>
-      <Choices/>
-      <PromptBook/>
-    </main>
+    <Theater/>
     <tooltips.Tooltips/>
   </div>
+}
+
+view Theater() {
+  var screen = Screen.stage
+
+  fn open_libretto() {
+    @screen = :libretto
+    Window.scroll_to("masthead")
+  }
+
+  <header id="masthead" class="masthead">
+    <h1>"The Cutlery Drawer Opera"</h1>
+    <p>"{evening.performance.night.day}: "<cite>{evening.performance.night.title}</cite></p>
+    <tabs.Tabs
+      id="screens"
+      aria-label="View"
+      items={Screen.all}
+      selected={@screen}
+      on.select={@screen = value}
+    >
+      view label(item) { {item.label} }
+    </tabs.Tabs>
+  </header>
+  <main>
+    <tabs.Panel id="screens" class="screen">
+      match @screen {
+        :stage => <div class="auditorium">
+          <Stage/><Choices on.read={open_libretto()}/><PromptBook/>
+        </div>
+        :libretto => {
+          <div class="row bookstall">
+            <button class="ghost" on.click={Window.print()}>
+              <Icon name={icons.printer}/>"Print"
+            </button>
+          </div>
+          <Libretto opera={evening.performance}/>
+        }
+      }
+    </tabs.Panel>
+  </main>
 }

@@ -1,5 +1,6 @@
 // Helpers for the page tests.
 import test_tabs { BrowserTab, css }
+import ./rules/critic
 
 // Makes choices such as "exile dolcina", and presses whatever cue comes before each.
 pub fn play(tab: BrowserTab, choices: Str) {
@@ -10,3 +11,9 @@ pub fn play(tab: BrowserTab, choices: Str) {
 }
 
 pub fn scene_title(tab: BrowserTab) -> Text { tab.texts(css(".surtitles h2")).join("") }
+
+// Plays Monday to its finale, in a way that pleases the critic.
+pub fn play_monday(tab: BrowserTab) {
+  play(tab, critic.winning_choices(:monday))
+  tab.click("Sing the finale")
+}

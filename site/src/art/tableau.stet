@@ -14,11 +14,11 @@ pub view Tableau(scene: Scene, act: Act, singing: [Voice]) {
   <svg class="tableau" viewBox="0 0 960 500" role="img" aria-label={directions.title(scene)}>
     <Backdrop act={act}/>
     <path d="M420 0H540L690 430Q480 470 270 430Z" fill="url(#beam)"/>
+    <Effects event={scene.event}/>
     <StandIns scene={scene}/>
     for mark in blocking.marks(scene) {
       <Figure mark={mark} scene={scene} is_singing={singing.has(:solo(mark.who))}/>
     }
-    <Effects event={scene.event}/>
     <Proscenium/>
     <Chorus is_singing={singing.has(:chorus)}/>
   </svg>

@@ -11,8 +11,9 @@ import ../rules/planner
 import ../rules/scheme { Scheme }
 import ../words/news
 import ../words/phrases
+import ./curtain_call { Endings, Review }
 
-pub view Choices() {
+pub view Choices(on.read) {
   <section class="choices" aria-label="Your choice" tabindex="-1">
     match evening.performance.next_cue() {
       some(:overture | :borrowing(0)) => <Welcome/>
@@ -35,7 +36,12 @@ pub view Choices() {
         detail="There's no more time for schemes."
         button="Sing the finale"
       />
-      none => <h2>"The curtain has fallen"</h2>
+      none => {
+        <h2>"The curtain falls"</h2>
+        <Endings world={evening.scene.after}/>
+        <div class="paper light"><Review opera={evening.performance}/></div>
+        <button class="cue" on.click={on.read()}>"Read the libretto"</button>
+      }
     }
   </section>
 }

@@ -1,5 +1,5 @@
 // Each scene's title and stage direction.
-import ../rules/cast { Excuse, Singer }
+import ../rules/cast { Excuse, Prop, Singer }
 import ../rules/deeds { Deed }
 import ../rules/scene { Scene }
 import ../rules/world { Condition, World }
@@ -52,7 +52,7 @@ pub fn direction(scene: Scene) -> Text {
 }
 
 table business(deed: Deed) -> Text {
-  :fetch(prop)        => "rummages among the old batteries, and comes back with {prop.title}"
+  :fetch(prop)        => "{search(prop)}, and comes back with {prop.title}"
   :steal(prop, other) => "hides under the napkin, and relieves {other.title} of {prop.title}"
   :serenade(other)    => "sings at {other.title} until the glasses ring"
   :bewitch(other)     => "drizzles the honey over {other.title}"
@@ -68,6 +68,14 @@ table business(deed: Deed) -> Text {
   :rally              => "makes the peas a number of promises"
   :crown              => "puts on the bottle cap of state"
   :usurp(other)       => "marches on {other.title} with the cocktail sword and a great many peas"
+}
+
+table search(prop: Prop) -> Str {
+  :sword   => "searches the armory, behind the paper umbrellas"
+  :vinegar => "rummages among the old batteries"
+  :honey   => "follows a sticky trail to the back of the drawer"
+  :letter  => "goes through the royal archive of takeout menus"
+  :cloak   => "slips into the linen department"
 }
 
 fn homecoming(who: Singer, greeter: Singer?, before: World) -> Text {

@@ -3,7 +3,7 @@ import ../rules/opera
 test "a deed's direction names the desire that it serves" {
   scene = copy opera.directed(:monday, "exile dolcina").latest()
   expect title(scene) == "Dolcina fetches the cocktail sword"
-  expect direction(scene).starts_with("Wanting the throne, Dolcina rummages")
+  expect direction(scene).starts_with("Wanting the throne, Dolcina searches the armory")
 }
 
 test "a return says who's run into, and what has washed off" {

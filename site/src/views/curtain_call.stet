@@ -1,0 +1,35 @@
+// How the evening ended, and what the critic made of it.
+import ../art/blocking
+import ../art/utensils { Portrait }
+import ../rules/critic
+import ../rules/finale
+import ../rules/opera { Opera }
+import ../rules/world { World }
+import ../words/phrases
+
+pub view Endings(world: World) {
+  <ul class="endings">
+    for ending in finale.endings(world) {
+      <li>
+        <Portrait who={ending.who} mood={blocking.resting_mood(ending.who, world)}/>
+        <p><b>{ending.who.title}</b>" {phrases.fate(ending)}"</p>
+      </li>
+    }
+  </ul>
+}
+
+pub view Review(opera: Opera) {
+  stars = critic.stars(opera.night, opera.latest().after)
+
+  <figure class="review">
+    <Stars count={stars}/>
+    <q>{phrases.review(stars)}</q>
+    <figcaption class="caption">"The Pepper Mill, in the Daily Grind"</figcaption>
+  </figure>
+}
+
+pub view Stars(count: Int) {
+  <span class="stars" role="img" aria-label="{count} of 3 stars">
+    "{"★".repeat(count)}{"☆".repeat(3 - count)}"
+  </span>
+}

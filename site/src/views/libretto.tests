@@ -1,0 +1,55 @@
+import test_tabs { css, open_tab }
+import ../playing { play, play_monday }
+
+with test_tabs
+
+// Each of the two weddings has left a jealous suitor.
+const monday_endings: List<Text> = [
+  "Zuppo is married to Dolcina.",
+  "Dolcina reigns over the drawer.",
+  "Mestolo still wants revenge on Meringa.",
+  "Coltello still wants revenge on Zuppo.",
+  "Forchetta is married to Meringa.",
+  "Meringa is still enchanted, and will be out when the cycle ends.",
+]
+
+test "the finale accounts for everyone once, even the singer who never came back" {
+  tab = open_tab("/")
+  play_monday(tab)
+  expect tab.texts(css(".endings li")) == monday_endings
+  expect tab.count(css(".figure")) == 5 and tab.count(css(".stand-in.meringa")) == 1
+  expect tab.texts(css(".stars")) == ["★★★"]
+  tab.click("Read the libretto")
+  expect tab.texts(css(".endings li")) == monday_endings
+  expect tab.count(css(".plate .tableau")) == 23
+  expect tab.texts(css(".act + .plate h4"))
+    == ["1. A love duet", "9. Zuppo returns, still warm", "17. The Hand takes Meringa"]
+}
+
+test "in the libretto, the tenor is neither seen nor heard while he's away" {
+  tab = open_tab("/")
+  play(tab, "exile coltello meringa exile meringa")
+  tab.click("Libretto")
+  expect tab.count(css("dt.zuppo")) == 1 and tab.count(css("[data-singer=zuppo]")) == 2
+  tab.click("Stage")
+  tab.click("Make room")
+  tab.click("Libretto")
+  expect tab.count(css("dt.zuppo")) == 2 and tab.count(css("[data-singer=zuppo]")) == 3
+}
+
+test "an unfinished libretto has each scene's words, and no ending" {
+  tab = open_tab("/")
+  play(tab, "death mestolo")
+  sung = tab.texts(css("dd"))
+  tab.click("Libretto")
+  expect tab.texts(css("h4")) == [
+    "1. A love duet",
+    "2. The Hand takes Zuppo",
+    "3. Zuppo is presumed dead",
+    "4. Mestolo serenades Forchetta",
+  ]
+  expect sung[0] == "I see myself in you, though upside down!"
+  expect tab.texts(css(".plate:last-of-type dd")) == sung
+  expect tab.texts(css(".plate:last-of-type dt")) == ["Mestolo", "Forchetta"]
+  expect tab.is_visible("The rest has yet to be sung") and tab.count(css(".endings")) == 0
+}
