@@ -23,6 +23,10 @@
 .paper { padding: 0.8rem 1.1rem; border-radius: 0.5rem; background: var(--cream); color: var(--ink) }
 .caption { margin: 0; font-size: 0.75rem; letter-spacing: 0.09em; text-transform: uppercase; color: var(--faded-ink) }
 
+.leaflet { width: min(47rem, 100vw - 1.5rem); max-width: none; padding: 1.2rem }
+.leaflet header { display: flex; align-items: center; justify-content: space-between }
+.leaflet h2 { margin: 0; font-size: 1.6rem; font-style: italic; color: var(--velvet) }
+
 /* The one button that moves the evening on. */
 .cue {
   height: auto;

@@ -1,4 +1,5 @@
 import icons { Icon }
+import widgets/dialog
 import widgets/tabs
 import widgets/tooltips
 import ./art/paints { Paints }
@@ -7,6 +8,7 @@ import ./views/choices { Choices }
 import ./views/libretto { Libretto }
 import ./views/prompt_book { PromptBook }
 import ./views/stage { Stage }
+import ./views/toolbar { Toolbar }
 
 table Screen | label: Str {
   stage      | "Stage"
@@ -17,6 +19,7 @@ view Page() {
   <div class="house dark">
     <Paints/>
     <Theater/>
+    <dialog.ConfirmDialog/>
     <tooltips.Tooltips/>
   </div>
 }
@@ -41,6 +44,7 @@ view Theater() {
     >
       view label(item) { {item.label} }
     </tabs.Tabs>
+    <Toolbar on.curtain_up={@screen = :stage}/>
   </header>
   <main>
     <tabs.Panel id="screens" class="screen">

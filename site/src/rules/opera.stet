@@ -5,7 +5,7 @@ import ./cast { Excuse, Singer }
 import ./planner
 import ./scene { Event, Scene }
 import ./scheme { Scheme }
-import ./season { Cue, Night, running_order }
+import ./season { Act, Cue, Night, running_order }
 import ./world { World }
 
 pub type Move = go_on | explain(Excuse) | follow(Singer)
@@ -35,6 +35,10 @@ pub fn Opera.latest(self) -> read Scene { @scenes[@scenes.size - 1] }
 
 // This is none once the finale has been sung.
 pub fn Opera.next_cue(self) -> Cue? { running_order.get(@scenes.size)?.cue }
+
+pub fn Opera.act(self) -> Act { running_order[@scenes.size - 1].act }
+
+pub fn Opera.has_begun(self) -> Bool { @scenes.size > 1 }
 
 pub fn Opera.is_over(self) -> Bool { @next_cue() is none }
 

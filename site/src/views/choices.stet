@@ -9,6 +9,7 @@ import ../rules/cast { Desire, Excuse, Singer }
 import ../rules/opera { Move }
 import ../rules/planner
 import ../rules/scheme { Scheme }
+import ../rules/season { Night }
 import ../words/news
 import ../words/phrases
 import ./curtain_call { Endings, Review }
@@ -36,12 +37,7 @@ pub view Choices(on.read) {
         detail="There's no more time for schemes."
         button="Sing the finale"
       />
-      none => {
-        <h2>"The curtain falls"</h2>
-        <Endings world={evening.scene.after}/>
-        <div class="paper light"><Review opera={evening.performance}/></div>
-        <button class="cue" on.click={on.read()}>"Read the libretto"</button>
-      }
+      none => <CurtainDown on.read={on.read()}/>
     }
   </section>
 }
@@ -71,6 +67,24 @@ view Interruption(title: Str, detail: Str, button: Str) {
   <button class="cue" on.click={choose(:go_on, event)}>{button}</button>
   for who in Singer.all {
     <Bystander who={who} words={phrases.standing(who, evening.scene.after)}/>
+  }
+}
+
+view CurtainDown(on.read) {
+  <h2>"The curtain falls"</h2>
+  <Endings world={evening.scene.after}/>
+  <div class="paper light"><Review opera={evening.performance}/></div>
+  <button class="cue" on.click={on.read()}>"Read the libretto"</button>
+  if Night.all.get(Int(evening.performance.night) + 1) is some(tomorrow) {
+    <button
+      class="ghost"
+      on.click={
+        evening.attend(tomorrow)
+        Window.scroll_into_view("stage")
+      }
+    >
+      "On to {tomorrow.day}"<Icon name={icons.arrow_right}/>
+    </button>
   }
 }
 

@@ -1,0 +1,48 @@
+// The controls that stand outside the story.
+import icons { Icon }
+import widgets/dialog
+import ../evening
+import ../rules/season { Night }
+import ./playbill { Playbill }
+
+// `on.curtain_up` is sent when a performance is opened or started over.
+pub view Toolbar(on.curtain_up) {
+  var shows_playbill = false
+
+  fn attend(night: Night) {
+    evening.attend(night)
+    @shows_playbill = false
+    on.curtain_up()
+  }
+
+  action start_over() {
+    skip if running
+
+    night = evening.performance.night
+    question = "Start {night.day} over?"
+    if await dialog.confirm(
+      question,
+      detail: "Its libretto will be lost.",
+      accept: "Tear it up",
+      is_destructive: true,
+    ) {
+      evening.start_over(night)
+      await on.curtain_up()
+    }
+  }
+
+  <div class="toolbar">
+    <button class="ghost" disabled={not evening.performance.has_begun()} on.click={evening.undo()}>
+      <Icon name={icons.undo_2}/><span>"Undo"</span>
+    </button>
+    <button class="ghost" disabled={not evening.performance.has_begun()} on.click={start_over()}>
+      <Icon name={icons.rotate_ccw}/><span>"Start over"</span>
+    </button>
+    <button class="ghost" on.click={@shows_playbill = true}>
+      <Icon name={icons.calendar_days}/><span>"Season"</span>
+    </button>
+  </div>
+  if @shows_playbill {
+    <Playbill on.pick={attend(value)} on.close={@shows_playbill = false}/>
+  }
+}
