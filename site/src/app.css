@@ -3,7 +3,6 @@
 h1 { margin: 0; font-size: 1.65rem; font-style: italic; color: var(--gold) }
 .masthead p { margin: 0 auto 0 0 }
 .screen { margin: 0; padding: 0 }
-.bookstall { justify-content: center; margin-bottom: 0.8rem }
 
 .auditorium {
   display: grid;
@@ -18,5 +17,5 @@ h1 { margin: 0; font-size: 1.65rem; font-style: italic; color: var(--gold) }
 }
 
 @media print {
-  .masthead, .bookstall { display: none }
+  .masthead { display: none }
 }

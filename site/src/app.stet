@@ -1,9 +1,11 @@
-import icons { Icon }
+import router
 import widgets/dialog
 import widgets/tabs
+import widgets/toasts
 import widgets/tooltips
 import ./art/paints { Paints }
 import ./evening
+import ./views/bookstall { Bookstall, SharedLibretto }
 import ./views/choices { Choices }
 import ./views/libretto { Libretto }
 import ./views/prompt_book { PromptBook }
@@ -18,7 +20,13 @@ table Screen | label: Str {
 view Page() {
   <div class="house dark">
     <Paints/>
-    <Theater/>
+    if router.query("libretto") is some(code) {
+      <header class="masthead"><h1>"The Cutlery Drawer Opera"</h1></header>
+      <main><SharedLibretto code={code}/></main>
+    } else {
+      <Theater/>
+    }
+    <toasts.ToastList/>
     <dialog.ConfirmDialog/>
     <tooltips.Tooltips/>
   </div>
@@ -53,11 +61,7 @@ view Theater() {
           <Stage/><Choices on.read={open_libretto()}/><PromptBook/>
         </div>
         :libretto => {
-          <div class="row bookstall">
-            <button class="ghost" on.click={Window.print()}>
-              <Icon name={icons.printer}/>"Print"
-            </button>
-          </div>
+          <Bookstall opera={evening.performance}/>
           <Libretto opera={evening.performance}/>
         }
       }

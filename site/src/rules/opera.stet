@@ -12,6 +12,10 @@ pub type Move = go_on | explain(Excuse) | follow(Singer)
 
 pub Move is Json
 
+pub const all_moves: List<Move> = [Move.go_on]
+  + Excuse.all.map(excuse => Move.explain(excuse))
+  + Singer.all.map(who => Move.follow(who))
+
 pub type Opera { pub readonly night: Night, pub readonly scenes: List<Scene> }
   claim 1 <= @scenes.size <= running_order.size
   // Each scene begins where the one before it ended.

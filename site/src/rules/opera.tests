@@ -1,9 +1,7 @@
 import random
 
 pub fn allowed_moves(opera: Opera) -> List<Move> {
-  moves =
-    [Move.go_on] + Excuse.all.map(it => Move.explain(it)) + Singer.all.map(it => Move.follow(it))
-  moves.filter(move => opera.event_for(move) is not none)
+  all_moves.filter(move => opera.event_for(move) is not none)
 }
 
 // A whole evening, chosen by a player who more often than not stays with the same schemer.
