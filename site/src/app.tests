@@ -77,3 +77,12 @@ test "a double click plays one scene" {
   tab.double_click(css("[data-schemer=forchetta]"))
   expect scene_title(tab) == "Forchetta fetches the vinegar"
 }
+
+test "the sound is off until it's asked for, and the scene is then sung again" {
+  tab = open_tab("/")
+  wait(20s)
+  expect tab.attribute("Sound", "aria-pressed") == "false" and tab.count(css(".singing")) == 0
+  tab.click("Sound")
+  expect tab.attribute("Sound", "aria-pressed") == "true"
+  expect tab.attribute(css(".singing"), "data-singer") == "dolcina"
+}

@@ -6,6 +6,12 @@ import ../words/directions
 import ./script { Script }
 
 pub view Stage() {
+  task sing {
+    restart on evening.verses, singing.is_aloud
+
+    await singing.perform(evening.verses)
+  }
+
   <section id="stage" class="stage" aria-label="The stage">
     <Tableau scene={evening.scene} act={evening.act} singing={singing.voices}/>
     <div class="surtitles paper light" aria-live="polite">

@@ -3,6 +3,7 @@ import icons { Icon }
 import widgets/dialog
 import ../evening
 import ../rules/season { Night }
+import ../singing
 import ./playbill { Playbill }
 
 // `on.curtain_up` is sent when a performance is opened or started over.
@@ -40,6 +41,10 @@ pub view Toolbar(on.curtain_up) {
     </button>
     <button class="ghost" on.click={@shows_playbill = true}>
       <Icon name={icons.calendar_days}/><span>"Season"</span>
+    </button>
+    <button class="ghost" aria-pressed={singing.is_aloud} on.click={singing.toggle_sound()}>
+      <Icon name={if singing.is_aloud { icons.volume_2 } else { icons.volume_x }}/>
+      <span>"Sound"</span>
     </button>
   </div>
   if @shows_playbill {
