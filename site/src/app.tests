@@ -86,3 +86,18 @@ test "the sound is off until it's asked for, and the scene is then sung again" {
   expect tab.attribute("Sound", "aria-pressed") == "true"
   expect tab.attribute(css(".singing"), "data-singer") == "dolcina"
 }
+
+test "the program notes give each deed's requirements" {
+  tab = open_tab("/")
+  tab.click("Help")
+  expect tab.texts(css("[data-deed=poison] i"))
+    == ["If you have the vinegar, and they don't hate you, and you don't love them:"]
+  tab.press("escape")
+  expect tab.count(css("[data-deed]")) == 0
+}
+
+test "a card lists the desires that a character isn't pursuing" {
+  tab = open_tab("/")
+  play(tab, "exile")
+  expect tab.texts(css(".aside")) == ["Also wants to marry Zuppo.", "Also wants to marry Dolcina."]
+}

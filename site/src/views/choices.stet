@@ -56,7 +56,7 @@ view Welcome() {
   </p>
   <button class="cue" on.click={choose(:go_on, event)}>"Cue the tenor's high note"</button>
   for who in Singer.all {
-    wants = evening.scene.after.unmet_desires(who).map(phrases.desire).join(", and ")
+    wants = phrases.desires(evening.scene.after.unmet_desires(who))
     <Bystander who={who} words="the {who.utensil} wants {wants}."/>
   }
 }
@@ -137,6 +137,8 @@ view Schemes() {
 }
 
 view SchemeCard(scheme: Scheme) {
+  waiting = evening.scene.after.unmet_desires(scheme.who).filter(desire => desire != scheme.desire)
+
   <button
     class="choice plain paper light {scheme.who.name}"
     data-schemer={scheme.who.name}
@@ -153,6 +155,9 @@ view SchemeCard(scheme: Scheme) {
         <span class="step next">{phrases.step(scheme.deed)}</span>
         for i, deed in scheme.later key i { <span class="step">{phrases.step(deed)}</span> }
       </span>
+      if not waiting.is_empty() {
+        <em class="aside">"Also wants {phrases.desires(waiting)}."</em>
+      }
     </span>
     if evening.performance.is_new_plan(scheme) { <span class="afresh">"New plan"</span> }
   </button>

@@ -5,10 +5,12 @@ import ../evening
 import ../rules/season { Night }
 import ../singing
 import ./playbill { Playbill }
+import ./program_notes { ProgramNotes }
 
 // `on.curtain_up` is sent when a performance is opened or started over.
 pub view Toolbar(on.curtain_up) {
   var shows_playbill = false
+  var shows_notes = false
 
   fn attend(night: Night) {
     evening.attend(night)
@@ -46,7 +48,11 @@ pub view Toolbar(on.curtain_up) {
       <Icon name={if singing.is_aloud { icons.volume_2 } else { icons.volume_x }}/>
       <span>"Sound"</span>
     </button>
+    <button class="ghost" on.click={@shows_notes = true}>
+      <Icon name={icons.info}/><span>"Help"</span>
+    </button>
   </div>
+  if @shows_notes { <ProgramNotes on.close={@shows_notes = false}/> }
   if @shows_playbill {
     <Playbill on.pick={attend(value)} on.close={@shows_playbill = false}/>
   }

@@ -14,6 +14,8 @@ pub table desire(wanted: Desire) -> Text {
   :throne         => "the throne"
 }
 
+pub fn desires(wanted: [Desire]) -> Text { wanted.map(desire).join(", and ") }
+
 pub table step(deed: Deed) -> Text {
   :fetch(prop)        => "Fetch {prop.title}"
   :steal(prop, other) => "Steal {prop.title} from {other.title}"
@@ -56,11 +58,7 @@ pub table foreboding(excuse: Excuse, who: Singer) -> Text {
 pub fn standing(who: Singer, world: World) -> Text {
   if world.role(who).excuse is some(excuse) { return "is {excused(excuse)} (in the dishwasher)." }
   unmet = world.unmet_desires(who)
-  if unmet.is_empty() {
-    "wants nothing more, for now."
-  } else {
-    "wants {unmet.map(desire).join(", and ")}."
-  }
+  if unmet.is_empty() { "wants nothing more, for now." } else { "wants {desires(unmet)}." }
 }
 
 // Why a character has no scheme to offer.
