@@ -101,3 +101,20 @@ test "a card lists the desires that a character isn't pursuing" {
   play(tab, "exile")
   expect tab.texts(css(".aside")) == ["Also wants to marry Zuppo.", "Also wants to marry Dolcina."]
 }
+
+test "a marriage that's made for revenge says so" {
+  tab = open_tab("/")
+  play(tab, "death forchetta dolcina enchantment dolcina zuppo")
+  expect tab.texts(css("[data-schemer=zuppo] .step")) == ["Marry Dolcina, to spite Coltello"]
+}
+
+test "the page fits a phone, and each choice brings the stage back into view" {
+  set_time_limit(120s)
+  tab = open_tab("/")
+  tab.resize(360, 740)
+  play(tab, "exile meringa")
+  expect tab.bounding_box(css(".tableau")).y >= 0.0
+  expect not tab.overflows_horizontally(css("html"))
+  tab.click("Libretto")
+  expect not tab.overflows_horizontally(css("html"))
+}

@@ -24,6 +24,18 @@ em { font-size: 0.95rem; color: var(--faded-ink) }
 .step:not(.next)::before { content: "→ " }
 .step.next { padding: 0.1rem 0.55rem; border-radius: 1rem; background: var(--costume); color: #fff }
 
+.passion {
+  position: absolute;
+  top: calc(50% + 0.9rem);
+  left: 3.2rem;
+  display: flex;
+  padding: 0.2rem;
+  border-radius: 50%;
+  background: var(--costume);
+  color: #fff;
+  font-size: 0.85rem;
+}
+
 .afresh {
   position: absolute;
   top: -0.4rem;

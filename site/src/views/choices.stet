@@ -145,15 +145,17 @@ view SchemeCard(scheme: Scheme) {
     on.click={choose(:follow(scheme.who), event)}
   >
     <Portrait who={scheme.who} mood={blocking.mood_for(scheme.desire)}/>
+    <span class="passion"><DesireIcon desire={scheme.desire}/></span>
     <span class="wording">
       <span class="motive">
         <strong>{scheme.who.title}</strong>
-        " wants {phrases.desire(scheme.desire)} "
-        <DesireIcon desire={scheme.desire}/>
+        " wants {phrases.desire(scheme.desire)}"
       </span>
       <span class="steps">
-        <span class="step next">{phrases.step(scheme.deed)}</span>
-        for i, deed in scheme.later key i { <span class="step">{phrases.step(deed)}</span> }
+        <span class="step next">{phrases.step(scheme.deed, scheme.desire)}</span>
+        for i, deed in scheme.later key i {
+          <span class="step">{phrases.step(deed, scheme.desire)}</span>
+        }
       </span>
       if not waiting.is_empty() {
         <em class="aside">"Also wants {phrases.desires(waiting)}."</em>

@@ -1,7 +1,10 @@
 .toolbar { display: flex }
 button { padding-inline: 0.55rem }
 
-/* Only the icons fit here. The words stay for screen readers. */
 @media (max-width: 76rem) {
-  span { position: absolute; width: 1px; height: 1px; overflow: hidden; clip-path: inset(50%) }
+  button { flex-direction: column; gap: 0.1rem; height: auto; padding-block: 0.3rem; font-size: 0.85rem }
+}
+
+@media (max-width: 56rem) {
+  .toolbar { flex: 1 1 100%; justify-content: space-between }
 }

@@ -36,20 +36,20 @@ pub view Toolbar(on.curtain_up) {
 
   <div class="toolbar">
     <button class="ghost" disabled={not evening.performance.has_begun()} on.click={evening.undo()}>
-      <Icon name={icons.undo_2}/><span>"Undo"</span>
+      <Icon name={icons.undo_2}/>"Undo"
     </button>
     <button class="ghost" disabled={not evening.performance.has_begun()} on.click={start_over()}>
-      <Icon name={icons.rotate_ccw}/><span>"Start over"</span>
+      <Icon name={icons.rotate_ccw}/>"Start over"
     </button>
     <button class="ghost" on.click={@shows_playbill = true}>
-      <Icon name={icons.calendar_days}/><span>"Season"</span>
+      <Icon name={icons.calendar_days}/>"Season"
     </button>
     <button class="ghost" aria-pressed={singing.is_aloud} on.click={singing.toggle_sound()}>
       <Icon name={if singing.is_aloud { icons.volume_2 } else { icons.volume_x }}/>
-      <span>"Sound"</span>
+      "Sound"
     </button>
     <button class="ghost" on.click={@shows_notes = true}>
-      <Icon name={icons.info}/><span>"Help"</span>
+      <Icon name={icons.info}/>"Help"
     </button>
   </div>
   if @shows_notes { <ProgramNotes on.close={@shows_notes = false}/> }

@@ -132,7 +132,7 @@ table last_words(who: Singer) -> Str {
 // What a witness sings as the hand comes down.
 pub table gasp(witness: Singer) -> Str {
   :zuppo     => "The Hand! I know that grip, that dreadful thumb! / Keep singing, everyone. Or, failing, hum."
-  :dolcina   => "Come back! We had not finished the duet! / I haven't even had my high note yet!"
+  :dolcina   => "Come back! We had not finished the duet! / We haven't even reached the high note yet!"
   :mestolo   => "Five fingers from the heavens! Woe and dread! / And all our finest lines are left unsaid."
   :coltello  => "How shocking. How appalling. What a blow. / Is anybody using that slot, though?"
   :forchetta => "Again! And in the middle of a bar! / Does no one up there know just who we are?"

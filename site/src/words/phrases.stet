@@ -16,7 +16,14 @@ pub table desire(wanted: Desire) -> Text {
 
 pub fn desires(wanted: [Desire]) -> Text { wanted.map(desire).join(", and ") }
 
-pub table step(deed: Deed) -> Text {
+// A marriage that isn't for love needs a word of explanation.
+pub table step(deed: Deed, wanted: Desire) -> Text {
+  :wed(other) | :revenge(enemy) => "Marry {other.title}, to spite {enemy.title}"
+  :wed(other) | :throne         => "Marry {other.title}, for the crown"
+  _           | _               => command(deed)
+}
+
+table command(deed: Deed) -> Text {
   :fetch(prop)        => "Fetch {prop.title}"
   :steal(prop, other) => "Steal {prop.title} from {other.title}"
   :serenade(other)    => "Serenade {other.title}"
