@@ -27,6 +27,8 @@
 .leaflet header { display: flex; align-items: center; justify-content: space-between }
 .leaflet h2 { margin: 0; font-size: 1.6rem; font-style: italic; color: var(--velvet) }
 
+.ghost:hover:enabled, .ghost[aria-pressed="true"] { background: #c9974033 }
+
 /* The one button that moves the evening on. */
 .cue {
   height: auto;

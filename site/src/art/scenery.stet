@@ -143,9 +143,10 @@ pub view Proscenium() {
     <path d="M{x} 460v-24" stroke="#56a8d8" stroke-width="7" stroke-dasharray="4 5"/>
     <path d="M{x} 417q9 14 0 18q-9-4 0-18Z" fill="#ffd35c"/>
   }
-  <rect x="6" y="6" width="948" height="488" rx="6" fill="none" stroke="#b67c47" stroke-width="14"/>
-  <rect y="458" width="960" height="42" fill="#b67c47"/>
-  <path d="M0 459H960" stroke="#dba771" stroke-width="4"/>
+
+  // The wood runs far past both sides, to fill a box that's wider than the picture.
+  <path d="M-960-2H1920V502H-960ZM13 13V458H947V13Z" fill="#b67c47"/>
+  <path d="M-960 459H1920" stroke="#dba771" stroke-width="4"/>
   <path
     d="M30 474q120-6 260 0t110 0M90 488q130 5 280-1M560 476q150 6 370-3M620 490q120-6 270 0"
     fill="none"

@@ -32,7 +32,7 @@ pub view Utensil(who: Singer, mood: Mood, gaze: Int = 0, is_singing: Bool = fals
 pub view Portrait(who: Singer, mood: Mood) {
   <svg
     class="portrait ink {who.name}"
-    viewBox="-60 {-build(who).face - 62} 120 136"
+    viewBox="-60 {-build(who).top - 16} 120 136"
     aria-hidden="true"
   >
     <Utensil who={who} mood={mood}/>

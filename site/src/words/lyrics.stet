@@ -153,7 +153,7 @@ pub table proclamations(excuse: Excuse) -> List<Text> {
   ]
   :death       => [
     "Dead! Dead and drowned, and never to be found! / Please disregard that distant clinking sound.",
-    "Deceased! Quite suddenly, and upward too! / It's what the poor thing always meant to do.",
+    "Deceased! Quite suddenly, and upward too! / A thing that opera singers often do.",
   ]
 }
 

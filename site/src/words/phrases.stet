@@ -56,9 +56,9 @@ pub table excused(excuse: Excuse) -> Str {
 
 // What an excuse has in store for the singer's return.
 pub table foreboding(excuse: Excuse, who: Singer) -> Text {
-  :exile       | _ => "If {who.they} returns, {who.they}'ll want the throne."
-  :enchantment | _ => "If {who.they} returns, {who.they}'ll love the first one {who.they} meets: most likely whoever had the last scene."
-  :death       | _ => "If {who.they} returns, {who.they}'ll want revenge on a rival."
+  :exile       | _ => "If {who.title} returns, {who.they}'ll want the throne."
+  :enchantment | _ => "If {who.title} returns, {who.they}'ll love the first one {who.they} meets: most likely whoever had the last scene."
+  :death       | _ => "If {who.title} returns, {who.they}'ll want revenge on a rival."
 }
 
 // What a character is still after. This follows the character's name.
