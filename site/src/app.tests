@@ -1,5 +1,7 @@
 import test_tabs { css, open_tab, wait }
-import ./playing { play, scene_title }
+import ./playing { drawn_with, play, scene_title }
+import ./rules/critic
+import ./rules/season { Night }
 
 with test_tabs
 
@@ -117,4 +119,65 @@ test "the page fits a phone, and each choice brings the stage back into view" {
   expect not tab.overflows_horizontally(css("html"))
   tab.click("Libretto")
   expect not tab.overflows_horizontally(css("html"))
+}
+
+test "when nobody has a scheme, the peas keep the plot moving" {
+  tab = open_tab("/")
+  play(tab, "death coltello mestolo enchantment dolcina zuppo zuppo exile")
+  expect tab.is_visible("Nobody has a scheme")
+  tab.click("Send on the peas")
+  expect scene_title(tab) == "Intermezzo" and tab.texts(css("dt")) == ["Chorus of peas"]
+  tab.click("Make room")
+  expect scene_title(tab) == "Mestolo returns, still warm"
+}
+
+test "each return is what the excuse's card foretold" {
+  (excuse, foretold, news) = each(
+    ("exile", "he'll want the throne", "Zuppo sets his heart on the throne."),
+    ("enchantment", "whoever had the last scene", "Zuppo falls for Forchetta."),
+    ("death", "revenge on a rival", "Zuppo swears revenge on Coltello."),
+  )
+  tab = open_tab("/")
+  tab.click(css(".cue"))
+  expect tab.has_text(css("[data-excuse={excuse}]"), foretold)
+  play(tab, "{excuse} meringa coltello exile forchetta")
+  tab.click("Make room")
+  expect tab.texts(css(".news")) == [news] and tab.count(css(".backdrop.second")) == 1
+}
+
+test "the picture shows who is married, who is crowned and who is in jail" {
+  tab = open_tab("/")
+  tab.click("Season")
+  tab.click(css("[data-night=friday]"))
+  play(tab, critic.winning_choices(:friday))
+  expect drawn_with(".ring", tab) == [:mestolo, :meringa]
+  expect drawn_with(".crown", tab) == [:mestolo]
+  expect drawn_with(".toast-rack", tab) == [:zuppo]
+}
+
+test "the crown changes heads in the scene of the coup" {
+  tab = open_tab("/")
+  tab.click("Season")
+  tab.click(css("[data-night=friday]"))
+  play(tab, "exile dolcina dolcina exile dolcina")
+  expect scene_title(tab) == "Dolcina overthrows Mestolo"
+  expect drawn_with(".crown", tab) == [:dolcina] and drawn_with(".sword", tab) == [:dolcina]
+}
+
+test "every night can be played to a finale that names each singer once" {
+  set_time_limit(120s)
+  tab = open_tab("/")
+  for night in Night.all {
+    tab.click("Season")
+    tab.click(css("[data-night={night.name}]"))
+    play(tab, critic.winning_choices(night))
+    tab.click("Sing the finale")
+    expect tab.texts(css(".endings b")).join(" ")
+      == "Zuppo Dolcina Mestolo Coltello Forchetta Meringa"
+  }
+}
+
+test "random clicking breaks nothing" {
+  set_time_limit(120s)
+  open_tab("/").run_random_steps(60)
 }

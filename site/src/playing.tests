@@ -1,5 +1,6 @@
 // Helpers for the page tests.
 import test_tabs { BrowserTab, css }
+import ./rules/cast { Singer }
 import ./rules/critic
 
 // Makes choices such as "exile dolcina", and presses whatever cue comes before each.
@@ -16,4 +17,9 @@ pub fn scene_title(tab: BrowserTab) -> Text { tab.texts(css(".surtitles h2")).jo
 pub fn play_monday(tab: BrowserTab) {
   play(tab, critic.winning_choices(:monday))
   tab.click("Sing the finale")
+}
+
+// The singers whose figures on stage have this part.
+pub fn drawn_with(part: Str, tab: BrowserTab) -> List<Singer> {
+  Singer.all.filter(who => tab.count(css("[data-singer={who.name}] {part}")) > 0)
 }

@@ -53,3 +53,13 @@ test "an unfinished libretto has each scene's words, and no ending" {
   expect tab.texts(css(".plate:last-of-type dt")) == ["Mestolo", "Forchetta"]
   expect tab.is_visible("The rest has yet to be sung") and tab.count(css(".endings")) == 0
 }
+
+test "the review loses a star when the last wedding is called off" {
+  tab = open_tab("/")
+  play_monday(tab)
+  tab.click("Undo")
+  tab.click("Undo")
+  play(tab, "coltello")
+  tab.click("Sing the finale")
+  expect tab.texts(css(".stars")) == ["★★☆"] and tab.has_text(css(".review"), "a pinch short")
+}
