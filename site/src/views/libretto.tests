@@ -19,7 +19,9 @@ test "the finale accounts for everyone once, even the singer who never came back
   expect tab.texts(css(".endings li")) == monday_endings
   expect tab.count(css(".figure")) == 5 and tab.count(css(".stand-in.meringa")) == 1
   expect tab.texts(css(".stars")) == ["★★★"]
+  expect tab.is_visible("we're very sorry, nobody is dead.")
   tab.click("Read the libretto")
+  expect tab.is_visible("Coltello is alive again. Coltello falls for Dolcina.")
   expect tab.texts(css(".endings li")) == monday_endings
   expect tab.count(css(".plate .tableau")) == 23
   expect tab.texts(css(".act + .plate h4"))
@@ -31,6 +33,7 @@ test "in the libretto, the tenor is neither seen nor heard while he's away" {
   play(tab, "exile coltello meringa exile meringa")
   tab.click("Libretto")
   expect tab.count(css("dt.zuppo")) == 1 and tab.count(css("[data-singer=zuppo]")) == 2
+  expect tab.count(css("[data-singer=zuppo] .open-mouth")) == 1
   tab.click("Stage")
   tab.click("Make room")
   tab.click("Libretto")
