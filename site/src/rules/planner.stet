@@ -88,9 +88,9 @@ fn remedies(need: Need, who: Singer, world: World) -> List<Deed> {
     :holds(other, prop) if other == who => ways_to_get(prop, world)
     :heart_free(other) => aimed_at(world.beloved(other), murders)
     :loves(other, _) => [:serenade(other), :bewitch(other)]
-    :hates(other, _) if other != who => [:insult(other)]
+    :hates(other, _) | :no_love(other, _) if other != who => [:insult(other)]
     :no_grudge(other, _) => [:kneel(other), :bewitch(other)]
-    :unmarried(other) => aimed_at(world.spouse(other), murders) + [Deed.bewitch(other)]
+    :unmarried(other) => aimed_at(world.spouse(other), spouse => ways_to_part(other, spouse))
     :chorus(_) => [:rally]
     :empty_throne => aimed_at(world.monarch, murders)
     :judge_for(_) => aimed_at(world.monarch, ruler => [:usurp(ruler)]) + [Deed.crown]
@@ -102,6 +102,11 @@ fn remedies(need: Need, who: Singer, world: World) -> List<Deed> {
 fn ways_to_get(prop: Prop, world: World) -> List<Deed> {
   owner = world.holder(prop) else return [:fetch(prop)]
   [:steal(prop, owner), :denounce(owner), :poison(owner), :duel(owner)]
+}
+
+// The honey ends a marriage whichever of the two it's used on.
+fn ways_to_part(one: Singer, spouse: Singer) -> List<Deed> {
+  murders(spouse) + [Deed.bewitch(one), Deed.bewitch(spouse)]
 }
 
 fn murders(victim: Singer) -> List<Deed> { [:poison(victim), :duel(victim)] }

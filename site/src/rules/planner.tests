@@ -24,6 +24,24 @@ test "a prop that can't be stolen is had by jailing its owner" {
   expect plan_of(:meringa, world)[..3] == [:fetch(:letter), :denounce(:zuppo), :fetch(:honey)]
 }
 
+test "a married lover is freed by bewitching the spouse" {
+  var world = Deed.wed(:zuppo).outcome(:forchetta, World.opening())
+  world.holders.fill(some(Singer.forchetta))
+  world = Deed.fetch(:honey).outcome(:dolcina, world)
+
+  // Being jilted turns him against her, so she has to win him back.
+  expect (shortest_plan(:dolcina, :love(:zuppo), world) else [])
+    == [:bewitch(:forchetta), :kneel(:zuppo), :serenade(:zuppo), :wed(:zuppo)]
+}
+
+test "an admirer is insulted, so that the honey can work" {
+  var world = Deed.wed(:dolcina).outcome(:zuppo, World.opening())
+  world.kindle(:dolcina, :love(:forchetta))
+  world.holders.fill(some(Singer.mestolo))
+  world = Deed.fetch(:honey).outcome(:forchetta, world)
+  expect plan_of(:forchetta, world) == [:insult(:dolcina), :bewitch(:dolcina), :wed(:dolcina)]
+}
+
 test "a character falls back on an older desire while the newest is out of reach" {
   var world = World.opening()
   world.borrowed[Int(Singer.mestolo)] = true
