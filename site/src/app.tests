@@ -28,6 +28,18 @@ test "the hand takes the tenor, and each excuse does what its card says" {
   expect tab.count(css("[data-singer=zuppo], [data-schemer=zuppo]")) == 0
 }
 
+test "the Exile card has a king vow to keep his throne, and so does the scene" {
+  tab = open_tab("/")
+  tab.click("Season")
+  tab.click(css("[data-night=friday]"))
+  play(tab, "death meringa meringa")
+  tab.click("Sing on regardless")
+  expect tab.texts(css("[data-excuse=exile] .effects")) == ["Mestolo vows to keep the throne."]
+  play(tab, "exile")
+  expect tab.texts(css(".news")) == ["Mestolo vows to keep the throne."]
+  expect tab.has_text(css(".verses"), "I'll keep this throne")
+}
+
 test "everyone who's left has a scheme, and only a changed one is marked as new" {
   tab = open_tab("/")
   play(tab, "exile")

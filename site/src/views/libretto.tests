@@ -66,3 +66,22 @@ test "the review loses a star when the last wedding is called off" {
   tab.click("Sing the finale")
   expect tab.texts(css(".stars")) == ["★★☆"] and tab.has_text(css(".review"), "a pinch short")
 }
+
+test "on hearing of an exile, a monarch, an heir and a consort each vow to keep the throne" {
+  (code, dearest, news) = each(
+    ("friday-oirrox", "Mestolo", "Mestolo vows to keep the throne."),
+    ("monday-oemmox", "Forchetta", "Forchetta wears the crown. Forchetta vows to keep the throne."),
+    ("monday-oemmoedozzox", "Forchetta", "Forchetta vows to keep the throne."),
+  )
+  tab = open_tab("/?libretto={code}")
+  expect tab.texts(css(".plate:last-of-type .news")) == [news]
+  expect tab.texts(css(".plate:last-of-type dt")) == ["Chorus of peas", dearest]
+  expect tab.has_text(css(".plate:last-of-type .verses"), "I'll keep this throne")
+}
+
+test "a dearest who lacks the throne vows to take it" {
+  tab = open_tab("/?libretto=monday-ox")
+  expect tab.texts(css(".plate:last-of-type dt")) == ["Chorus of peas", "Dolcina"]
+  expect tab.is_visible("I'll take the throne, by all my nickel chrome!")
+  expect tab.texts(css(".news")) == ["Dolcina sets her heart on the throne."]
+}
