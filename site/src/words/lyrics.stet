@@ -173,6 +173,14 @@ pub table laments(excuse: Excuse) -> List<Text> {
   ]
 }
 
+// These take the place of an exile's laments when the dearest has the throne already, whether as
+// monarch or as consort.
+pub const vows_to_keep: List<Text> = [
+  "Get up, it seems, and someone clears your place! / I'll keep this throne, and sit tight, just in case.",
+  "Let others roam! The throne I have, I'll hold. / I'm stuck to it like oatmeal, three days old.",
+  "So that's what comes of travel! Here I stay, / baked on the throne, and never scrubbed away.",
+]
+
 // What a singer sings on coming back from the dishwasher.
 pub table entrances(excuse: Excuse) -> List<Text> {
   :exile       => [

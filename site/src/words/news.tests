@@ -1,5 +1,6 @@
 import ../rules/deeds { Deed }
 import ../rules/opera
+import ../rules/season { Night }
 
 test "the news tells all that each scene changes" {
   evening = opera.directed(:monday, "death mestolo mestolo death dolcina")
@@ -19,4 +20,31 @@ test "a grudge that's dropped is reported as forgiven" {
   before = World.opening()
   expect between(before, Deed.kneel(:forchetta).outcome(:coltello, before))
     == ["Forchetta forgives Coltello."]
+}
+
+test "a new passion for the throne is a vow to keep it, in one who hears of an exile and has it" (
+  night: Night,
+  seed: Int,
+) {
+  set_time_limit(120s)
+  for scene in opera.random_opera(night, seed).scenes {
+    var expected = List<Text>()
+    for who in Singer.all {
+      if not scene.event.returns(who) and scene.event is not :explanation(_, :exile) { continue }
+      if scene.before.role(who).desires.first() == :throne { continue }
+      if scene.after.role(who).desires.first() != :throne { continue }
+      has_throne =
+        scene.after.monarch is some(ruler) and (ruler == who or scene.after.spouse(ruler) == who)
+      expected.push(
+        if has_throne and not scene.event.returns(who) {
+          "{who.title} vows to keep the throne."
+        } else {
+          "{who.title} sets {who.their} heart on the throne."
+        }
+      )
+    }
+
+    expect between(scene.before, scene.after).filter(line => line.ends_with(" the throne."))
+      == expected
+  }
 }

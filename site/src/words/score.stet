@@ -22,6 +22,10 @@ pub fn verses(opera: Opera) -> List<List<Verse>> {
     every verse in result[i] { can_sing(verse.voice, opera.scenes[i].after) }
   }
 
+  claim every i in 0..result.size {
+    every verse in result[i] { is_fitting_vow(verse.voice, verse.couplet, opera.scenes[i]) }
+  }
+
   var sung = List<List<Verse>>()
   for scene in opera.scenes {
     sung.push(parts(scene)
@@ -33,6 +37,19 @@ pub fn verses(opera: Opera) -> List<List<Verse>> {
 
 spec fn can_sing(voice: Voice, world: World) -> Bool {
   not (voice is :solo(who) and world.is_borrowed(who))
+}
+
+// On hearing of an exile, whoever ends the scene with the throne sings of keeping it, and never of
+// winning it. Anyone else sings of winning it.
+spec fn is_fitting_vow(voice: Voice, couplet: Text, scene: Scene) -> Bool {
+  if scene.event is :explanation(_, :exile) and voice is :solo(who) {
+    has_throne =
+      scene.after.monarch is some(ruler) and (ruler == who or scene.after.spouse(who) == ruler)
+    lyrics.vows_to_keep.has(couplet) == has_throne
+      and lyrics.laments(:exile).has(couplet) != has_throne
+  } else {
+    true
+  }
 }
 
 // From the scene in which a utensil is borrowed, it sings nothing until a scene returns it.
@@ -53,6 +70,9 @@ fn freshest(couplets: [Text], sung: [List<Verse>]) -> Text {
 
 fn parts(scene: Scene) -> List<Part> {
   claim every part in result { can_sing(part.voice, scene.after) }
+  claim every part in result {
+    every couplet in part.couplets { is_fitting_vow(part.voice, couplet, scene) }
+  }
 
   world = scene.after
   match scene.event {
