@@ -1,3 +1,4 @@
+import ../rules/absences
 import ../rules/deeds { Deed }
 import ../rules/opera
 import ../rules/season { Night }
@@ -20,6 +21,13 @@ test "a grudge that's dropped is reported as forgiven" {
   before = World.opening()
   expect between(before, Deed.kneel(:forchetta).outcome(:coltello, before))
     == ["Forchetta forgives Coltello."]
+}
+
+test "a returning exile sets his heart on the throne, even if his wife wears the crown" {
+  before = copy opera.directed(:monday, "enchantment mestolo mestolo exile").latest().after
+  expect before.monarch == :forchetta and before.spouse(:mestolo) == :forchetta
+  expect between(before, absences.bring_back(:mestolo, :forchetta, before))
+    == ["Mestolo sets his heart on the throne."]
 }
 
 test "a new passion for the throne is a vow to keep it, in one who hears of an exile and has it" (

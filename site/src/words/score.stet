@@ -82,8 +82,7 @@ fn parts(scene: Scene) -> List<Part> {
       some(witness) => solo(witness, [lyrics.gasp(witness), lyrics.any_gasp], world)
       none => chorus([lyrics.any_gasp])
     }
-    :explanation(who, excuse) => chorus(lyrics.proclamations(excuse))
-      + solo(absences.reaction(who, excuse, scene.before)?.who, lyrics.laments(excuse), world)
+    :explanation(who, excuse) => chorus(lyrics.proclamations(excuse)) + lament(who, excuse, scene)
     :deed(scheme) => deed_parts(scheme, world)
     :intermezzo => chorus([lyrics.intermezzo])
     :homecoming(who, greeter) => {
@@ -92,6 +91,16 @@ fn parts(scene: Scene) -> List<Part> {
     }
     :finale => chorus([lyrics.moral(Singer.all.count(who => world.is_here(who, :ghost)))])
   }
+}
+
+fn lament(absentee: Singer, excuse: Excuse, scene: Scene) -> List<Part> {
+  dearest = absences.reaction(absentee, excuse, scene.before)?.who else return []
+  keeps_throne = excuse == :exile and scene.after.has_won(dearest, :throne)
+  solo(
+    dearest,
+    if keeps_throne { lyrics.vows_to_keep } else { lyrics.laments(excuse) },
+    scene.after,
+  )
 }
 
 fn deed_parts(scheme: Scheme, world: World) -> List<Part> {
