@@ -2,12 +2,27 @@
 import test_tabs { BrowserTab, css }
 import ./rules/cast { Singer }
 import ./rules/critic
+import ./rules/ticket
 
 // Makes choices such as "exile dolcina", and presses whatever cue comes before each.
 pub fn play(tab: BrowserTab, choices: Str) {
   for word in choices.split(' ') {
     while tab.count(css(".choice")) == 0 { tab.click(css(".cue")) }
     tab.click(css("[data-excuse={word}], [data-schemer={word}]"))
+  }
+}
+
+// Plays on stage the evening that a shared link's code describes.
+pub fn play_code(tab: BrowserTab, code: Str) {
+  evening = ticket.decode(code) else panic("the code can't be played")
+  tab.click("Season")
+  tab.click(css("[data-night={evening.night.name}]"))
+  for move in evening.moves() {
+    match move {
+      :go_on => tab.click(css(".cue"))
+      :explain(excuse) => play(tab, excuse.name)
+      :follow(who) => play(tab, who.name)
+    }
   }
 }
 
