@@ -1,5 +1,7 @@
 // What has become of everyone when the curtain falls.
 import ./cast { Desire, Excuse, Singer }
+import ./opera { Opera }
+import ./scene { Scene }
 import ./world { World }
 
 pub type Fate =
@@ -14,15 +16,16 @@ pub type Fate =
 
 pub data Ending { key who: Singer, fate: Fate }
 
-pub fn endings(world: World) -> List<Ending> {
+pub fn endings(opera: Opera) -> List<Ending> {
   // The finale accounts for every named character exactly once, and says only what's true.
   claim every who: Singer { result.count(ending => ending.who == who) == 1 }
-  claim every ending in result { is_true(ending.fate, ending.who, world) }
+  claim every ending in result { is_true(ending.fate, ending.who, opera) }
 
-  Singer.all.map(who => Ending { who, fate: fate_of(who, world) })
+  Singer.all.map(who => Ending { who, fate: fate_of(who, opera.latest().after) })
 }
 
-spec fn is_true(fate: Fate, who: Singer, world: World) -> Bool {
+spec fn is_true(fate: Fate, who: Singer, opera: Opera) -> Bool {
+  world = opera.latest().after
   is_free = world.is_here(who, :free)
   match fate {
     :missing(excuse) => world.is_borrowed(who) and world.role(who).excuse == excuse
@@ -30,11 +33,28 @@ spec fn is_true(fate: Fate, who: Singer, world: World) -> Bool {
     :jailed => world.is_here(who, :jailed)
     :crowned => is_free and world.monarch == who
     :married(spouse) => is_free and world.spouse(who) == spouse
-    :avenged(enemy) =>
-      is_free and world.wants(who, :revenge(enemy)) and world.has_won(who, :revenge(enemy))
+    :avenged(enemy) => is_free
+      and world.wants(who, :revenge(enemy))
+      and world.has_won(who, :revenge(enemy))
+      and was_last_to_fell(who, enemy, opera.scenes)
     :thwarted(desire) => is_free and world.wants(who, desire) and not world.has_won(who, desire)
     :untroubled => is_free and world.role(who).desires.all(desire => world.has_won(who, desire))
   }
+}
+
+// The doer's own deed killed or jailed the victim, and no scene has done so since.
+spec fn was_last_to_fell(doer: Singer, victim: Singer, scenes: [Scene]) -> Bool {
+  any i in 0..scenes.size {
+    scenes[i].event is :deed(scheme)
+      and scheme.who == doer
+      and falls_in(victim, scenes[i])
+      and every later in i + 1..scenes.size { not falls_in(victim, scenes[later]) }
+  }
+}
+
+spec fn falls_in(victim: Singer, scene: Scene) -> Bool {
+  now = scene.after.role(victim).condition
+  now != :free and now != scene.before.role(victim).condition
 }
 
 // Where several things are true of a character, this is the most dramatic.
@@ -61,7 +81,7 @@ test "each character gets the most dramatic fate that's true" {
   world.role(:coltello).condition = :ghost
   world.role(:mestolo).spouse = :meringa
   world.role(:meringa).spouse = :mestolo
-  expect endings(world).map(ending => ending.fate) == [
+  expect Singer.all.map(who => fate_of(who, world)) == [
     :missing(:exile),
     :thwarted(:love(:zuppo)),
     :crowned,

@@ -72,7 +72,7 @@ view Interruption(title: Str, detail: Str, button: Str) {
 
 view CurtainDown(on.read) {
   <h2>"The curtain falls"</h2>
-  <Endings world={evening.scene.after}/>
+  <Endings opera={evening.performance}/>
   <div class="paper light"><Review opera={evening.performance}/></div>
   <button class="cue" on.click={on.read()}>"Read the libretto"</button>
   if Night.all.get(Int(evening.performance.night) + 1) is some(tomorrow) {

@@ -4,14 +4,13 @@ import ../art/utensils { Portrait }
 import ../rules/critic
 import ../rules/finale
 import ../rules/opera { Opera }
-import ../rules/world { World }
 import ../words/phrases
 
-pub view Endings(world: World) {
+pub view Endings(opera: Opera) {
   <ul class="endings">
-    for ending in finale.endings(world) {
+    for ending in finale.endings(opera) {
       <li>
-        <Portrait who={ending.who} mood={blocking.resting_mood(ending.who, world)}/>
+        <Portrait who={ending.who} mood={blocking.resting_mood(ending.who, opera.latest().after)}/>
         <p><b>{ending.who.title}</b>" {phrases.fate(ending)}"</p>
       </li>
     }

@@ -27,7 +27,7 @@ pub view Libretto(opera: Opera) {
     <footer>
       if opera.is_over() {
         <h3>"What became of them"</h3>
-        <Endings world={opera.latest().after}/>
+        <Endings opera={opera}/>
         <Review opera={opera}/>
       } else {
         <p class="caption">"The rest has yet to be sung"</p>
