@@ -30,6 +30,11 @@ pub fn Deed.target(self) -> Singer? {
   }
 }
 
+// Whether a deed kills or jails this character.
+pub fn Deed.fells(self, victim: Singer) -> Bool {
+  self is :duel(_) | :poison(_) | :denounce(_) and @target() == victim
+}
+
 // Requirements are data, so that the planner can ask which one is missing and the page can list
 // them.
 pub type Need =
@@ -122,6 +127,10 @@ pub fn Deed.is_possible(self, doer: Singer, world: World) -> Bool {
 pub fn Deed.outcome(self, doer: Singer, before: World) -> World {
   // No deed has any say over the cook.
   claim result.borrowed == before.borrowed
+  claim every who: Singer {
+    now = result.role(who).condition
+    if @fells(who) { now != :free } else { now == :free or now == before.role(who).condition }
+  }
 
   var world = before
   match self {

@@ -11,6 +11,7 @@ pub type Fate =
   | crowned
   | married(Singer)
   | avenged(Singer)
+  | forestalled(enemy: Singer, doer: Singer)
   | thwarted(Desire)
   | untroubled
 
@@ -21,7 +22,7 @@ pub fn endings(opera: Opera) -> List<Ending> {
   claim every who: Singer { result.count(ending => ending.who == who) == 1 }
   claim every ending in result { is_true(ending.fate, ending.who, opera) }
 
-  Singer.all.map(who => Ending { who, fate: fate_of(who, opera.latest().after) })
+  Singer.all.map(who => Ending { who, fate: fate_of(who, opera.latest().after, opera.scenes) })
 }
 
 spec fn is_true(fate: Fate, who: Singer, opera: Opera) -> Bool {
@@ -37,6 +38,11 @@ spec fn is_true(fate: Fate, who: Singer, opera: Opera) -> Bool {
       and world.wants(who, :revenge(enemy))
       and world.has_won(who, :revenge(enemy))
       and was_last_to_fell(who, enemy, opera.scenes)
+    :forestalled(enemy, doer) => is_free
+      and world.wants(who, :revenge(enemy))
+      and world.has_won(who, :revenge(enemy))
+      and doer != who
+      and was_last_to_fell(doer, enemy, opera.scenes)
     :thwarted(desire) => is_free and world.wants(who, desire) and not world.has_won(who, desire)
     :untroubled => is_free and world.role(who).desires.all(desire => world.has_won(who, desire))
   }
@@ -58,7 +64,7 @@ spec fn falls_in(victim: Singer, scene: Scene) -> Bool {
 }
 
 // Where several things are true of a character, this is the most dramatic.
-fn fate_of(who: Singer, world: World) -> Fate {
+fn fate_of(who: Singer, world: World, scenes: [Scene]) -> Fate {
   role = world.role(who)
   if world.is_borrowed(who) { return :missing(role.excuse) }
   if role.condition == :ghost { return :ghost }
@@ -66,12 +72,29 @@ fn fate_of(who: Singer, world: World) -> Fate {
   if world.monarch == who { return :crowned }
   if role.spouse is some(spouse) { return :married(spouse) }
   for desire in role.desires {
-    if desire is :revenge(enemy) and world.has_won(who, desire) { return :avenged(enemy) }
+    if desire is :revenge(enemy) and world.has_won(who, desire) {
+      // Those who haunt or marry for revenge have had their endings, so this enemy is dead or
+      // jailed.
+      doer = last_to_fell(enemy, scenes) else panic("nobody killed or jailed the enemy")
+      return if doer == who { :avenged(enemy) } else { :forestalled(enemy, doer) }
+    }
   }
 
   :thwarted(
     role.desires.first_where(desire => not world.has_won(who, desire)) else return :untroubled
   )
+}
+
+// The character whose own deed most recently killed or jailed the victim.
+fn last_to_fell(victim: Singer, scenes: [Scene]) -> Singer? {
+  claim if result is some(doer) { was_last_to_fell(doer, victim, scenes) }
+  claim (result is none) == (every scene in scenes { not falls_in(victim, scene) })
+
+  for scene in reverse scenes {
+    if scene.event is :deed(scheme) and scheme.deed.fells(victim) { return scheme.who }
+  }
+
+  none
 }
 
 test "each character gets the most dramatic fate that's true" {
@@ -81,7 +104,9 @@ test "each character gets the most dramatic fate that's true" {
   world.role(:coltello).condition = :ghost
   world.role(:mestolo).spouse = :meringa
   world.role(:meringa).spouse = :mestolo
-  expect Singer.all.map(who => fate_of(who, world)) == [
+  poisoning =
+    Opera.replay(:monday, [:go_on, :explain(:exile), :follow(:forchetta), :follow(:forchetta)])
+  expect Singer.all.map(who => fate_of(who, world, poisoning.scenes)) == [
     :missing(:exile),
     :thwarted(:love(:zuppo)),
     :crowned,

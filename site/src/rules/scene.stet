@@ -26,6 +26,12 @@ pub type Scene { pub readonly event: Event, pub readonly before: World, pub read
   claim if @event is :deed(scheme) { scheme.is_sound(@before) }
   // The deed then has just the effect that its doer counted on.
   claim if @event is :deed(scheme) { @after == scheme.deed.outcome(scheme.who, @before) }
+  // A character dies or goes to jail by a deed that fells them, and in no other way.
+  claim every who: Singer {
+    (@event is :deed(scheme) and scheme.deed.fells(who))
+      == (@after.role(who).condition != :free
+        and @after.role(who).condition != @before.role(who).condition)
+  }
   // Only the cook takes a singer away, and only a homecoming brings one back.
   claim every who: Singer {
     @after.is_borrowed(who)

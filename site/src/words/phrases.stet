@@ -84,6 +84,7 @@ pub fn fate(ending: Ending) -> Text {
     :crowned => "reigns over the drawer."
     :married(spouse) => "is married to {spouse.title}."
     :avenged(enemy) => "has had {ending.who.their} revenge on {enemy.title}."
+    :forestalled(enemy, doer) => "wanted revenge on {enemy.title}, and {doer.title} has seen to it."
     :thwarted(wanted) => "still wants {desire(wanted)}."
     :untroubled => "wants nothing but a good polish."
   }
