@@ -127,10 +127,14 @@ pub fn Deed.is_possible(self, doer: Singer, world: World) -> Bool {
 pub fn Deed.outcome(self, doer: Singer, before: World) -> World {
   // No deed has any say over the cook.
   claim result.borrowed == before.borrowed
+
+  // The deeds that fell someone are just the ones that kill or jail.
   claim every who: Singer {
     now = result.role(who).condition
     if @fells(who) { now != :free } else { now == :free or now == before.role(who).condition }
   }
+
+  claim if @is_possible(doer, before) and before.only_ghosts_haunt() { result.only_ghosts_haunt() }
 
   var world = before
   match self {

@@ -22,6 +22,9 @@ pub fn endings(opera: Opera) -> List<Ending> {
   claim every who: Singer { result.count(ending => ending.who == who) == 1 }
   claim every ending in result { is_true(ending.fate, ending.who, opera) }
 
+  // There's always a doer to name for a revenge.
+  claim never panics
+
   Singer.all.map(who => Ending { who, fate: fate_of(who, opera.latest().after, opera.scenes) })
 }
 
@@ -65,6 +68,13 @@ spec fn falls_in(victim: Singer, scene: Scene) -> Bool {
 
 // Where several things are true of a character, this is the most dramatic.
 fn fate_of(who: Singer, world: World, scenes: [Scene]) -> Fate {
+  proved require world.only_ghosts_haunt()
+  proved require every other: Singer {
+    world.role(other).condition == :free or any scene in scenes { falls_in(other, scene) }
+  }
+
+  claim never panics
+
   role = world.role(who)
   if world.is_borrowed(who) { return :missing(role.excuse) }
   if role.condition == :ghost { return :ghost }

@@ -20,6 +20,12 @@ pub type Opera { pub readonly night: Night, pub readonly scenes: List<Scene> }
   claim 1 <= @scenes.size <= running_order.size
   // Each scene begins where the one before it ended.
   claim every i in 1..@scenes.size { @scenes[i].before == @scenes[i - 1].after }
+  // Whoever is dead or jailed has a deed to thank for it, and only ghosts haunt.
+  claim every who: Singer {
+    @latest().after.role(who).condition == :free
+      or any scene in @scenes { scene.event is :deed(scheme) and scheme.deed.fells(who) }
+  }
+  claim @latest().after.only_ghosts_haunt()
 
 pub fn Opera.new(night: Night) -> Opera {
   Opera { night, scenes: [Scene(:overture, World.opening())] }

@@ -32,6 +32,7 @@ pub type Scene { pub readonly event: Event, pub readonly before: World, pub read
       == (@after.role(who).condition != :free
         and @after.role(who).condition != @before.role(who).condition)
   }
+  claim if @before.only_ghosts_haunt() { @after.only_ghosts_haunt() }
   // Only the cook takes a singer away, and only a homecoming brings one back.
   claim every who: Singer {
     @after.is_borrowed(who)

@@ -81,6 +81,12 @@ pub fn World.has_won(self, who: Singer, desire: Desire) -> Bool {
   }
 }
 
+pub spec fn World.only_ghosts_haunt(self) -> Bool {
+  every who: Singer {
+    @role(who).haunting is none or @role(who).condition == :ghost
+  }
+}
+
 pub fn World.unmet_desires(self, who: Singer) -> List<Desire> {
   @role(who).desires.filter(desire => not @has_won(who, desire))
 }
