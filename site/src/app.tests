@@ -110,6 +110,19 @@ test "the program notes give each deed's requirements" {
   expect tab.count(css("[data-deed]")) == 0
 }
 
+test "a character stops scheming against an enemy whom another has killed, as Help says" {
+  tab = open_tab("/")
+  play(tab, "death forchetta")
+  expect tab.texts(css("[data-schemer=dolcina] .motive")) == ["Dolcina wants revenge on Coltello"]
+  play(tab, "forchetta exile")
+  expect tab.is_visible("Dolcina wants nothing more, for now.")
+  tab.click("Help")
+  expect tab.has_text(
+    css(".leaflet"),
+    "A character stops scheming against an enemy whom someone else has killed or jailed",
+  )
+}
+
 test "a card lists the desires that a character isn't pursuing" {
   tab = open_tab("/")
   play(tab, "exile")

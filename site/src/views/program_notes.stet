@@ -11,7 +11,7 @@ pub view ProgramNotes(on.close) {
       "Everyone wants love, revenge or the throne, and pursues the newest desire that they can see a way to win. Give someone a scene, and they take the first step of their plan. Then everyone thinks again. You have ten scenes to give, and the critic has a star for each wish that's true at the end."
     </p>
     <p>
-      "Revenge is had by killing, jailing or haunting an enemy, or by marrying the one they love. The dishwasher removes stubborn stains, prison sentences and death."
+      "Revenge is had by killing, jailing or haunting an enemy, or by marrying the one they love. A character stops scheming against an enemy whom someone else has killed or jailed, but the finale credits whoever did it. The dishwasher removes stubborn stains, prison sentences and death."
     </p>
     <h3>"The repertoire"</h3>
     <dl>
