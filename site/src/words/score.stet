@@ -28,7 +28,7 @@ pub fn verses(opera: Opera) -> List<List<Verse>> {
 
   var sung = List<List<Verse>>()
   for scene in opera.scenes {
-    sung.push(parts(scene)
+    sung.push(parts(scene, sung)
       .map(part => Verse { voice: part.voice, couplet: freshest(part.couplets, sung) }))
   }
 
@@ -68,7 +68,7 @@ fn freshest(couplets: [Text], sung: [List<Verse>]) -> Text {
     else panic("a part has no words")
 }
 
-fn parts(scene: Scene) -> List<Part> {
+fn parts(scene: Scene, sung: [List<Verse>]) -> List<Part> {
   claim every part in result { can_sing(part.voice, scene.after) }
   claim every part in result {
     every couplet in part.couplets { is_fitting_vow(part.voice, couplet, scene) }
@@ -82,7 +82,11 @@ fn parts(scene: Scene) -> List<Part> {
       some(witness) => solo(witness, [lyrics.gasp(witness), lyrics.any_gasp], world)
       none => chorus([lyrics.any_gasp])
     }
-    :explanation(who, excuse) => chorus(lyrics.proclamations(excuse)) + lament(who, excuse, scene)
+    :explanation(who, excuse) => {
+      dearest = absences.reaction(who, excuse, scene.before)?.who
+      laments = if excuse == :exile { vows(dearest, world, sung) } else { lyrics.laments(excuse) }
+      chorus(lyrics.proclamations(excuse)) + solo(dearest, laments, world)
+    }
     :deed(scheme) => deed_parts(scheme, world)
     :intermezzo => chorus([lyrics.intermezzo])
     :homecoming(who, greeter) => {
@@ -93,14 +97,14 @@ fn parts(scene: Scene) -> List<Part> {
   }
 }
 
-fn lament(absentee: Singer, excuse: Excuse, scene: Scene) -> List<Part> {
-  dearest = absences.reaction(absentee, excuse, scene.before)?.who else return []
-  keeps_throne = excuse == :exile and scene.after.has_won(dearest, :throne)
-  solo(
-    dearest,
-    if keeps_throne { lyrics.vows_to_keep } else { lyrics.laments(excuse) },
-    scene.after,
-  )
+// The vows to win the throne take turns. A vow to keep it uses up a turn too, so that it doesn't
+// change what a later dearest sings.
+fn vows(dearest: Singer?, world: World, sung: [List<Verse>]) -> List<Text> {
+  if dearest is some(who) and world.has_won(who, :throne) { return lyrics.vows_to_keep }
+  to_win = lyrics.laments(:exile)
+  all_vows = to_win + lyrics.vows_to_keep
+  turn = sung.count(scene => scene.any(verse => all_vows.has(verse.couplet)))
+  [to_win[turn % to_win.size]]
 }
 
 fn deed_parts(scheme: Scheme, world: World) -> List<Part> {

@@ -1,4 +1,5 @@
 import ../rules/season { Night }
+import ../rules/ticket
 
 test "a deed is sung by its doer, and answered by its target or the chorus" {
   sung = verses(opera.directed(:monday, "death forchetta forchetta"))
@@ -16,6 +17,12 @@ test "a deed is sung by its doer, and answered by its target or the chorus" {
 test "an excuse that's used twice gets new words" {
   sung = verses(opera.directed(:monday, "exile coltello meringa exile"))
   expect sung[2][0].couplet.starts_with("Banished!") and sung[6][0].couplet.starts_with("Exiled!")
+}
+
+test "a vow to keep the throne uses up the turn of the lament that it replaces" {
+  sung = verses(ticket.decode("monday-oxmfoxfolfox") else panic("the code can't be played"))
+  laments = lyrics.laments(:exile)
+  expect [2, 6, 12].map(i => sung[i][1].couplet) == [laments[0], lyrics.vows_to_keep[0], laments[0]]
 }
 
 test "every scene has something to sing, in couplets" (night: Night, seed: Int) {
