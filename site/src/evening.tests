@@ -69,6 +69,30 @@ test "a save that gives the borrowed tenor a scene is cut short, and can be play
   expect scene_title(tab) == "Meringa fetches the honey"
 }
 
+// This is in the form that people's browsers already hold, and has every kind of move.
+const old_save = `{"night":"friday","moves":[["friday",["go_on",{"explain":"exile"},`
+  + `{"follow":"mestolo"},{"follow":"mestolo"},"go_on",{"explain":"death"},{"follow":"forchetta"},`
+  + `"go_on",{"follow":"dolcina"},{"follow":"dolcina"},"go_on",{"explain":"exile"},`
+  + `{"follow":"dolcina"},"go_on",{"follow":"zuppo"},"go_on",{"explain":"enchantment"},`
+  + `{"follow":"meringa"},"go_on",{"follow":"dolcina"},{"follow":"meringa"},"go_on"]],`
+  + `["wednesday",["go_on",{"explain":"enchantment"},{"follow":"coltello"}]]]}`
+
+test "an old save holds the evenings that it did" {
+  tab = open_tab("/")
+  tab.store(:local, "season", old_save)
+  tab.reload()
+  expect scene_title(tab) == "Finale"
+
+  // pinned/ has the stories that these links tell.
+  for code in ["friday-oxmmoifoddoxdozoerodro", "wednesday-oel"] {
+    tab.click("Season")
+    tab.click(css("[data-night={code.cut('-').0}]"))
+    tab.click("Libretto")
+    tab.click("Copy a link")
+    expect tab.copied() is some(link) and link.ends_with("/?libretto={code}")
+  }
+}
+
 test "the show goes on when nothing can be saved" {
   tab = open_tab("/")
   tab.set_storage_full(true)

@@ -1,0 +1,18 @@
+#!/usr/bin/env python3
+"""Pins the stories that the same links tell now. Run it only for a change that's meant."""
+import json
+import subprocess
+from pathlib import Path
+
+here = Path(__file__).parent
+
+
+def text_of(expression):
+    command = ["stet", "eval", here / "stories.tests", "--json", expression + '.join("\\n")']
+    report = json.loads(subprocess.run(command, check=True, stdout=subprocess.PIPE).stdout)
+    return json.loads(report["lines"][0]["cases"][0]["results"][0]) + "\n"
+
+
+for file in (here / "librettos").iterdir():
+    file.write_text(text_of(f'libretto(opera_of("{file.stem}"))'), encoding="utf-8")
+(here / "links.txt").write_text(text_of("links.lines().map(line => pin(line.cut(' ').0))"))
