@@ -61,3 +61,74 @@ test "the king can't be denounced to himself" {
   world = after([(:forchetta, :fetch(:letter))])
   expect not Deed.denounce(:mestolo).is_possible(:forchetta, world)
 }
+
+// The tests below compare whole worlds, so they also fail if a deed changes something else.
+
+test "a theft moves the prop, and uses up the napkin" {
+  var expected = World.opening()
+  expected.holders[Int(Prop.honey)] = :meringa
+  expect after([
+    (:zuppo, :fetch(:honey)), (:meringa, :fetch(:cloak)), (:meringa, :steal(:honey, :zuppo)),
+  ]) == expected
+}
+
+test "an insult makes a grudge, and kneeling takes away only that" {
+  var insulted = World.opening()
+  insulted.role(:coltello).desires = [:revenge(:zuppo), :throne, :love(:dolcina)]
+  expect after([(:zuppo, :insult(:coltello))]) == insulted
+  expect after([(:zuppo, :insult(:coltello)), (:zuppo, :kneel(:coltello))]) == World.opening()
+}
+
+test "an insult turns an admirer's love to hate" {
+  var expected = World.opening()
+  expected.role(:meringa).desires = [:revenge(:mestolo)]
+  expect after([(:mestolo, :insult(:meringa))]) == expected
+}
+
+test "a duel leaves a ghost with empty hands, and turns each admirer against the victor" {
+  var expected = World.opening()
+  expected.role(:dolcina).condition = :ghost
+  expected.role(:dolcina).desires = [:revenge(:forchetta)]
+  expected.role(:zuppo).desires = [:revenge(:forchetta)]
+  expected.role(:coltello).desires = [:revenge(:forchetta), :throne]
+  expect after([
+    (:dolcina, :fetch(:honey)),
+    (:dolcina, :rally),
+    (:forchetta, :insult(:dolcina)),
+    (:forchetta, :fetch(:sword)),
+    (:forchetta, :duel(:dolcina)),
+  ]) == expected
+}
+
+test "a prisoner loses their props, and keeps the grudge after a rescue or an escape" {
+  jailing: List<(Singer, Deed)> = [
+    (:coltello, :fetch(:sword)), (:forchetta, :fetch(:letter)), (:forchetta, :denounce(:coltello)),
+  ]
+  var expected = World.opening()
+  expected.role(:coltello).condition = :jailed
+  expected.role(:coltello).desires = [:revenge(:forchetta), :throne, :love(:dolcina)]
+  expect after(jailing) == expected
+  expected.role(:coltello).condition = :free
+  expect after(jailing + [(:zuppo, :fetch(:cloak)), (:zuppo, :rescue(:coltello))]) == expected
+  expected.favorite = :coltello
+  expect after(jailing + [(:coltello, :rally), (:coltello, :escape)]) == expected
+}
+
+test "a coup takes the throne from both the king and his consort, and leaves him free to hate" {
+  wedding: List<(Singer, Deed)> = [(:mestolo, :wed(:meringa))]
+  var expected = after(wedding)
+  expected.monarch = :coltello
+  expected.favorite = :coltello
+  expected.role(:mestolo).desires = [:revenge(:coltello), :love(:forchetta), :throne]
+  expect after(
+    wedding + [(:coltello, :fetch(:sword)), (:coltello, :rally), (:coltello, :usurp(:mestolo))]
+  ) == expected
+  expect Singer.all.filter(who => expected.has_won(who, :throne)) == [:coltello]
+}
+
+test "the honey doesn't end a marriage to the one who uses it" {
+  wedding: List<(Singer, Deed)> = [(:mestolo, :wed(:meringa))]
+  var expected = after(wedding)
+  expected.role(:mestolo).desires = [:love(:meringa), :throne]
+  expect after(wedding + [(:meringa, :fetch(:honey)), (:meringa, :bewitch(:mestolo))]) == expected
+}

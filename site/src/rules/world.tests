@@ -28,3 +28,24 @@ test "a widow inherits the crown, and nobody goes on loving the dead" {
   expect world.monarch == :forchetta
   expect world.spouse(:forchetta) is none and world.beloved(:meringa) is none
 }
+
+test "a spouse who's in jail or in the dishwasher doesn't inherit the crown" {
+  var world = World.opening()
+  world.role(:mestolo).spouse = :forchetta
+  world.role(:forchetta).spouse = :mestolo
+  if each(true, false) {
+    world.role(:forchetta).condition = :jailed
+  } else {
+    world.borrowed[Int(Singer.forchetta)] = true
+  }
+
+  world.dethrone(:mestolo)
+  expect world.monarch is none
+}
+
+test "a ghost takes up no new passion" {
+  var world = World.opening()
+  world.role(:forchetta).condition = :ghost
+  world.kindle(:forchetta, :throne)
+  expect world.role(:forchetta).desires == [:revenge(:coltello)]
+}
