@@ -1,5 +1,6 @@
 // The repertoire: what each operatic deed requires, and what it does.
 import ./cast { Prop, Singer }
+import ./rulebook
 import ./world { Condition, World }
 
 pub type Deed =
@@ -116,6 +117,8 @@ pub fn Deed.needs(self, doer: Singer) -> List<Need> {
 }
 
 pub fn Deed.is_possible(self, doer: Singer, world: World) -> Bool {
+  claim result == rulebook.allows(self, doer, world)
+
   // A borrowed utensil neither does a deed nor has one done to it.
   claim if result { not world.is_borrowed(doer) }
   claim if result and @target() is some(other) { not world.is_borrowed(other) }

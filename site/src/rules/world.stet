@@ -1,5 +1,6 @@
 // How things stand at one moment of the evening, both in the story and in the kitchen.
 import ./cast { Desire, Excuse, Prop, Singer }
+import ./rulebook
 
 pub type Condition = free | jailed | ghost
 
@@ -71,6 +72,8 @@ pub fn World.beloved(self, who: Singer) -> Singer? {
 // Love ends in marriage, and the throne can be shared by marriage. Revenge is had when the enemy is
 // dead, jailed or haunted, or has had to watch the avenger marry the one that they love.
 pub fn World.has_won(self, who: Singer, desire: Desire) -> Bool {
+  claim result == rulebook.is_won(desire, who, self)
+
   spouse = @spouse(who)
   match desire {
     :love(beloved) => spouse == beloved
