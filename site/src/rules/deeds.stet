@@ -139,7 +139,7 @@ pub fn Deed.outcome(self, doer: Singer, before: World) -> World {
 
   claim if @is_possible(doer, before) and before.only_ghosts_haunt() { result.only_ghosts_haunt() }
 
-  var world = before
+  var world = copy before
   match self {
     :fetch(prop) | :steal(prop, _) => world.holders[Int(prop)] = doer
     :serenade(other) => world.kindle(other, :love(doer))

@@ -1,6 +1,7 @@
 // What it means for a deed to be a step toward a desire.
 import ./cast { Desire, Singer }
 import ./deeds { Deed }
+import ./rulebook
 import ./world { World }
 
 // `deed` is what the character would do now, and `later` is the rest of the plan.
@@ -9,14 +10,36 @@ pub data Scheme { key who: Singer, desire: Desire, deed: Deed, later: List<Deed>
 pub fn Scheme.steps(self) -> List<Deed> { [@deed] + @later }
 
 // Whether each of these deeds is possible in its turn, and the desire is won after the last.
-pub fn leads_to(desire: Desire, who: Singer, deeds: [Deed], world: World) -> Bool {
-  deed = deeds.first() else return world.has_won(who, desire)
-  deed.is_possible(who, world) and leads_to(desire, who, deeds[1..], deed.outcome(who, world))
+pub spec fn would_win(desire: Desire, who: Singer, deeds: [Deed], world: World) -> Bool {
+  deed = deeds.first() else return rulebook.is_won(desire, who, world)
+  rulebook.allows(deed, who, world) and would_win(desire, who, deeds[1..], deed.outcome(who, world))
+}
+
+// This is a loop, since a recursion can't be proved never to run out of stack.
+fn leads_to(desire: Desire, who: Singer, deeds: [Deed], start: World) -> Bool {
+  claim result == would_win(desire, who, deeds, start)
+
+  var world = start
+  for at, deed in deeds {
+    invariant would_win(desire, who, deeds[at..], world) == would_win(desire, who, deeds, start)
+
+    if not deed.is_possible(who, world) { return false }
+    world = deed.outcome(who, world)
+  }
+
+  world.has_won(who, desire)
 }
 
 // The desire is the character's own and isn't yet won, and the deed's requirements are met. The
 // rest of the plan then wins the desire, and wouldn't if the deed were left out.
 pub fn Scheme.is_sound(self, world: World) -> Bool {
+  claim result
+    == (world.roles[Int(@who)].desires.has(@desire)
+      and not rulebook.is_won(@desire, @who, world)
+      and rulebook.allows(@deed, @who, world)
+      and would_win(@desire, @who, @later, @deed.outcome(@who, world))
+      and not would_win(@desire, @who, @later, world))
+  claim never panics
   claim terminates
 
   world.wants(@who, @desire)
