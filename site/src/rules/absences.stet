@@ -3,6 +3,7 @@ import ./cast { Desire, Excuse, Singer }
 import ./world { World }
 
 pub fn borrow(who: Singer, before: World) -> World {
+  claim if before.makes_sense() { result.makes_sense() }
   claim every other: Singer {
     result.is_borrowed(other) == (other == who or before.is_borrowed(other))
   }
@@ -44,6 +45,8 @@ pub data Passion { who: Singer, desire: Desire }
 
 // Each excuse gives the absentee's dearest a different passion: the throne, love or revenge.
 pub fn reaction(who: Singer, excuse: Excuse, world: World) -> Passion? {
+  claim if result is some(passion) { passion.desire.object() != passion.who }
+
   desire: Desire = match excuse {
     :exile => :throne
     :enchantment => :love(try rival(who, world))
@@ -54,6 +57,7 @@ pub fn reaction(who: Singer, excuse: Excuse, world: World) -> Passion? {
 }
 
 pub fn explain(who: Singer, excuse: Excuse, before: World) -> World {
+  claim if before.makes_sense() { result.makes_sense() }
   claim result.borrowed == before.borrowed
 
   var world = before
@@ -70,6 +74,8 @@ pub fn explain(who: Singer, excuse: Excuse, before: World) -> World {
 
 // The character that a returning singer runs into. `last_schemer` had the latest scene.
 pub fn greeter(who: Singer, last_schemer: Singer?, world: World) -> Singer? {
+  claim result != who
+
   expected = match world.role(who).excuse {
     some(:enchantment) => last_schemer
     some(:death) => rival(who, world)
@@ -81,6 +87,7 @@ pub fn greeter(who: Singer, last_schemer: Singer?, world: World) -> Singer? {
 
 // Everything comes out in the wash, including prison sentences and death.
 pub fn bring_back(who: Singer, met: Singer?, before: World) -> World {
+  claim if before.makes_sense() and met != who { result.makes_sense() }
   claim every other: Singer {
     result.is_borrowed(other) == (other != who and before.is_borrowed(other))
   }

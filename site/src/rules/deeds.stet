@@ -1,7 +1,7 @@
 // The repertoire: what each operatic deed requires, and what it does.
 import ./cast { Prop, Singer }
 import ./rulebook
-import ./world { Condition, World }
+import ./world { Condition, Role, World }
 
 pub type Deed =
   | fetch(Prop)
@@ -138,6 +138,7 @@ pub fn Deed.outcome(self, doer: Singer, before: World) -> World {
   }
 
   claim if @is_possible(doer, before) and before.only_ghosts_haunt() { result.only_ghosts_haunt() }
+  claim if @is_possible(doer, before) and before.makes_sense() { result.makes_sense() }
 
   var world = copy before
   match self {
@@ -180,6 +181,8 @@ pub fn Deed.prop_used(self) -> Prop? {
 }
 
 fn bewitch(edit world: World, doer: Singer, victim: Singer) {
+  claim if old world.makes_sense() and doer != victim { world.makes_sense() }
+
   if world.spouse(victim) is some(jilted) and jilted != doer {
     world.end_marriage(victim)
     world.kindle(jilted, :revenge(doer))
@@ -190,6 +193,20 @@ fn bewitch(edit world: World, doer: Singer, victim: Singer) {
 
 // Whoever loves one of the couple swears revenge on the other.
 fn wed(edit world: World, doer: Singer, other: Singer) {
+  claim if old world.hearts_make_sense() { world.hearts_make_sense() }
+  claim world == World { ..old world, roles: world.roles }
+  claim every who: Singer {
+    spouse = if who == doer {
+      some(other)
+    } else if who == other {
+      some(doer)
+    } else {
+      (old world).spouse(who)
+    }
+
+    world.role(who) == Role { ..(old world).role(who), spouse, desires: world.role(who).desires }
+  }
+
   world.role(doer).spouse = other
   world.role(other).spouse = doer
   for guest in Singer.all {
@@ -200,7 +217,15 @@ fn wed(edit world: World, doer: Singer, other: Singer) {
 }
 
 fn slay(edit world: World, killer: Singer, victim: Singer) {
+  spec is_sensible =
+    old world.makes_sense() and killer != victim and not old world.wants(killer, :love(victim))
+  claim if is_sensible { world.makes_sense() }
+
   for mourner in Singer.all {
+    invariant if is_sensible {
+      world.makes_sense() and not world.wants(killer, :love(victim))
+    }
+
     if world.wants(mourner, :love(victim)) { world.kindle(mourner, :revenge(killer)) }
   }
 
@@ -211,6 +236,10 @@ fn slay(edit world: World, killer: Singer, victim: Singer) {
 }
 
 fn jail(edit world: World, accuser: Singer, accused: Singer) {
+  claim if old world.makes_sense() and accuser != accused and old world.monarch != accused {
+    world.makes_sense()
+  }
+
   world.role(accused).condition = :jailed
   world.drop_props(accused)
   world.kindle(accused, :revenge(accuser))

@@ -26,6 +26,7 @@ pub type Opera { pub readonly night: Night, pub readonly scenes: List<Scene> }
       or any scene in @scenes { scene.event is :deed(scheme) and scheme.deed.fells(who) }
   }
   claim @latest().after.only_ghosts_haunt()
+  claim every scene in @scenes { scene.after.makes_sense() }
 
 pub fn Opera.new(night: Night) -> Opera {
   Opera { night, scenes: [Scene(:overture, World.opening())] }

@@ -33,6 +33,7 @@ pub type Scene { pub readonly event: Event, pub readonly before: World, pub read
         and @after.role(who).condition != @before.role(who).condition)
   }
   claim if @before.only_ghosts_haunt() { @after.only_ghosts_haunt() }
+  claim if @before.makes_sense() { @after.makes_sense() }
   // Only the cook takes a singer away, and only a homecoming brings one back.
   claim every who: Singer {
     @after.is_borrowed(who)
@@ -41,6 +42,7 @@ pub type Scene { pub readonly event: Event, pub readonly before: World, pub read
 
 pub fn Scene.new(event: Event, before: World) -> Scene {
   proved require if event is :deed(scheme) { scheme.is_sound(before) }
+  proved require if event is :homecoming(who, greeter) { greeter != who }
   claim result.event == event and result.before == before
 
   after = match event {

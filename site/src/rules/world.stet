@@ -90,6 +90,40 @@ pub spec fn World.only_ghosts_haunt(self) -> Bool {
   }
 }
 
+// This holds after every scene of every evening.
+pub spec fn World.makes_sense(self) -> Bool {
+  @marriages_make_sense()
+    and @hearts_make_sense()
+    // No ghost or prisoner wears the crown, and props are held only by those who can use them.
+    and (if @monarch is some(ruler) { @role(ruler).condition == :free })
+    and every prop: Prop {
+      if @holder(prop) is some(owner) { rulebook.is_on_stage(owner, :free, self) }
+    }
+}
+
+// A marriage is mutual, and between two of the living. So no ghost has the throne as a consort.
+pub spec fn World.marriages_make_sense(self) -> Bool {
+  every who: Singer {
+    if @role(who).spouse is some(spouse) {
+      spouse != who and @role(spouse).spouse == who and @role(who).condition != :ghost
+    }
+  }
+}
+
+pub spec fn World.hearts_make_sense(self) -> Bool {
+  every who: Singer { is_one_heart(@role(who).desires, who) }
+}
+
+// Nobody loves or hates themselves, loves two at once, or loves and hates the same character.
+spec fn is_one_heart(desires: [Desire], owner: Singer) -> Bool {
+  not desires.has(:love(owner)) and not desires.has(:revenge(owner)) and every one: Singer {
+    if desires.has(:love(one)) {
+      not desires.has(:revenge(one))
+        and every other: Singer { other == one or not desires.has(:love(other)) }
+    }
+  }
+}
+
 pub fn World.unmet_desires(self, who: Singer) -> List<Desire> {
   @role(who).desires.filter(desire => not @has_won(who, desire))
 }
@@ -106,6 +140,8 @@ pub table displaces(newer: Desire, older: Desire) -> Bool {
 
 // Gives a character a new ruling passion. A ghost is past caring.
 pub fn World.kindle(edit self, who: Singer, desire: Desire) {
+  claim if old @makes_sense() and desire.object() != who { @makes_sense() }
+
   edit role = @role(who)
   if role.condition == :ghost { return }
   role.desires.retain(older => not displaces(desire, older))
@@ -113,6 +149,8 @@ pub fn World.kindle(edit self, who: Singer, desire: Desire) {
 }
 
 pub fn World.end_marriage(edit self, who: Singer) {
+  claim if old @makes_sense() { @makes_sense() }
+
   spouse = @spouse(who) else return
   @role(spouse).spouse = none
   @role(who).spouse = none
@@ -132,6 +170,8 @@ pub fn World.drop_props(edit self, who: Singer) {
 
 // What follows a death, whether it's real or supposed.
 pub fn World.mourn(edit self, who: Singer) {
+  claim if old @makes_sense() { @makes_sense() and @monarch != who and @spouse(who) is none }
+
   @dethrone(who)
   @end_marriage(who)
   if @favorite == who { @favorite = none }
