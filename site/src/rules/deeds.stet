@@ -1,5 +1,6 @@
 // The repertoire: what each operatic deed requires, and what it does.
-import ./cast { Prop, Singer }
+import ./cast { Desire, Prop, Singer }
+import ./consequences
 import ./rulebook
 import ./world { Condition, Role, World }
 
@@ -168,6 +169,24 @@ pub fn Deed.outcome(self, doer: Singer, before: World) -> World {
   world
 }
 
+// A deed has all of its consequences, and no others.
+pub proof fn has_its_consequences(deed: Deed, doer: Singer, before: World) {
+  require before.makes_sense() and rulebook.allows(deed, doer, before)
+
+  spec world = deed.outcome(doer, before)
+  claim consequences.follow(deed, doer, before, world)
+  claim every prop: Prop {
+    world.holders[Int(prop)] == consequences.holder(prop, deed, doer, before)
+  }
+
+  if deed is :poison(victim) { poison_is_like_a_duel(victim, doer, before, world) }
+}
+
+proof fn poison_is_like_a_duel(victim: Singer, killer: Singer, before: World, after: World) {
+  require consequences.follow(:duel(victim), killer, before, after)
+  claim consequences.follow(:poison(victim), killer, before, after)
+}
+
 // The prop that goes back to the back of the drawer afterward.
 pub fn Deed.prop_used(self) -> Prop? {
   match self {
@@ -181,7 +200,9 @@ pub fn Deed.prop_used(self) -> Prop? {
 }
 
 fn bewitch(edit world: World, doer: Singer, victim: Singer) {
-  claim if old world.makes_sense() and doer != victim { world.makes_sense() }
+  claim if old world.makes_sense() and doer != victim {
+    world.makes_sense() and consequences.follow(:bewitch(victim), doer, old world, world)
+  }
 
   if world.spouse(victim) is some(jilted) and jilted != doer {
     world.end_marriage(victim)
@@ -193,6 +214,15 @@ fn bewitch(edit world: World, doer: Singer, victim: Singer) {
 
 // Whoever loves one of the couple swears revenge on the other.
 fn wed(edit world: World, doer: Singer, other: Singer) {
+  spec start = old world
+  claim if start.hearts_make_sense() and doer != other {
+    every who: Singer {
+      every desire: Desire {
+        world.wants(who, desire) == consequences.wants(who, desire, :wed(other), doer, start)
+      }
+    }
+  }
+
   claim if old world.hearts_make_sense() { world.hearts_make_sense() }
   claim world == World { ..old world, roles: world.roles }
   claim every who: Singer {
@@ -209,7 +239,20 @@ fn wed(edit world: World, doer: Singer, other: Singer) {
 
   world.role(doer).spouse = other
   world.role(other).spouse = doer
-  for guest in Singer.all {
+  for at, guest in Singer.all {
+    invariant if start.hearts_make_sense() and doer != other {
+      every who: Singer {
+        every desire: Desire {
+          world.wants(who, desire)
+            == if Int(who) < at {
+              consequences.wants(who, desire, :wed(other), doer, start)
+            } else {
+              start.wants(who, desire)
+            }
+        }
+      }
+    }
+
     if guest == doer or guest == other { continue }
     if world.wants(guest, :love(doer)) { world.kindle(guest, :revenge(other)) }
     if world.wants(guest, :love(other)) { world.kindle(guest, :revenge(doer)) }
@@ -220,8 +263,33 @@ fn slay(edit world: World, killer: Singer, victim: Singer) {
   spec is_sensible =
     old world.makes_sense() and killer != victim and not old world.wants(killer, :love(victim))
   claim if is_sensible { world.makes_sense() }
+  claim if is_sensible and old world.is_here(victim, :free) {
+    consequences.follow(:duel(victim), killer, old world, world)
+  }
 
-  for mourner in Singer.all {
+  claim every prop: Prop {
+    owner = (old world).holder(prop)
+    world.holder(prop) == if owner == victim { none } else { owner }
+  }
+
+  for at, mourner in Singer.all {
+    invariant world.differs_only_in_desires(old world)
+    invariant every who: Singer {
+      is_moved = Int(who) < at
+        and (old world).wants(who, :love(victim))
+        and world.role(who).condition != :ghost
+      every desire: Desire {
+        had = (old world).wants(who, desire)
+        world.wants(who, desire)
+          == if is_moved {
+            desire == :revenge(killer)
+              or (had and not consequences.clashes(:revenge(killer), desire))
+          } else {
+            had
+          }
+      }
+    }
+
     invariant if is_sensible {
       world.makes_sense() and not world.wants(killer, :love(victim))
     }
@@ -233,11 +301,29 @@ fn slay(edit world: World, killer: Singer, victim: Singer) {
   world.drop_props(victim)
   world.role(victim).condition = :ghost
   world.role(victim).desires = [:revenge(killer)]
+  prove if is_sensible and old world.is_here(victim, :free) {
+    every who: Singer {
+      world.spouse(who) == consequences.spouse(who, :duel(victim), killer, old world)
+    }
+  }
+
+  prove if is_sensible and old world.is_here(victim, :free) {
+    every who: Singer {
+      every desire: Desire {
+        world.wants(who, desire)
+          == consequences.wants(who, desire, :duel(victim), killer, old world)
+      }
+    }
+  }
 }
 
 fn jail(edit world: World, accuser: Singer, accused: Singer) {
   claim if old world.makes_sense() and accuser != accused and old world.monarch != accused {
     world.makes_sense()
+  }
+
+  claim if accuser != accused and old world.is_here(accused, :free) {
+    consequences.follow(:denounce(accused), accuser, old world, world)
   }
 
   world.role(accused).condition = :jailed

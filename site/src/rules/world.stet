@@ -1,5 +1,6 @@
 // How things stand at one moment of the evening, both in the story and in the kitchen.
 import ./cast { Desire, Excuse, Prop, Singer }
+import ./consequences
 import ./rulebook
 
 pub type Condition = free | jailed | ghost
@@ -138,8 +139,28 @@ pub table displaces(newer: Desire, older: Desire) -> Bool {
   _           | _           => false
 }
 
+pub spec fn World.differs_only_in_desires(self, other: World) -> Bool {
+  self == World { ..other, roles: @roles } and every who: Singer {
+    @role(who) == Role { ..other.role(who), desires: @role(who).desires }
+  }
+}
+
 // Gives a character a new ruling passion. A ghost is past caring.
 pub fn World.kindle(edit self, who: Singer, desire: Desire) {
+  claim @differs_only_in_desires(old self)
+  claim every anyone: Singer {
+    every wish: Desire {
+      had = (old self).wants(anyone, wish)
+      is_moved = anyone == who and @role(who).condition != :ghost
+      @wants(anyone, wish)
+        == if is_moved {
+          wish == desire or (had and not consequences.clashes(desire, wish))
+        } else {
+          had
+        }
+    }
+  }
+
   claim if old @makes_sense() and desire.object() != who { @makes_sense() }
 
   edit role = @role(who)
@@ -163,6 +184,12 @@ pub fn World.dethrone(edit self, who: Singer) {
 }
 
 pub fn World.drop_props(edit self, who: Singer) {
+  claim self == World { ..old self, holders: @holders }
+  claim every prop: Prop {
+    owner = (old self).holder(prop)
+    @holder(prop) == if owner == who { none } else { owner }
+  }
+
   for edit holder in @holders {
     if holder == who { holder = none }
   }
@@ -170,6 +197,22 @@ pub fn World.drop_props(edit self, who: Singer) {
 
 // What follows a death, whether it's real or supposed.
 pub fn World.mourn(edit self, who: Singer) {
+  spec widow = old @spouse(who)
+  spec heir = if widow is some(other) and (old self).is_here(other, :free) { widow } else { none }
+  claim @monarch == if old @monarch == who { heir } else { old @monarch }
+  claim @favorite == if old @favorite == who { none } else { old @favorite }
+  claim every anyone: Singer {
+    was = (old self).role(anyone)
+    spouse = if anyone == who or widow == anyone { none } else { was.spouse }
+    @role(anyone) == Role { ..was, spouse, desires: @role(anyone).desires }
+  }
+
+  claim every anyone: Singer {
+    every wish: Desire {
+      @wants(anyone, wish) == ((old self).wants(anyone, wish) and wish != :love(who))
+    }
+  }
+
   claim if old @makes_sense() { @makes_sense() and @monarch != who and @spouse(who) is none }
 
   @dethrone(who)
