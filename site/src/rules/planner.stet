@@ -9,12 +9,17 @@ pub const max_steps = 5
 
 // A scheme for each character who has one, in the order of the cast.
 pub fn schemes(world: World) -> List<Scheme> {
+  claim never panics
+  claim terminates
+
   Singer.all.filter_map(who => scheme_for(who, world))
 }
 
 // A character pursues the newest desire that it can see a way to win.
 pub fn scheme_for(who: Singer, world: World) -> Scheme? {
   claim if result is some(scheme) { scheme.who == who and scheme.is_sound(world) }
+  claim never panics
+  claim terminates
 
   if world.is_borrowed(who) { return none }
   for desire in world.role(who).desires {
@@ -34,7 +39,20 @@ fn shortest_plan(who: Singer, desire: Desire, start: World) -> List<Deed>? {
   var queue = Deque<(World, List<Deed>)>()
   queue.push_back((start, []))
   while queue.pop_front() is some((world, steps)) {
+    invariant every entry in queue { entry.1.size < max_steps }
+    decreases (
+      waiting(queue, 0),
+      waiting(queue, 1),
+      waiting(queue, 2),
+      waiting(queue, 3),
+      waiting(queue, 4),
+    )
+
+    spec rest = queue
     for deed in useful_deeds(who, desire, world) {
+      invariant every entry in queue { entry.1.size < max_steps }
+      invariant every length in 0..=steps.size { waiting(queue, length) == waiting(rest, length) }
+
       next = deed.outcome(who, world)
       if next.has_won(who, desire) { return steps + [deed] }
       if steps.size + 1 == max_steps or seen.has(next) { continue }
@@ -46,14 +64,25 @@ fn shortest_plan(who: Singer, desire: Desire, start: World) -> List<Deed>? {
   none
 }
 
+// The search ends because it replaces each plan only with longer ones.
+spec fn waiting(queue: Deque<(World, List<Deed>)>, steps: Int) -> Int {
+  queue.count(entry => entry.1.size == steps)
+}
+
 // Works back from the deeds that could win a desire, through whatever each of them lacks, to those
 // that can be done now.
 fn useful_deeds(who: Singer, desire: Desire, world: World) -> List<Deed> {
   var wanted = winning_deeds(who, desire, world)
   var at = 0
   while at < wanted.size {
+    decreases (left_out(wanted), wanted.size - at)
+
     lacking = wanted[at].needs(who).filter(need => not need.is_met(world))
+    spec earlier = wanted
     for remedy in lacking.flat_map(need => remedies(need, who, world)) {
+      invariant wanted == earlier or left_out(wanted) < left_out(earlier)
+
+      proof adding_leaves_fewer_out(wanted, remedy)
       if not wanted.has(remedy) { wanted.push(remedy) }
     }
 
@@ -61,6 +90,28 @@ fn useful_deeds(who: Singer, desire: Desire, world: World) -> List<Deed> {
   }
 
   wanted.filter(deed => deed.is_possible(who, world))
+}
+
+spec fn all_deeds() -> [Deed] {
+  [Deed.escape, Deed.rally, Deed.crown]
+    + Prop.all.map(prop => Deed.fetch(prop))
+    + Singer.all.flat_map(deeds_done_to)
+}
+
+spec fn deeds_done_to(other: Singer) -> [Deed] {
+  [Deed.serenade(other), :bewitch(other), :kneel(other), :wed(other), :insult(other), :duel(other)]
+    + [Deed.poison(other), :denounce(other), :haunt(other), :rescue(other), :usurp(other)]
+    + Prop.all.map(prop => Deed.steal(prop, other))
+}
+
+// Working back ends because there are only so many deeds to add.
+spec fn left_out(deeds: [Deed]) -> Int { all_deeds().count(deed => not deeds.has(deed)) }
+
+proof fn adding_leaves_fewer_out(deeds: [Deed], added: Deed) {
+  claim deeds.has(added) or left_out(deeds + [added]) < left_out(deeds)
+
+  if added.target() is some(other) { prove deeds_done_to(other).has(added) }
+  prove all_deeds().has(added)
 }
 
 fn winning_deeds(who: Singer, desire: Desire, world: World) -> List<Deed> {
