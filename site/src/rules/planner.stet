@@ -1,6 +1,8 @@
 // How a character works out what to do next. The search only proposes: `Scheme.is_sound` decides.
 import ./cast { Desire, Prop, Singer }
-import ./deeds { Deed, Need }
+import ./consequences
+import ./deeds { Deed, Need, has_its_consequences }
+import ./rulebook
 import ./scheme { Scheme }
 import ./world { World }
 
@@ -9,6 +11,11 @@ pub const max_steps = 5
 
 // A scheme for each character who has one, in the order of the cast.
 pub fn schemes(world: World) -> List<Scheme> {
+  claim every who: Singer {
+    if scheme_for(who, world) is some(scheme) { result.has(scheme) }
+  }
+
+  claim every scheme in result { scheme_for(scheme.who, world) == scheme }
   claim never panics
   claim terminates
 
@@ -18,6 +25,21 @@ pub fn schemes(world: World) -> List<Scheme> {
 // A character pursues the newest desire that it can see a way to win.
 pub fn scheme_for(who: Singer, world: World) -> Scheme? {
   claim if result is some(scheme) { scheme.who == who and scheme.is_sound(world) }
+
+  // Whoever is one deed from a desire is never idle, and never pursues an older one.
+  claim every age, desire in world.role(who).desires {
+    if world.makes_sense() and is_one_deed_away(desire, who, world) {
+      result is some(scheme) and world.role(who).desires[..age + 1].has(scheme.desire)
+    }
+  }
+
+  // Nor do they take a longer way to it.
+  claim if result is some(scheme)
+      and world.makes_sense()
+      and is_one_deed_away(scheme.desire, who, world) {
+    scheme.later.is_empty()
+  }
+
   claim never panics
   claim terminates
 
@@ -32,13 +54,31 @@ pub fn scheme_for(who: Singer, world: World) -> Scheme? {
   none
 }
 
+spec fn is_one_deed_away(desire: Desire, who: Singer, world: World) -> Bool {
+  not rulebook.is_won(desire, who, world) and any deed: Deed { wins(deed, desire, who, world) }
+}
+
+// `outcome` returns unless memory runs out.
+spec fn wins(deed: Deed, desire: Desire, who: Singer, world: World) -> Bool {
+  rulebook.allows(deed, who, world)
+    and deed.outcome(who, world) returns _
+    and rulebook.is_won(desire, who, deed.outcome(who, world))
+}
+
 // This is a breadth-first search, which tries only the deeds that bear on the desire.
 fn shortest_plan(who: Singer, desire: Desire, start: World) -> List<Deed>? {
+  spec is_near = is_open(desire, who, start) and is_one_deed_away(desire, who, start)
+  claim if is_near { result is some([deed]) and wins(deed, desire, who, start) }
+
   if start.has_won(who, desire) { return List<Deed>() }
   var seen = Set.of([start])
   var queue = Deque<(World, List<Deed>)>()
   queue.push_back((start, []))
   while queue.pop_front() is some((world, steps)) {
+    invariant if is_near {
+      queue.size == 1 and queue[0].0 == start and queue[0].1.is_empty()
+    }
+
     invariant every entry in queue { entry.1.size < max_steps }
     decreases (
       waiting(queue, 0),
@@ -49,7 +89,9 @@ fn shortest_plan(who: Singer, desire: Desire, start: World) -> List<Deed>? {
     )
 
     spec rest = queue
-    for deed in useful_deeds(who, desire, world) {
+    deeds = useful_deeds(who, desire, world)
+    for at, deed in deeds {
+      invariant every tried in deeds[..at] { not wins(tried, desire, who, world) }
       invariant every entry in queue { entry.1.size < max_steps }
       invariant every length in 0..=steps.size { waiting(queue, length) == waiting(rest, length) }
 
@@ -59,6 +101,12 @@ fn shortest_plan(who: Singer, desire: Desire, start: World) -> List<Deed>? {
       seen.add(next)
       queue.push_back((next, steps + [deed]))
     }
+
+    prove every deed: Deed {
+      if deeds.has(deed) { not wins(deed, desire, who, world) }
+    }
+
+    prove not is_near
   }
 
   none
@@ -72,9 +120,21 @@ spec fn waiting(queue: Deque<(World, List<Deed>)>, steps: Int) -> Int {
 // Works back from the deeds that could win a desire, through whatever each of them lacks, to those
 // that can be done now.
 fn useful_deeds(who: Singer, desire: Desire, world: World) -> List<Deed> {
+  claim every deed in result { rulebook.allows(deed, who, world) }
+  claim every deed: Deed {
+    if is_open(desire, who, world) and wins(deed, desire, who, world) { result.has(deed) }
+  }
+
   var wanted = winning_deeds(who, desire, world)
+  prove every deed: Deed {
+    if is_open(desire, who, world) and wins(deed, desire, who, world) { wanted.has(deed) }
+  } by {
+    no_other_deed_wins(deed, desire, who, world)
+  }
+
   var at = 0
   while at < wanted.size {
+    invariant every deed in winning_deeds(who, desire, world) { wanted.has(deed) }
     decreases (left_out(wanted), wanted.size - at)
 
     lacking = wanted[at].needs(who).filter(need => not need.is_met(world))
@@ -120,6 +180,25 @@ fn winning_deeds(who: Singer, desire: Desire, world: World) -> List<Deed> {
     :revenge(enemy) =>
       vengeances(who, enemy) + aimed_at(world.beloved(enemy), prize => [:wed(prize)])
     :throne => aimed_at(world.monarch, ruler => [:usurp(ruler), :wed(ruler)]) + [Deed.crown]
+  }
+}
+
+spec fn is_open(desire: Desire, who: Singer, world: World) -> Bool {
+  world.makes_sense() and world.wants(who, desire) and not rulebook.is_won(desire, who, world)
+}
+
+proof fn no_other_deed_wins(deed: Deed, desire: Desire, who: Singer, world: World) {
+  require is_open(desire, who, world) and wins(deed, desire, who, world)
+  claim winning_deeds(who, desire, world).has(deed)
+
+  has_its_consequences(deed, who, world)
+  after = deed.outcome(who, world)
+  prove after.spouse(who) == consequences.spouse(who, deed, who, world)
+  if desire is :revenge(enemy) and after.spouse(who) is some(prize) {
+    prove after.wants(enemy, :love(prize))
+      == consequences.wants(enemy, :love(prize), deed, who, world)
+    prove if after.wants(enemy, :love(prize)) { world.wants(enemy, :love(prize)) }
+    prove if world.wants(enemy, :love(prize)) { world.beloved(enemy) == prize }
   }
 }
 
