@@ -131,6 +131,7 @@ pub fn Deed.is_possible(self, doer: Singer, world: World) -> Bool {
 pub fn Deed.outcome(self, doer: Singer, before: World) -> World {
   // No deed has any say over the cook.
   claim result.borrowed == before.borrowed
+  claim every who: Singer { result.role(who).excuse == before.role(who).excuse }
 
   // The deeds that fell someone are just the ones that kill or jail.
   claim every who: Singer {

@@ -29,6 +29,16 @@ pub type Opera { pub readonly night: Night, pub readonly scenes: List<Scene> }
   }
   claim @latest().after.only_ghosts_haunt()
   claim every scene in @scenes { scene.after.makes_sense() }
+  // A singer is away just when the running order says so, and keeps the excuse that's given.
+  claim every who: Singer {
+    @latest().after.is_borrowed(who) == season.is_away(who, @night, @scenes.size)
+  }
+  claim every course in 0..4 {
+    if season.is_between(:explanation(course), :homecoming(course), @scenes.size) {
+      @latest().after.role(@night.errands[course].singer).excuse is not none
+    }
+  }
+  claim every scene in @scenes { scene.is_timely() }
 
 spec fn answers(event: Event, cue: Cue, night: Night) -> Bool {
   match cue {
@@ -94,6 +104,7 @@ pub fn Opera.play(edit self, move: Move) -> Bool {
   claim terminates
 
   event = @event_for(move) else return false
+  proof season.errands_are_in_order(@night, @scenes.size)
   @scenes.push(Scene(event, @latest().after))
   true
 }

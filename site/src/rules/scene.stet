@@ -39,6 +39,28 @@ pub type Scene { pub readonly event: Event, pub readonly before: World, pub read
     @after.is_borrowed(who)
       == (@event.borrows(who) or (@before.is_borrowed(who) and not @event.returns(who)))
   }
+  // An excuse lasts from its explanation to the homecoming.
+  claim every who: Singer {
+    @after.role(who).excuse
+      == if @event is :explanation(absentee, excuse) and absentee == who {
+        some(excuse)
+      } else if @event.returns(who) {
+        none
+      } else {
+        @before.role(who).excuse
+      }
+  }
+
+// Nobody is borrowed while they're away, or explained or returned while they aren't.
+pub spec fn Scene.is_timely(self) -> Bool {
+  match @event {
+    :overture => every who: Singer { not @before.is_borrowed(who) }
+    :borrowing(errand) => not @before.is_borrowed(errand.singer)
+    :explanation(who, _) => @before.is_borrowed(who)
+    :homecoming(who, _) => @before.is_borrowed(who) and @before.role(who).excuse is not none
+    :deed(_) | :intermezzo | :finale => true
+  }
+}
 
 pub fn Scene.new(event: Event, before: World) -> Scene {
   proved require if event is :deed(scheme) { scheme.is_sound(before) }

@@ -56,3 +56,38 @@ pub data Slot { act: Act, cue: Cue }
 
 pub const running_order: List<Slot> =
   Act.all.flat_map(act => cues(act).map(cue => Slot { act, cue }))
+
+// Whether one cue has come and the other hasn't, once this many scenes have been played.
+pub spec fn is_between(past: Cue, coming: Cue, played: Int) -> Bool {
+  has_come(past, played) and not has_come(coming, played)
+}
+
+spec fn has_come(cue: Cue, played: Int) -> Bool {
+  running_order.find_where(slot => slot.cue == cue) is some(place) and place < played
+}
+
+pub spec fn is_away(who: Singer, night: Night, played: Int) -> Bool {
+  opaque
+  any course in 0..4 {
+    night.errands[course].singer == who
+      and is_between(:borrowing(course), :homecoming(course), played)
+  }
+}
+
+// On every night, a singer is borrowed, explained and returned in that order.
+pub proof fn errands_are_in_order(night: Night, played: Size) {
+  require played < running_order.size
+
+  spec cue = running_order[played].cue
+  claim if cue is :borrowing(course) { not is_away(night.errands[course].singer, night, played) }
+  claim if cue is :explanation(course) | :homecoming(course) {
+    is_away(night.errands[course].singer, night, played)
+  }
+
+  claim if cue is :homecoming(course) { is_between(:explanation(course), cue, played) }
+  claim every who: Singer {
+    is_taken = cue is :borrowing(course) and night.errands[course].singer == who
+    is_back = cue is :homecoming(course) and night.errands[course].singer == who
+    is_away(who, night, played + 1) == (is_taken or (is_away(who, night, played) and not is_back))
+  }
+}
