@@ -20,6 +20,11 @@ fn living_neighbors(who: Singer, world: World) -> List<Singer> {
 
 // The character who takes this one's absence hardest.
 pub fn dearest(who: Singer, world: World) -> Singer? {
+  claim if result is some(other) { other != who and world.is_here_alive(other) }
+  claim if result is none {
+    every other: Singer { other == who or not world.is_here_alive(other) }
+  }
+
   living_neighbors(who, world).min_by(other => {
     (
       not world.wants(other, :love(who)),
@@ -74,7 +79,7 @@ pub fn explain(who: Singer, excuse: Excuse, before: World) -> World {
 
 // The character that a returning singer runs into. `last_schemer` had the latest scene.
 pub fn greeter(who: Singer, last_schemer: Singer?, world: World) -> Singer? {
-  claim result != who
+  claim if result is some(other) { other != who and world.is_here_alive(other) }
 
   expected = match world.role(who).excuse {
     some(:enchantment) => last_schemer

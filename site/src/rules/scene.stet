@@ -39,6 +39,7 @@ pub type Scene { pub readonly event: Event, pub readonly before: World, pub read
     @after.is_borrowed(who)
       == (@event.borrows(who) or (@before.is_borrowed(who) and not @event.returns(who)))
   }
+  claim if @event is :homecoming(_, some(greeter)) { @before.is_here_alive(greeter) }
   // An excuse lasts from its explanation to the homecoming.
   claim every who: Singer {
     @after.role(who).excuse
@@ -64,7 +65,10 @@ pub spec fn Scene.is_timely(self) -> Bool {
 
 pub fn Scene.new(event: Event, before: World) -> Scene {
   proved require if event is :deed(scheme) { scheme.is_sound(before) }
-  proved require if event is :homecoming(who, greeter) { greeter != who }
+  proved require if event is :homecoming(who, some(greeter)) {
+    greeter != who and before.is_here_alive(greeter)
+  }
+
   claim result.event == event and result.before == before
 
   after = match event {

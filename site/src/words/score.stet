@@ -26,6 +26,13 @@ pub fn verses(opera: Opera) -> List<List<Verse>> {
     every verse in result[i] { is_fitting_vow(verse.voice, verse.couplet, opera.scenes[i]) }
   }
 
+  // Silence isn't had by leaving verses out. Each scene is sung, by just those whose scene it is.
+  claim every i in 0..result.size {
+    not result[i].is_empty() and result[i].map(verse => verse.voice) == voices(opera.scenes[i])
+  }
+
+  claim never panics
+
   var sung = List<List<Verse>>()
   for scene in opera.scenes {
     sung.push(parts(scene, sung)
@@ -33,6 +40,25 @@ pub fn verses(opera: Opera) -> List<List<Verse>> {
   }
 
   sung
+}
+
+spec fn voices(scene: Scene) -> [Voice] {
+  match scene.event {
+    :overture => [:solo(:dolcina), :solo(:zuppo)]
+    :borrowing(errand) => [solo_or_chorus(absences.dearest(errand.singer, scene.after))]
+    :explanation(who, excuse) => match absences.reaction(who, excuse, scene.before) {
+      some(passion) => [:chorus, :solo(passion.who)]
+      none => [:chorus]
+    }
+    :deed(scheme) => [:solo(scheme.who), solo_or_chorus(scheme.deed.target())]
+    :homecoming(who, some(greeter)) => [:solo(who), :solo(greeter)]
+    :homecoming(who, none) => [:solo(who)]
+    :intermezzo | :finale => [:chorus]
+  }
+}
+
+spec fn solo_or_chorus(singer: Singer?) -> Voice {
+  if singer is some(who) { :solo(who) } else { :chorus }
 }
 
 spec fn can_sing(voice: Voice, world: World) -> Bool {
@@ -62,6 +88,15 @@ pub proof fn silent_until_returned(opera: Opera, who: Singer, taken: Size, now: 
   if taken < now { silent_until_returned(opera, who, taken, now - 1) }
 }
 
+// So long as anyone is left alive to hear of an exile, the absentee's dearest does sing a vow.
+pub proof fn an_exile_gets_a_vow(opera: Opera, now: Size, exile: Singer, survivor: Singer) {
+  require now < opera.scenes.size and opera.scenes[now].event == :explanation(exile, :exile)
+  require opera.scenes[now].before.is_here_alive(survivor)
+  claim absences.dearest(exile, opera.scenes[now].before) is some(dearest)
+    and verses(opera)[now] is [_, vow]
+    and vow.voice == :solo(dearest)
+}
+
 // The first of the couplets that have been sung least.
 fn freshest(couplets: [Text], sung: [List<Verse>]) -> Text {
   couplets.min_by(couplet => sung.count(scene => scene.any(verse => verse.couplet == couplet)))
@@ -73,6 +108,9 @@ fn parts(scene: Scene, sung: [List<Verse>]) -> List<Part> {
   claim every part in result {
     every couplet in part.couplets { is_fitting_vow(part.voice, couplet, scene) }
   }
+
+  claim every part in result { not part.couplets.is_empty() }
+  claim if scene.is_timely() { result.map(part => part.voice) == voices(scene) }
 
   world = scene.after
   match scene.event {
