@@ -1,3 +1,7 @@
+import ./opera
+import ./season { Night }
+import ./ticket
+
 fn plan_of(who: Singer, world: World) -> List<Deed> {
   scheme_for(who, world).map(scheme => scheme.steps()) else []
 }
@@ -99,4 +103,45 @@ test "every plan that's found is a sound scheme" (whims: List<(Singer, u8)>, who
     deed = steps.first() else continue
     expect Scheme { who, desire, deed, later: steps[1..] }.is_sound(world)
   }
+}
+
+// A muddle has nobody in the dishwasher, and these evenings do.
+test "in real evenings, a character takes a shortest way to the newest desire that's within reach" {
+  set_time_limit(120s)
+  for scene in opera.random_opera(each(Night.all), each(0..3)).scenes {
+    if scene.event is not :deed(_) | :intermezzo { continue }
+    for who in Singer.all {
+      offer = scheme_for(who, scene.before)
+      for desire in scene.before.unmet_desires(who) {
+        if offer is some(scheme) and scheme.desire == desire {
+          expect scheme.steps().size <= 5
+          expect not can_win(who, desire, scene.before, min(scheme.later.size, 3))
+          break
+        }
+
+        expect not can_win(who, desire, scene.before, 3)
+      }
+    }
+  }
+}
+
+test "a character looks five steps ahead" {
+  var world = World.opening()
+  for prop in [Prop.honey, :cloak, :vinegar] { world = Deed.fetch(prop).outcome(:zuppo, world) }
+  expect plan_of(:meringa, world).size == 5
+}
+
+// This is the one kind of plan that's known to be missed. README.md says why it hasn't been taught.
+test "nobody thinks of overthrowing a married admirer so that the honey can work" {
+  evening = ticket.decode("monday-oxlloxlozdoxzozoe") else panic("the code can't be played")
+  world = evening.latest().after
+  coup = Scheme {
+    who: :zuppo,
+    desire: :love(:dolcina),
+    deed: :usurp(:dolcina),
+    later: [:bewitch(:dolcina), :wed(:dolcina)],
+  }
+
+  expect coup.is_sound(world)
+  expect shortest_plan(:zuppo, :love(:dolcina), world) is none
 }
