@@ -2,6 +2,7 @@
 import test_tabs { BrowserTab, css }
 import ./rules/cast { Singer }
 import ./rules/critic
+import ./rules/opera { Move }
 import ./rules/ticket
 
 // Makes choices such as "exile dolcina", and presses whatever cue comes before each.
@@ -17,12 +18,14 @@ pub fn play_code(tab: BrowserTab, code: Str) {
   evening = ticket.decode(code) else panic("the code can't be played")
   tab.click("Season")
   tab.click(css("[data-night={evening.night.name}]"))
-  for move in evening.moves() {
-    match move {
-      :go_on => tab.click(css(".cue"))
-      :explain(excuse) => play(tab, excuse.name)
-      :follow(who) => play(tab, who.name)
-    }
+  for move in evening.moves() { play_move(tab, move) }
+}
+
+pub fn play_move(tab: BrowserTab, move: Move) {
+  match move {
+    :go_on => tab.click(css(".cue"))
+    :explain(excuse) => play(tab, excuse.name)
+    :follow(who) => play(tab, who.name)
   }
 }
 

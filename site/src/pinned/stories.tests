@@ -2,17 +2,21 @@
 // people already have. These tests fail if it does. If that's meant, run repin.py.
 import codec
 import sha256
+import test_tabs { BrowserTab, css, open_tab, wait }
+import ../playing
+import ../rules/cast { Singer }
 import ../rules/critic
 import ../rules/finale
 import ../rules/opera { Opera }
 import ../rules/planner
+import ../rules/scene { Scene }
 import ../rules/season { Night }
 import ../rules/ticket
 import ../words/directions
 import ../words/news
 import ../words/phrases
 import ../words/repertoire { Entry }
-import ../words/score
+import ../words/score { Verse, Voice }
 
 // Each file is named for a link's code.
 const librettos = embed "librettos/"
@@ -27,17 +31,17 @@ fn curtain_call(evening: Opera) -> List<Text> {
     + ["Stars: {critic.stars(evening.night, evening.latest().after)}"]
 }
 
+fn name_of(voice: Voice) -> Text {
+  if voice is :solo(who) { who.title } else { "Chorus of peas" }
+}
+
 fn libretto(evening: Opera) -> List<Text> {
   sung = score.verses(evening)
   var lines = List<Text>()
   for i, scene in evening.scenes {
     lines.push("{i + 1}. {directions.title(scene)}")
     lines.push("  ({directions.direction(scene)})")
-    for verse in sung[i] {
-      singer = if verse.voice is :solo(who) { who.title } else { "Chorus of peas" }
-      lines.push("  {singer}: {verse.couplet}")
-    }
-
+    for verse in sung[i] { lines.push("  {name_of(verse.voice)}: {verse.couplet}") }
     for change in news.between(scene.before, scene.after) { lines.push("  * {change}") }
   }
 
@@ -93,4 +97,56 @@ test "the pinned librettos have every deed in the repertoire" {
   }
 
   expect verbs.size == Entry.all.size
+}
+
+// The direction, verses and news that the page prints in one place, run together.
+fn script_shown(place: Str, tab: BrowserTab) -> Text {
+  tab.texts(css("{place} .direction, {place} dt, {place} dd, {place} .news")).join(" ")
+}
+
+fn script_due(scene: Scene, verses: [Verse]) -> Text {
+  words = verses.map(verse => "{name_of(verse.voice)} {verse.couplet.replace(" / ", " ")}")
+  ([directions.direction(scene)] + words + news.between(scene.before, scene.after)).join(" ")
+}
+
+test "a shared libretto prints its pinned story, and only those who sing have open mouths"
+    with test_tabs {
+  set_time_limit(120s)
+  code = librettos[each(0..librettos.size)].0.cut('.').0
+  evening = opera_of(code)
+  tab = open_tab("/?libretto={code}")
+  for i, verses in score.verses(evening) {
+    plate = ".plate:nth-of-type({i + 1})"
+    expect tab.texts(css("{plate} h4")) == ["{i + 1}. {directions.title(evening.scenes[i])}"]
+    expect script_shown(plate, tab) == script_due(evening.scenes[i], verses)
+    soloists = Singer.all.filter(who => verses.any(verse => verse.voice == :solo(who)))
+    expect tab.count(css("{plate} .open-mouth")) == soloists.size
+    for who in soloists {
+      expect tab.count(css("{plate} [data-singer={who.name}] .open-mouth")) == 1
+    }
+  }
+
+  expect tab.texts(css(".endings li")) == curtain_call(evening)[..6]
+}
+
+test "the stage prints each scene's verses, and its singers take just their turns" with test_tabs {
+  set_time_limit(120s)
+  evening = opera_of("monday-oifdoidoddoxfofoemodfo")
+  sung = score.verses(evening)
+  tab = open_tab("/")
+  for i, move in evening.moves() {
+    playing.play_move(tab, move)
+    verses = sung[i + 1]
+    expect script_shown(".stage", tab) == script_due(evening.scenes[i + 1], verses)
+    var heard = List<Voice>()
+    while tab.count(css(".singing")) > 0 {
+      open_mouths = playing.drawn_with(".open-mouth", tab)
+      expect open_mouths.size <= 1
+      voice = open_mouths.first().map(who => Voice.solo(who)) else Voice.chorus
+      if heard.last() != voice { heard.push(voice) }
+      wait(2s)
+    }
+
+    expect heard == verses.map(verse => verse.voice)
+  }
 }
