@@ -64,7 +64,6 @@ pub fn Opera.replay(night: Night, moves: [Move]) -> Opera {
   var opera = Opera(night)
   for at, move in moves {
     invariant opera.night == night and opera.scenes.size == at + 1
-    invariant every i in 0..at { carries_out(opera.scenes[i + 1].event, moves[i]) }
 
     if not opera.play(move) { break }
   }

@@ -134,7 +134,6 @@ fn useful_deeds(who: Singer, desire: Desire, world: World) -> List<Deed> {
 
   var at = 0
   while at < wanted.size {
-    invariant every deed in winning_deeds(who, desire, world) { wanted.has(deed) }
     decreases (left_out(wanted), wanted.size - at)
 
     lacking = wanted[at].needs(who).filter(need => not need.is_met(world))

@@ -21,6 +21,7 @@ fn leads_to(desire: Desire, who: Singer, deeds: [Deed], start: World) -> Bool {
 
   var world = start
   for at, deed in deeds {
+    // What's left of the plan wins from here just if the whole of it wins from the start.
     invariant would_win(desire, who, deeds[at..], world) == would_win(desire, who, deeds, start)
 
     if not deed.is_possible(who, world) { return false }
