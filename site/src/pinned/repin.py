@@ -16,3 +16,4 @@ def text_of(expression):
 for file in (here / "librettos").iterdir():
     file.write_text(text_of(f'libretto(opera_of("{file.stem}"))'), encoding="utf-8")
 (here / "links.txt").write_text(text_of("links.lines().map(line => pin(line.cut(' ').0))"))
+(here / "nights.txt").write_text("".join(text_of(f"[pin_night(Night.all[{i}])]") for i in range(7)))

@@ -24,6 +24,9 @@ const librettos = embed "librettos/"
 // Each line has a link's code, a fingerprint of its plot, and one of its whole libretto.
 const links: Str = embed "links.txt"
 
+// Each line has a night, and one fingerprint for the plots of many more of its evenings.
+const nights: Str = embed "nights.txt"
+
 fn opera_of(code: Str) -> Opera { ticket.decode(code) else panic("an old link is refused") }
 
 fn curtain_call(evening: Opera) -> List<Text> {
@@ -73,6 +76,23 @@ fn pin(code: Str) -> Text {
   "{code} {fingerprint(plot(evening))} {fingerprint(libretto(evening))}"
 }
 
+// A hash makes the choices, so that they don't depend on a library's random numbers.
+fn drawn_evening(night: Night, number: Int) -> Opera {
+  var evening = Opera(night)
+  for byte in sha256.sha256("{night.name} {number}") {
+    if evening.is_over() { break }
+    moves = opera.allowed_moves(evening)
+    expect evening.play(moves[Int(byte) % moves.size])
+  }
+
+  evening
+}
+
+fn pin_night(night: Night) -> Text {
+  plots = List.filled_by(500, number => fingerprint(plot(drawn_evening(night, number))))
+  "{night.name} {fingerprint(plots)}"
+}
+
 test "an old link's libretto is the same, word for word" {
   expect librettos.size == Night.all.size
   for (name, bytes) in librettos {
@@ -86,6 +106,14 @@ test "fifty old links for each night tell the stories that they did" {
   pinned = links.lines().filter(line => line.starts_with(night.name))
   expect pinned.size == 50
   for line in pinned { expect pin(line.cut(' ').0) == line }
+}
+
+// This can't say which story has changed, but it notices a change that the links above are too few
+// for.
+test "five hundred more old links for each night have the plots that they did" {
+  set_time_limit(5m)
+  night = each(Night.all)
+  expect pin_night(night) == nights.lines()[Int(night)]
 }
 
 test "the pinned librettos have every deed in the repertoire" {
