@@ -50,6 +50,13 @@ pub data Passion { who: Singer, desire: Desire }
 
 // Each excuse gives the absentee's dearest a different passion: the throne, love or revenge.
 pub fn reaction(who: Singer, excuse: Excuse, world: World) -> Passion? {
+  spec has_cast =
+    dearest(who, world) is not none and (excuse == :exile or rival(who, world) is not none)
+  claim (result is not none) == has_cast
+  claim if result is some(passion) {
+    dearest(who, world) == passion.who and suits(passion.desire, excuse, rival(who, world))
+  }
+
   claim if result is some(passion) { passion.desire.object() != passion.who }
 
   desire: Desire = match excuse {
@@ -61,7 +68,23 @@ pub fn reaction(who: Singer, excuse: Excuse, world: World) -> Passion? {
   Passion { who: try dearest(who, world), desire }
 }
 
+spec fn suits(desire: Desire, excuse: Excuse, other: Singer?) -> Bool {
+  match desire {
+    :throne => excuse == :exile
+    :love(beloved) => excuse == :enchantment and other == beloved
+    :revenge(enemy) => excuse == :death and other == enemy
+  }
+}
+
 pub fn explain(who: Singer, excuse: Excuse, before: World) -> World {
+  claim if reaction(who, excuse, before) is some(passion) {
+    result.wants(passion.who, passion.desire)
+  }
+
+  claim if before.makes_sense() {
+    (result.monarch == who) == (before.monarch == who and excuse == :enchantment)
+  }
+
   claim if before.makes_sense() { result.makes_sense() }
   claim result.borrowed == before.borrowed
 
@@ -92,6 +115,13 @@ pub fn greeter(who: Singer, last_schemer: Singer?, world: World) -> Singer? {
 
 // Everything comes out in the wash, including prison sentences and death.
 pub fn bring_back(who: Singer, met: Singer?, before: World) -> World {
+  claim result.is_here(who, :free)
+  claim every desire: Desire {
+    if before.role(who).excuse is some(excuse) and suits(desire, excuse, met) {
+      result.wants(who, desire)
+    }
+  }
+
   claim if before.makes_sense() and met != who { result.makes_sense() }
   claim every other: Singer {
     result.is_borrowed(other) == (other != who and before.is_borrowed(other))

@@ -182,6 +182,7 @@ fn winning_deeds(who: Singer, desire: Desire, world: World) -> List<Deed> {
   }
 }
 
+// The desire is the character's own, and is still to be won.
 spec fn is_open(desire: Desire, who: Singer, world: World) -> Bool {
   world.makes_sense() and world.wants(who, desire) and not rulebook.is_won(desire, who, world)
 }
