@@ -99,6 +99,10 @@ pub fn Opera.play(edit self, move: Move) -> Bool {
   claim if result { @scenes[..@scenes.size - 1] == old @scenes } else { identical(self, old self) }
   claim result == old @allows(move)
   claim if result { @night == old @night and carries_out(@latest().event, move) }
+  claim if result and @latest().event is :deed(scheme) {
+    planner.scheme_for(scheme.who, @latest().before) == scheme
+  }
+
   claim never panics
   claim terminates
 
