@@ -85,3 +85,15 @@ test "a dearest who lacks the throne vows to take it" {
   expect tab.is_visible("I'll take the throne, by all my nickel chrome!")
   expect tab.texts(css(".news")) == ["Dolcina sets her heart on the throne."]
 }
+
+test "the closing chorus counts a murdered singer who's still in the dishwasher" {
+  (code, murders, moral) = each(
+    ("friday-oerroxdoffoxzoroxzozfo", 1, "So ends our tale, with one of us laid low."),
+    ("friday-oedfoifommoxzozoemozzo", 2, "Such carnage! Such a clatter! Such a cost!"),
+  )
+  tab = open_tab("/?libretto={code}")
+  news = tab.texts(css(".news"))
+  expect news.count(line => line.contains("is a ghost.")) == murders
+  expect not news.any(line => line.contains("is alive again."))
+  expect tab.texts(css(".grand dd"))[0] == moral
+}
