@@ -26,6 +26,10 @@ pub fn verses(opera: Opera) -> List<List<Verse>> {
     every verse in result[i] { is_fitting_vow(verse.voice, verse.couplet, opera.scenes[i]) }
   }
 
+  claim every i in 0..result.size {
+    every verse in result[i] { is_true_moral(verse.couplet, opera.scenes[i]) }
+  }
+
   // Silence isn't had by leaving verses out. Each scene is sung, by just those whose scene it is.
   claim every i in 0..result.size {
     not result[i].is_empty() and result[i].map(verse => verse.voice) == voices(opera.scenes[i])
@@ -78,6 +82,22 @@ spec fn is_fitting_vow(voice: Voice, couplet: Text, scene: Scene) -> Bool {
   }
 }
 
+// The finale sings that nobody is dead, or that several are, just when it's so.
+spec fn is_true_moral(couplet: Text, scene: Scene) -> Bool {
+  nobody_is_dead = every who: Singer { not is_dead(who, scene.after) }
+  several_are_dead = any one: Singer {
+    any other: Singer {
+      one != other and is_dead(one, scene.after) and is_dead(other, scene.after)
+    }
+  }
+
+  scene.event != :finale
+    or ((couplet == lyrics.moral(0)) == nobody_is_dead
+      and (couplet == lyrics.moral(2)) == several_are_dead)
+}
+
+spec fn is_dead(who: Singer, world: World) -> Bool { world.roles[Int(who)].condition == :ghost }
+
 // From the scene in which a utensil is borrowed, it sings nothing until a scene returns it.
 pub proof fn silent_until_returned(opera: Opera, who: Singer, taken: Size, now: Size) {
   require taken <= now < opera.scenes.size and opera.scenes[taken].event.borrows(who)
@@ -107,6 +127,10 @@ fn parts(scene: Scene, sung: [List<Verse>]) -> List<Part> {
   claim every part in result { can_sing(part.voice, scene.after) }
   claim every part in result {
     every couplet in part.couplets { is_fitting_vow(part.voice, couplet, scene) }
+  }
+
+  claim every part in result {
+    every couplet in part.couplets { is_true_moral(couplet, scene) }
   }
 
   claim every part in result { not part.couplets.is_empty() }
