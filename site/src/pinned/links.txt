@@ -1,7 +1,7 @@
 monday-oedloxlozloefofoxfozlo fb1df0a1 44d5c35a
 monday-oedmoxfoffoefomoxdofdo d0907740 77994c5d
 monday-oedmoxlolzoxfomoefoffo 5502f643 df24cfa7
-monday-oedroxrofloxforoifoffo d245c099 0e6e5a57
+monday-oedroxrofloxforoifoffo d245c099 792587e1
 monday-oefdoifodloxdodoxdommo 1dc1ceaf e3934f48
 monday-oeffoirorloedoroizozmo d37c0d88 df048612
 monday-oefroxrordoidodoemommo 9b76f12f 719ddba9
@@ -22,9 +22,9 @@ monday-oifdoidoddoxfofoimodmo b013a15d 81c91e6f
 monday-oifdoidofzoizofoizozmo 8d8843ef c74d14fb
 monday-oifdoidorloefofoidodmo 42fda504 b1d66768
 monday-oiffoerorloiroroeoollo fe2ceab6 f102a0b4
-monday-oiffoerozloizozoizolfo 1a882c8b dcf1df13
+monday-oiffoerozloizozoizolfo 1a882c8b 1132241e
 monday-oiffoxrorloeromoimommo a194d8a1 6249f678
-monday-oifloirorloizozoxmommo 4906cc82 5a7bfae2
+monday-oifloirorloizozoxmommo 4906cc82 fe30ca06
 monday-oildoeroffoxzozoxzozdo c87e1b42 a9e75a6f
 monday-oilfoidodloerofoxmommo 709799ff 8fcb3d08
 monday-oilloelorloezozoizozzo 06294084 fb2fc42d
@@ -59,7 +59,7 @@ tuesday-oelfoimomdoizofoelolfo 0b8cfeca 80a9e83c
 tuesday-oerdoemozzoezofoefoffo f86b711d f724e719
 tuesday-oerfoxlolroelomoimomfo dd161327 f85769a2
 tuesday-oermoxrozdoilofoelozzo 8ead33dc 2d3aca1b
-tuesday-oiddoilomzoizodoimozzo 3638abc2 c3b780b8
+tuesday-oiddoilomzoizodoimozzo 3638abc2 20af276f
 tuesday-oiddoimomroelozoezofzo f7267890 0092569e
 tuesday-oiddoimomzoilofoxfofzo 41e7b175 e2a9c09a
 tuesday-oidloimomzoizozoizolro 870d8de7 801d7ab9
@@ -68,7 +68,7 @@ tuesday-oidmoedolmoimofoiforro 51275131 5c893e4e
 tuesday-oidmoilorroemofoxmomfo 5ad86113 e0731d18
 tuesday-oidmoimodmoelofoizozfo 3b2d4411 38c6d034
 tuesday-oifdoidorroxloloelolzo 0565083e f39e527f
-tuesday-oifdoidozroizoloelolro 98cc4d7b 82683c63
+tuesday-oifdoidozroizoloelolro 98cc4d7b ddf77caf
 tuesday-oifdoimomroimomoilollo 3c1234d9 6cacf00d
 tuesday-oifdoimomroxmodoizozmo 324e65ac 9217fcbf
 tuesday-oiffoimomroxzofoefolro b22b2903 0ffac298
@@ -105,13 +105,13 @@ wednesday-oefroxfozloerodoidoddo 2a783cf3 f2df900d
 wednesday-oeldoilolroelofoxzozro 033e8db4 d6276704
 wednesday-oeldoimolloelofoxlollo 2df4b4ef 9dbac953
 wednesday-oelloelolzoizozoilommo 8a3dbd48 dc2aae44
-wednesday-oelmoerolroezozoezoddo 75506f68 41890acf
+wednesday-oelmoerolroezozoezoddo 75506f68 23eb2575
 wednesday-oelmoirorloefofoezommo dba53809 7addd30e
-wednesday-oelroemomloelofoxlomlo d32a0ae4 586ee9b1
+wednesday-oelroemomloelofoxlomlo d32a0ae4 8ff9bcb5
 wednesday-oemdoifolloxlozoizoldo 45dde58d d03caccc
 wednesday-oemmoelozroifofoezommo d6366142 02ba147e
-wednesday-oerloelolfoeloloxdoddo d0398318 2373ee99
-wednesday-oerloelomloxloloxrolmo 8608c1d9 e728373f
+wednesday-oerloelolfoeloloxdoddo d0398318 32d321f9
+wednesday-oerloelomloxloloxrolmo 8608c1d9 eb50b91f
 wednesday-oermoilolloilodoedodro d4bf34e8 b6a1691b
 wednesday-oermoxlolroefofoizommo deccae59 6326978a
 wednesday-oerroerolloxloroerommo c26c599c e3c7ac63
@@ -144,7 +144,7 @@ wednesday-oxlloimozzoxfofoxlollo 6bbe24bf 20b731c1
 wednesday-oxlloxmomloifozoxzozzo 59b48e49 96b0ff6e
 wednesday-oxmmoilorloeroloidoddo 75aaeac8 84ec2e5c
 wednesday-oxmmoilozzoiloloirorlo 6905a406 7a7c82f5
-wednesday-oxrloelolzoxzozoezorro f74bdbab a3614782
+wednesday-oxrloelolzoxzozoezorro f74bdbab a6b1b5b5
 wednesday-oxrloilolmoeroroerormo 07fa24ad 2257e7cc
 wednesday-oxrroirolzoxzoloirorzo 07bf8cb4 d1a72cd5
 wednesday-oxrroxrozzoizozoxlolzo 5c66b579 82909da7
@@ -175,12 +175,12 @@ thursday-oiddoirormoxmoroelollo dfefc2c7 f06dcea9
 thursday-oiddoirorroeroroelollo 2a47dc26 66ee7ae4
 thursday-oiddoirozroxroroilofdo b37a0e09 c40d6f93
 thursday-oidfoerormoxmomoizozzo 7f67b838 8febcb5e
-thursday-oidfoimozmoizozoxlolfo b390ee30 1943560f
-thursday-oiffoxmozzoxroroirorzo 49ec3fd3 5a03b8f3
+thursday-oidfoimozmoizozoxlolfo b390ee30 4d69efb4
+thursday-oiffoxmozzoxroroirorzo 49ec3fd3 4c7bdbda
 thursday-oifroirorroifofoxfofro a5c0d626 8427d2fe
 thursday-oilfoxforfoeroroxzozfo d85d4ea4 2e22993a
 thursday-oilloxmomzoxzoloilollo b8d86077 1c594bfe
-thursday-oimdoemorroxromoilolzo b730a6e9 93e8a147
+thursday-oimdoemorroxromoilolzo b730a6e9 ea5bce4c
 thursday-oimmoerormoemomoefoffo 3678bfaf 3c39abd3
 thursday-oirdoefofroizomoxfofro a1f8eaa9 3dce5a74
 thursday-oxddoedoffoxroroxlollo 171338c8 c724f87c
@@ -189,7 +189,7 @@ thursday-oxdfoxfozfoezozoxzofro c98ce697 3bb5d7d4
 thursday-oxdmoxdodzoxmomoefoddo b1eaf3c0 bacfc7c6
 thursday-oxffoimomzoezozoifofzo 7eaf89a7 5aa98ef1
 thursday-oxffoirozzoxzofoelozro 149b2434 0ce31b62
-thursday-oxffoxmozzoizozoxzolfo 76e520ed 00d3d93a
+thursday-oxffoxmozzoizozoxzolfo 76e520ed 19d9d82a
 thursday-oxffoxrorzoxzoroxfofzo 2cd26fdb 1ab5b77e
 thursday-oxfroiroffoirofoefoffo a8c69db8 bee885e2
 thursday-oxlloiroffoxzozoirolzo 50636134 592ac322
@@ -200,30 +200,30 @@ thursday-oxrfoxdodzoizozoxzofro 3f1e6d18 1948ca36
 thursday-oxrloedoddoxroroezozzo 8a1723ec 72c541c2
 friday-oedloelolmoemozoeooooo 0fc523f0 7e54cbbe
 friday-oefdoefoddoizozoxdoffo 2660692b 1bdcb06d
-friday-oeffoidozzoxooroerofro 1a0bfc11 25bdda4d
-friday-oeffoxdodloedoroxmommo 1a7d8571 4ce2317c
+friday-oeffoidozzoxooroerofro 1a0bfc11 378853ec
+friday-oeffoxdodloedoroxmommo 1a7d8571 978d4366
 friday-oefloedolloxmomoizozmo 7821ef26 20d6457f
 friday-oelloelofzoezomoimomfo e7531ba6 dba4110e
-friday-oelloxlommoimomoimomzo 74a3d91e 6d1a838a
-friday-oemdoxfoffoedodoidoffo ec34e7c7 76c55e78
+friday-oelloxlommoimomoimomzo 74a3d91e 0f6ae354
+friday-oemdoxfoffoedodoidoffo ec34e7c7 ee4cb8b3
 friday-oermoimodzoidodoimomzo 0656a226 fe6503a8
 friday-oerroilolloeloloirordo ee802194 bfcd0a20
 friday-oerroimomdoxdodoidorro 2a50b298 583d4a59
-friday-oerroxloffoxooroeooddo e81dd086 ac3a811d
-friday-oiddoedomzoxloroirorro da9f9278 cd933a05
-friday-oiddoedozzoezomoimozzo 217a60a2 b280d6fb
-friday-oiddoidodmoxzoloizomzo 3debb54e 1519d3c2
+friday-oerroxloffoxooroeooddo e81dd086 d9ab25e8
+friday-oiddoedomzoxloroirorro da9f9278 c6ef38dd
+friday-oiddoedozzoezomoimozzo 217a60a2 79774829
+friday-oiddoidodmoxzoloizomzo 3debb54e ca420fe2
 friday-oiddoidodzoizoroirodmo bc87787a 0ba4236a
-friday-oiddoidoldoimomoedodro 25f439f0 33bfb66d
-friday-oiddoidommoxlozoxzozmo aa72a87c c2333774
-friday-oiddoidozloxzozoimofzo 8c05a00e 85562698
+friday-oiddoidoldoimomoedodro 25f439f0 4be2589b
+friday-oiddoidommoxlozoxzozmo aa72a87c f7e20cdc
+friday-oiddoidozloxzozoimofzo 8c05a00e 25da60cc
 friday-oidfoefoddoizozoezoffo 2e5c258b f29601ac
 friday-oidfoifommoeloloxrorzo 9003b76b 0ede5f25
 friday-oidmoemoddoidomoizozzo 7ea073e5 6afb5cf9
-friday-oidroxdoddoedoloxdorro c890ec22 1b5ed1e7
-friday-oifdoedofdoxzozoerorro b60f13cb 950fe426
-friday-oifdoefomdoxzoroxzomfo 111bc769 a4a070a5
-friday-oiffoxdodzoidoroirorro 332f9535 09ac2a7f
+friday-oidroxdoddoedoloxdorro c890ec22 6cc7a47f
+friday-oifdoedofdoxzozoerorro b60f13cb fb8d317a
+friday-oifdoefomdoxzoroxzomfo 111bc769 3ac95262
+friday-oiffoxdodzoidoroirorro 332f9535 841ed59e
 friday-oildoxloddoidodoxzoffo 6316b3f6 5a60760c
 friday-oilloxdoddoiloloizozro c244555c bfbb5bb5
 friday-oilloxlolloemozoizoddo 29b98c9c a0a75354
@@ -233,19 +233,19 @@ friday-oirloilomloiloloxrommo 110cc4b3 40f34f76
 friday-oirroemozzoxloloxroffo f606c0ac cd0ee912
 friday-oirroidommoxloloerorro f66a4090 791e5891
 friday-oirroxdozloelozoirozzo a0039d3d 7c38caea
-friday-oxddoidoddoxlodoxdoffo bbd9648c f2cb5600
+friday-oxddoidoddoxlodoxdoffo bbd9648c 7d7566b3
 friday-oxddoidoffoidomoemofdo a93d1aff d505c930
 friday-oxddoxdodloiloroxrorro bc85526d 7448f14f
 friday-oxddoxmomdoidomoemoffo cb73cbe4 427dd313
-friday-oxffoedolzoezozoimomfo e23a5175 12917da2
-friday-oxffoidomdoemomoizozzo acf98296 0fa9bb47
+friday-oxffoedolzoezozoimomfo e23a5175 dced26b0
+friday-oxffoidomdoemomoizozzo acf98296 13f22b73
 friday-oxfmoidoddoemozoemoffo e165ee25 5d500dba
 friday-oxlmoiloddoidoloxrorfo d484a428 c39b0342
 friday-oxmmoifoddoidomoemozzo 4655df01 94087e08
 friday-oxmmoxlolloiloloimozzo 3c7111b7 235bbfa9
 friday-oxrdoedodloiloloidoddo fb1a652a 354ee9e1
-friday-oxrdoidoddoezodoezozzo 8e705ac0 590d1ea6
-friday-oxrfoefoddoedodoxdoffo 3c757574 275e0c68
+friday-oxrdoidoddoezodoezozzo 8e705ac0 bb127b6b
+friday-oxrfoefoddoedodoxdoffo 3c757574 5eec54d8
 friday-oxrroedozzoizozoezoffo e17a3598 45c54323
 friday-oxrroxdozzoxdoroxdodro 114d3dee ffe82e20
 saturday-oedfoefofdoxroloilollo ae7b591b 9d9c1f68
@@ -323,7 +323,7 @@ sunday-oiffoedolfoezozoxooroo 0e47520b 326595a0
 sunday-oiffoemozzoxzozoelommo 87c39694 dca9d46b
 sunday-oiffoxdodloizozoedoffo 22faaae6 fc92f972
 sunday-oiffoxdomloezozoeoommo c110edb3 b859f97e
-sunday-oifloxdodloilozoilofdo 82842c83 36d1bbcc
+sunday-oifloxdodloilozoilofdo 82842c83 8d40d0cd
 sunday-oilfoidodloxloroirorro 6b288c58 8716a7ac
 sunday-oimroedozzoizozoxrordo fbbaa5f1 22d1c0ed
 sunday-oirroelolfoxloloelorro b4474d83 6da4b066
@@ -347,4 +347,4 @@ sunday-oxlloelozloxzozoxrormo f498ad35 d96d9290
 sunday-oxlloifolzoezozoxfolro f6532250 6a056ea8
 sunday-oxmdoxdoddoelofoefoflo d4e4480c 87abb0ad
 sunday-oxmmoifofzoxzozoxfoflo 993cea85 b9e1ecc9
-sunday-oxrroelofloiloloelolfo b237d3a8 e7560ef7
+sunday-oxrroelofloiloloelolfo b237d3a8 0f96a926

@@ -212,7 +212,7 @@ pub table greetings(excuse: Excuse) -> List<Text> {
   ]
 }
 
-// The closing chorus depends on how many ghosts are there to hear it.
+// The closing chorus depends on how many are dead, whether in the drawer or in the dishwasher.
 pub table moral(ghosts: Int) -> Str {
   0    => "We promised you a tragedy. Instead, / we're very sorry, nobody is dead."
   1    => "So ends our tale, with one of us laid low. / The rest are laid for breakfast. Off you go."

@@ -155,7 +155,7 @@ fn parts(scene: Scene, sung: [List<Verse>]) -> List<Part> {
       excuse = scene.before.role(who).excuse else return []
       solo(who, lyrics.entrances(excuse), world) + solo(greeter, lyrics.greetings(excuse), world)
     }
-    :finale => chorus([lyrics.moral(Singer.all.count(who => world.is_here(who, :ghost)))])
+    :finale => chorus([lyrics.moral(Singer.all.count(who => world.role(who).condition == :ghost))])
   }
 }
 
