@@ -40,6 +40,14 @@ test "the Exile card has a king vow to keep his throne, and so does the scene" {
   expect tab.has_text(css(".verses"), "I'll keep this throne")
 }
 
+test "the card for a supposed death says that it costs the absentee the peas" {
+  tab = open_tab("/")
+  playing.play_code(tab, "monday-oirfoilorro")
+  expect tab.texts(css("[data-excuse=death] .effects")) == ["The peas no longer back Coltello."]
+  play(tab, "death")
+  expect tab.texts(css(".news")) == ["The peas no longer back Coltello."]
+}
+
 test "everyone who's left has a scheme, and only a changed one is marked as new" {
   tab = open_tab("/")
   play(tab, "exile")
