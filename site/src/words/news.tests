@@ -2,6 +2,7 @@ import ../rules/absences
 import ../rules/deeds { Deed }
 import ../rules/opera
 import ../rules/season { Night }
+import ../rules/world { Condition }
 
 test "the news tells all that each scene changes" {
   evening = opera.directed(:monday, "death mestolo mestolo death dolcina")
@@ -54,5 +55,47 @@ test "a new passion for the throne is a vow to keep it, in one who hears of an e
 
     expect between(scene.before, scene.after).filter(line => line.ends_with(" the throne."))
       == expected
+  }
+}
+
+// What someone knows who has seen the overture, and after that has only read the news.
+data Reader {
+  monarch: Singer? = :mestolo,
+  favorite: Singer? = none,
+  conditions: [Condition; 6] = [:free; 6],
+  spouses: [Singer?; 6] = [none; 6],
+}
+
+fn Reader.learn(edit self, line: Str) {
+  if line == "The throne is empty." { @monarch = none }
+  for i, who in Singer.all {
+    if line == "{who.title} wears the crown." { @monarch = who }
+    if line == "The peas back {who.title}." { @favorite = who }
+    if line == "The peas no longer back {who.title}." and @favorite == who { @favorite = none }
+    if line == "{who.title} is a ghost." { @conditions[i] = :ghost }
+    if line == "{who.title} is in jail." { @conditions[i] = :jailed }
+    if line == "{who.title} is alive again." { @conditions[i] = :free }
+    if line == "{who.title} is out of jail." { @conditions[i] = :free }
+    for other in who.neighbors() {
+      if not line.contains(who.title) or not line.contains(other.title) { continue }
+      if line.ends_with(" are married.") { @spouses[i] = other }
+      if line.ends_with(" are no longer married.") { @spouses[i] = none }
+    }
+  }
+}
+
+test "the news is enough to know who reigns, has the peas, or is dead, jailed or married" (
+  night: Night,
+  seed: Int,
+) {
+  set_time_limit(120s)
+  var reader = Reader {}
+  for scene in opera.random_opera(night, seed).scenes {
+    for line in between(scene.before, scene.after) { reader.learn(line) }
+    expect reader.monarch == scene.after.monarch
+    expect reader.favorite == scene.after.favorite
+    for i, role in scene.after.roles {
+      expect (reader.conditions[i], reader.spouses[i]) == (role.condition, role.spouse)
+    }
   }
 }
