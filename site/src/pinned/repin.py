@@ -8,7 +8,8 @@ here = Path(__file__).parent
 
 
 def text_of(expression):
-    command = ["stet", "eval", here / "stories.tests", "--json", expression + '.join("\\n")']
+    line = expression + '.join("\\n")'
+    command = ["stet", "eval", here / "stories.tests", "--for", "5m", "--json", line]
     report = json.loads(subprocess.run(command, check=True, stdout=subprocess.PIPE).stdout)
     return json.loads(report["lines"][0]["cases"][0]["results"][0]) + "\n"
 
