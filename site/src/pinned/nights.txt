@@ -1,7 +1,7 @@
-monday dc60bbd2
-tuesday f986a05b
-wednesday 5fb50d10
-thursday 58d01594
-friday 6aa3a0c5
-saturday e087d30f
-sunday 68ba2f26
+monday 5605564b
+tuesday 63049233
+wednesday d9b46ba0
+thursday f372c94d
+friday 3c6d444f
+saturday f3c72dd7
+sunday 40a9687c

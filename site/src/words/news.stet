@@ -13,6 +13,10 @@ pub fn between(before: World, after: World) -> List<Text> {
     news.push("The peas back {who.title}.")
   }
 
+  if before.favorite is some(who) and after.favorite is none {
+    news.push("The peas no longer back {who.title}.")
+  }
+
   for prop in Prop.all {
     if after.holder(prop) is some(who) and before.holder(prop) != who {
       news.push("{who.title} has {prop.title}.")

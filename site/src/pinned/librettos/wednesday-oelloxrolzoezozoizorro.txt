@@ -101,6 +101,7 @@
   Coltello: So this is how it ends. I might have known: / I fall, as always, with the butter down.
   * Coltello is a ghost.
   * The throne is empty.
+  * The peas no longer back Coltello.
   * Dolcina swears revenge on Meringa.
   * Coltello swears revenge on Meringa.
   * Dolcina no longer loves Coltello.
