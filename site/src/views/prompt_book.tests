@@ -1,4 +1,4 @@
-import test_tabs { css, open_tab }
+import test_tabs { BrowserTab, css, open_tab, role, wait }
 import ../playing { play, scene_title }
 
 with test_tabs
@@ -23,4 +23,20 @@ test "a wish's star is lit only while the wish is true" {
   expect tab.texts(css(".granted .wish")) == ["No ghosts on stage"]
   play(tab, "exile forchetta forchetta exile dolcina dolcina")
   expect tab.texts(css(".granted .wish")) == ["Dolcina wearing the crown"]
+}
+
+// The tooltips that come up as Tab goes all the way round the page.
+fn tips_by_keyboard(tab: BrowserTab) -> List<Text> {
+  var tips = List<Text>()
+  for _ in 0..tab.count(css("a, button, [tabindex]")) {
+    tab.press("tab")
+    wait(1s)
+    tips.append(tab.texts(role(:tooltip)))
+  }
+
+  tips
+}
+
+test "the keyboard can find out whom the cook takes later on, and what for" {
+  expect tips_by_keyboard(open_tab("/")).has("The cook takes Mestolo to serve the gravy")
 }
