@@ -40,3 +40,12 @@ fn tips_by_keyboard(tab: BrowserTab) -> List<Text> {
 test "the keyboard can find out whom the cook takes later on, and what for" {
   expect tips_by_keyboard(open_tab("/")).has("The cook takes Mestolo to serve the gravy")
 }
+
+test "every tooltip on the page can be had from the keyboard" {
+  tab = open_tab("/")
+  playing.play_code(tab, each("monday-o", "monday-ox", "friday-oxmmoifoddoxdozoerodro"))
+  tips = Set.of(tips_by_keyboard(tab))
+  var reached = 0
+  for tip in tips { reached += tab.count(css("[data-tip=\"{tip}\"]")) }
+  expect reached == tab.count(css("[data-tip]"))
+}
