@@ -22,7 +22,7 @@ view RunningOrder(opera: Opera) {
       for i, slot in running_order key i {
         if slot.cue is :overture | :explanation(_) { continue }
         label = phrases.capitalized(describe(slot.cue, opera.night))
-        <li class.played={i < opera.scenes.size} data-tip={label} aria-label={label}>
+        <li class.played={i < opera.scenes.size} tabindex="0" data-tip={label} aria-label={label}>
           match slot.cue {
             :borrowing(course) => {
               <Portrait who={opera.night.errands[course].singer} mood={:shocked}/>

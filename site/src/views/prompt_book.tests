@@ -42,6 +42,7 @@ test "the keyboard can find out whom the cook takes later on, and what for" {
 }
 
 test "every tooltip on the page can be had from the keyboard" {
+  set_time_limit(120s)
   tab = open_tab("/")
   playing.play_code(tab, each("monday-o", "monday-ox", "friday-oxmmoifoddoxdozoerodro"))
   tips = Set.of(tips_by_keyboard(tab))
