@@ -1,5 +1,6 @@
 import test_tabs { css, open_tab, wait }
 import ../playing { play_code, scene_title }
+import ../rules/season { Night }
 
 with test_tabs
 
@@ -10,4 +11,23 @@ test "the peas sing a second intermezzo in a row" {
   expect scene_title(tab) == "Intermezzo" and tab.count(css(".singing")) == 0
   tab.click("Send on the peas")
   expect tab.count(css(".peas.singing")) == 1
+}
+
+type Step = play_on | undo | attend(Night)
+
+test "the stage sings whenever it shows another scene, and only then" (steps: [Step; 6]) {
+  set_time_limit(120s)
+  tab = open_tab("/")
+  place = css(".masthead cite, .surtitles h2, .forecast")
+  for step in steps {
+    wait(20s)
+    before = tab.texts(place)
+    match step {
+      :play_on => tab.click(css(".cue, .choice:first-of-type"))
+      :undo => if not tab.is_disabled("Undo") { tab.click("Undo") }
+      :attend(night) => play_code(tab, "{night.name}-")
+    }
+
+    expect (tab.count(css(".singing")) > 0) == (tab.texts(place) != before)
+  }
 }
