@@ -7,7 +7,7 @@ import ./script { Script }
 
 pub view Stage() {
   task sing {
-    restart on evening.verses, singing.is_aloud
+    restart on evening.performance, singing.is_aloud
 
     await singing.perform(evening.verses)
   }

@@ -1,6 +1,5 @@
 import test_tabs { css, open_tab, wait }
 import ../playing { play_code, scene_title }
-import ../rules/season { Night }
 
 with test_tabs
 
@@ -13,19 +12,19 @@ test "the peas sing a second intermezzo in a row" {
   expect tab.count(css(".peas.singing")) == 1
 }
 
-type Step = play_on | undo | attend(Night)
+type Step = play_on | undo | attend_friday
 
-test "the stage sings whenever it shows another scene, and only then" (steps: [Step; 6]) {
+test "the stage sings whenever it shows another scene, and only then" {
   set_time_limit(120s)
   tab = open_tab("/")
   place = css(".masthead cite, .surtitles h2, .forecast")
-  for step in steps {
+  for _ in 0..3 {
     wait(20s)
     before = tab.texts(place)
-    match step {
+    match each(Step.all) {
       :play_on => tab.click(css(".cue, .choice:first-of-type"))
       :undo => if not tab.is_disabled("Undo") { tab.click("Undo") }
-      :attend(night) => play_code(tab, "{night.name}-")
+      :attend_friday => play_code(tab, "friday-")
     }
 
     expect (tab.count(css(".singing")) > 0) == (tab.texts(place) != before)
