@@ -118,6 +118,15 @@ test "the program notes give each deed's requirements" {
   expect tab.count(css("[data-deed]")) == 0
 }
 
+test "the program notes say who is left with a grudge, and how a prop or the peas are lost" {
+  tab = open_tab("/")
+  tab.click("Help")
+  expect tab.has_text(css("[data-deed=denounce]"), "jailed in the toast rack, and hate you.")
+  expect tab.has_text(css("[data-deed=bewitch]"), "any other spouse, who hates you.")
+  expect tab.has_text(css("[data-deed=fetch]"), "or stolen, or you're borrowed, jailed or killed.")
+  expect tab.has_text(css("[data-deed=rally]"), "or your death, real or supposed.")
+}
+
 test "a character stops scheming against an enemy whom another has killed, as Help says" {
   tab = open_tab("/")
   play(tab, "death forchetta")
