@@ -7,20 +7,20 @@ const you = Singer.zuppo
 const them = Singer.dolcina
 
 pub table Entry | title: Str       | deed: Deed           | effect: Str {
-  fetch         | "Fetch a prop"   | :fetch(:sword)       | "It's yours until it's used."
+  fetch         | "Fetch a prop"   | :fetch(:sword)       | "It's yours until it's used or stolen, or you're borrowed, jailed or killed."
   steal         | "Steal a prop"   | :steal(:sword, them) | "It's yours instead."
   serenade      | "Serenade"       | :serenade(them)      | "They love you."
-  bewitch       | "Bewitch"        | :bewitch(them)       | "They love you, and leave any other spouse."
+  bewitch       | "Bewitch"        | :bewitch(them)       | "They love you, and leave any other spouse, who hates you."
   kneel         | "Kneel"          | :kneel(them)         | "They forgive you."
   wed           | "Marry"          | :wed(them)           | "Rivals swear revenge. A monarch's spouse shares the throne."
   insult        | "Insult"         | :insult(them)        | "They hate you."
-  duel          | "Duel"           | :duel(them)          | "They're a ghost, and their admirers hate you."
-  poison        | "Poison"         | :poison(them)        | "They're a ghost, and their admirers hate you."
-  denounce      | "Denounce"       | :denounce(them)      | "They're jailed in the toast rack."
+  duel          | "Duel"           | :duel(them)          | "They're a ghost. They hate you, and so do their admirers."
+  poison        | "Poison"         | :poison(them)        | "They're a ghost. They hate you, and so do their admirers."
+  denounce      | "Denounce"       | :denounce(them)      | "They're jailed in the toast rack, and hate you."
   haunt         | "Haunt"          | :haunt(them)         | "You're avenged, and they lose any crown."
   rescue        | "Rescue"         | :rescue(them)        | "They're free."
   escape        | "Escape"         | :escape              | "You're free."
-  rally         | "Rally the peas" | :rally               | "They back you, until the next speech."
+  rally         | "Rally the peas" | :rally               | "They back you until the next speech, or your death, real or supposed."
   crown         | "Take the crown" | :crown               | "You reign."
   usurp         | "Overthrow"      | :usurp(them)         | "You reign, and they hate you."
 }
