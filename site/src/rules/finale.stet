@@ -22,6 +22,18 @@ pub fn endings(opera: Opera) -> List<Ending> {
   claim every who: Singer { result.count(ending => ending.who == who) == 1 }
   claim every ending in result { is_true(ending.fate, ending.who, opera) }
 
+  // Nobody who's free and in the drawer has their crown, or else their marriage, passed over.
+  spec world = opera.latest().after
+  claim every ending in result {
+    if world.is_here(ending.who, :free) {
+      if world.monarch == ending.who {
+        ending.fate == :crowned
+      } else {
+        (ending.fate is :married(_)) == (world.spouse(ending.who) is not none)
+      }
+    }
+  }
+
   // There's always a doer to name for a revenge.
   claim never panics
 

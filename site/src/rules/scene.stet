@@ -26,6 +26,8 @@ pub type Scene { pub readonly event: Event, pub readonly before: World, pub read
   claim if @event is :deed(scheme) { scheme.is_sound(@before) }
   // The deed then has just the effect that its doer counted on.
   claim if @event is :deed(scheme) { @after == scheme.deed.outcome(scheme.who, @before) }
+  // Nothing changes hands while the company is only singing.
+  claim if @event is :overture | :intermezzo | :finale { @after == @before }
   // A character dies or goes to jail by a deed that fells them, and in no other way.
   claim every who: Singer {
     (@event is :deed(scheme) and scheme.deed.fells(who))
