@@ -24,7 +24,7 @@ const librettos = embed "librettos/"
 // Each line has a link's code, a fingerprint of its plot, and one of its whole libretto.
 const links: Str = embed "links.txt"
 
-// Each line has a night, and one fingerprint for the plots of many more of its evenings.
+// Each line has a night, a fingerprint of the plots of many more evenings, and one of their news.
 const nights: Str = embed "nights.txt"
 
 fn opera_of(code: Str) -> Opera { ticket.decode(code) else panic("an old link is refused") }
@@ -52,6 +52,7 @@ fn libretto(evening: Opera) -> List<Text> {
 }
 
 // This has the schemes that were passed over too, since each is the next scene of some other link.
+// It has no verses or news, so rewording those must leave it as it was.
 fn plot(evening: Opera) -> List<Text> {
   var lines = List<Text>()
   for scene in evening.scenes {
@@ -63,7 +64,7 @@ fn plot(evening: Opera) -> List<Text> {
     }
 
     lines.push(directions.title(scene))
-    lines.append(news.between(scene.before, scene.after))
+    lines.push(directions.direction(scene))
   }
 
   lines + curtain_call(evening)
@@ -89,8 +90,16 @@ fn drawn_evening(night: Night, number: Int) -> Opera {
 }
 
 fn pin_night(night: Night) -> Text {
-  plots = List.filled_by(500, number => fingerprint(plot(drawn_evening(night, number))))
-  "{night.name} {fingerprint(plots)}"
+  var plots = List<Text>(), reports = List<Text>()
+  for number in 0..500 {
+    evening = drawn_evening(night, number)
+    plots.push(fingerprint(plot(evening)))
+    reports.push(
+      fingerprint(evening.scenes.map(scene => news.between(scene.before, scene.after).join(" ")))
+    )
+  }
+
+  "{night.name} {fingerprint(plots)} {fingerprint(reports)}"
 }
 
 test "an old link's libretto is the same, word for word" {
@@ -110,7 +119,7 @@ test "fifty old links for each night tell the stories that they did" {
 
 // This can't say which story has changed, but it notices a change that the links above are too few
 // for.
-test "five hundred more old links for each night have the plots that they did" {
+test "five hundred more old links for each night have the plots and the news that they did" {
   set_time_limit(5m)
   night = each(Night.all)
   expect pin_night(night) == nights.lines()[Int(night)]
