@@ -40,6 +40,19 @@ test "the Exile card has a king vow to keep his throne, and so does the scene" {
   expect tab.has_text(css(".verses"), "I'll keep this throne")
 }
 
+test "an exile whose wife reigns comes home to keep the throne, and an unmarried one to claim it" {
+  tab = open_tab("/")
+  playing.play_code(tab, "monday-oxmmoxfo")
+  expect tab.has_text(css(".verses"), "And who should rule this drawer, I ask, but I?")
+  expect tab.texts(css(".news")) == ["Zuppo sets his heart on the throne."]
+  play(tab, "coltello coltello enchantment dolcina")
+  tab.click("Make room")
+  expect drawn_with(".crown", tab) == [:forchetta]
+  expect tab.texts(css(".verses dt")) == ["Mestolo", "Forchetta"]
+  expect tab.has_text(css(".verses"), "I'm home to keep my throne")
+  expect tab.texts(css(".news")) == ["Mestolo vows to keep the throne."]
+}
+
 test "the card for a supposed death says that it costs the absentee the peas" {
   tab = open_tab("/")
   playing.play_code(tab, "monday-oirfoilorro")
