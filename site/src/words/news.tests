@@ -24,14 +24,14 @@ test "a grudge that's dropped is reported as forgiven" {
     == ["Forchetta forgives Coltello."]
 }
 
-test "a returning exile sets his heart on the throne, even if his wife wears the crown" {
+test "a returning exile vows to keep the throne, if his wife wears the crown" {
   before = copy opera.directed(:monday, "enchantment mestolo mestolo exile").latest().after
   expect before.monarch == :forchetta and before.spouse(:mestolo) == :forchetta
   expect between(before, absences.bring_back(:mestolo, :forchetta, before))
-    == ["Mestolo sets his heart on the throne."]
+    == ["Mestolo vows to keep the throne."]
 }
 
-test "a new passion for the throne is a vow to keep it, in one who hears of an exile and has it" (
+test "a new passion for the throne is a vow to keep it, in anyone who has it" (
   night: Night,
   seed: Int,
 ) {
@@ -45,7 +45,7 @@ test "a new passion for the throne is a vow to keep it, in one who hears of an e
       has_throne =
         scene.after.monarch is some(ruler) and (ruler == who or scene.after.spouse(ruler) == who)
       expected.push(
-        if has_throne and not scene.event.returns(who) {
+        if has_throne {
           "{who.title} vows to keep the throne."
         } else {
           "{who.title} sets {who.their} heart on the throne."

@@ -69,14 +69,17 @@ spec fn can_sing(voice: Voice, world: World) -> Bool {
   not (voice is :solo(who) and world.is_borrowed(who))
 }
 
-// On hearing of an exile, whoever ends the scene with the throne sings of keeping it, and never of
-// winning it. Anyone else sings of winning it.
+// On hearing of an exile or coming home from one, whoever ends the scene with the throne sings of
+// keeping it, and never of winning it. Anyone else sings of winning it.
 spec fn is_fitting_vow(voice: Voice, couplet: Text, scene: Scene) -> Bool {
-  if scene.event is :explanation(_, :exile) and voice is :solo(who) {
-    has_throne =
-      scene.after.monarch is some(ruler) and (ruler == who or scene.after.spouse(who) == ruler)
+  :solo(who) = voice else return true
+  has_throne =
+    scene.after.monarch is some(ruler) and (ruler == who or scene.after.spouse(who) == ruler)
+  if scene.event is :explanation(_, :exile) {
     lyrics.vows_to_keep.has(couplet) == has_throne
       and lyrics.laments(:exile).has(couplet) != has_throne
+  } else if scene.event.returns(who) and scene.before.role(who).excuse == :exile {
+    lyrics.entrances(:exile).has(couplet) != has_throne
   } else {
     true
   }
