@@ -1,6 +1,6 @@
 monday-oedloxlozloefofoxfozlo 9048a6e2 44d5c35a
 monday-oedmoxfoffoefomoxdofdo 9df56e34 77994c5d
-monday-oedmoxlolzoxfomoefoffo 34c94dfa df24cfa7
+monday-oedmoxlolzoxfomoefoffo 34c94dfa 49b59d31
 monday-oedroxrofloxforoifoffo 6c459db9 9894e9ce
 monday-oefdoifodloxdodoxdommo a9ba9b71 56d94030
 monday-oeffoirorloedoroizozmo d5ab1d47 df048612
@@ -78,7 +78,7 @@ tuesday-oilloerodloiloloilofzo effd2968 b5d60140
 tuesday-oilloimomzoizozoimollo 8894d4c6 0f3bf02b
 tuesday-oilroxdodroxlofoxforfo 60e8ee78 818e14ec
 tuesday-oimdoedozroizozoizomfo 4fd7e328 48164f0d
-tuesday-oimloedodroxzozoeooooo ddf8e532 89f0eacd
+tuesday-oimloedodroxzozoeooooo ddf8e532 8653750d
 tuesday-oirdoimomzoxzozoizommo 949a03a7 ca7f0cdf
 tuesday-oirloidommoedoloemommo 1c44c2c8 231f9640
 tuesday-oxddoedodmoxmomoilorlo 04b558ad ec5d2692
@@ -93,7 +93,7 @@ tuesday-oxlloimomzoeloloilolfo dc06cb23 b60e968b
 tuesday-oxlloiroddoidodoxlollo 24323940 904976d8
 tuesday-oxlloxdoddoidodoilolzo 15f60221 a2c1f2d2
 tuesday-oxlmoxdorroezozoezozzo 413664b0 b079ed97
-tuesday-oxmroemozdoxdodoxfoffo 8df8d829 5b72b667
+tuesday-oxmroemozdoxdodoxfoffo 8df8d829 6606709b
 tuesday-oxrdoidoddoeloloimommo f48860a5 263085b5
 tuesday-oxrmoemoddoxdozoelolzo 718543ea 302d568a
 tuesday-oxrroimoldoemomoimollo 11e652a3 7784d740
@@ -115,7 +115,7 @@ wednesday-oerloelomloxloloxrolmo 0098db43 eb50b91f
 wednesday-oermoilolloilodoedodro c521c40b b6a1691b
 wednesday-oermoxlolroefofoizommo 51a49e97 6326978a
 wednesday-oerroerolloxloroerommo c03154e8 e3c7ac63
-wednesday-oiddoerorroxzoloxdoooo 3c0ff4ab a26267e9
+wednesday-oiddoerorroxzoloxdoooo 3c0ff4ab 825a87b6
 wednesday-oiddoimomroifofoxloddo c353a548 7b8373f6
 wednesday-oidfoerorfoeloloxzozzo 96df4a91 2aab3e60
 wednesday-oidfoiforroeroroirordo 32e11d0c cbd7b9ab
@@ -126,7 +126,7 @@ wednesday-oiffoemomloifofoedommo 9ed1a15f 4a29c058
 wednesday-oiffoimomfoioodoxdoddo bc187144 097e6a0c
 wednesday-oiffoxmomroxlodoidoddo b3d46836 283fe80f
 wednesday-oifloxlolzoefozoizozmo 76c1609f e5828eac
-wednesday-oifroxrorzoxzodoidodlo 19c06fb7 bbe84349
+wednesday-oifroxrorzoxzodoidodlo 19c06fb7 ad68ad09
 wednesday-oilloelolfoifodoidodlo 1c810004 39f0fd84
 wednesday-oilloilolfoxfofoxlomro 2ebae138 f74f1115
 wednesday-oilloilolmoxloroizorzo 10e3b88a 5c0f3a78
@@ -146,7 +146,7 @@ wednesday-oxmmoilorloeroloidoddo 14e56ccd 84ec2e5c
 wednesday-oxmmoilozzoiloloirorlo bc279a76 7a7c82f5
 wednesday-oxrloelolzoxzozoezorro 20f9092a a6b1b5b5
 wednesday-oxrloilolmoeroroerormo b6ca9e0e 2257e7cc
-wednesday-oxrroirolzoxzoloirorzo 4199cc16 d1a72cd5
+wednesday-oxrroirolzoxzoloirorzo 4199cc16 64a30cfc
 wednesday-oxrroxrozzoizozoxlolzo ab7ad849 c2b4bfb0
 thursday-oedfoefoffoimomoxzozlo db4e6170 95a1f723
 thursday-oedfoefofmoezozoxlolzo 2995a95b c8cf066a
@@ -215,7 +215,7 @@ friday-oiddoedozzoezomoimozzo 4e0a44f0 79774829
 friday-oiddoidodmoxzoloizomzo 02f4bc89 ca420fe2
 friday-oiddoidodzoizoroirodmo 28ce8b66 0ba4236a
 friday-oiddoidoldoimomoedodro 100d97d9 4be2589b
-friday-oiddoidommoxlozoxzozmo bf3ddae4 f7e20cdc
+friday-oiddoidommoxlozoxzozmo bf3ddae4 c86b2dc1
 friday-oiddoidozloxzozoimofzo cc7f86b6 25da60cc
 friday-oidfoefoddoizozoezoffo 835ab078 f29601ac
 friday-oidfoifommoeloloxrorzo 5efc48ea 0ede5f25
@@ -271,7 +271,7 @@ saturday-oermoimorroezomoemozzo 3d6e9ae9 70575feb
 saturday-oerroefomzoeooloilollo 36ab5044 1538998f
 saturday-oerroxroddoedodoilolfo 434004e0 51fbd185
 saturday-oiddoerorzoizomoilollo 85f0a23c 3aa5d665
-saturday-oiddoxmomroxzozoxzoffo dbb20031 707fe62f
+saturday-oiddoxmomroxzozoxzoffo dbb20031 672eeb8c
 saturday-oidmoirofroezodoizozfo bfc2169a 3a3f72a4
 saturday-oidroirorroizozoxmomro b527126e baa2e32a
 saturday-oifdoemomzoezozoelolmo bcc6c8c7 81088e61
@@ -304,7 +304,7 @@ sunday-oefloelommoelofoilollo bc8024c7 6a105af8
 sunday-oelloedoffoedofoifoflo fc53d183 217435d9
 sunday-oelloelodzoxzozoirormo ac1321f5 13383b50
 sunday-oelloimomloxloroxrorfo 509eeb61 e114cb56
-sunday-oemmoelozloxzoroidoddo e8e82110 fd30bf83
+sunday-oemmoelozloxzoroidoddo e8e82110 0072ff57
 sunday-oemmoifoddoxdozoefoffo b16cc21f 3cdc2b8c
 sunday-oerdoidozzoedoloxloldo d771e71a d88c6185
 sunday-oiddoedozloizofoioommo f9b58164 a2dcacb1

@@ -197,6 +197,12 @@ pub table entrances(excuse: Excuse) -> List<Text> {
   ]
 }
 
+// These take the place of an exile's entrances when the exile has the throne already.
+pub const entrances_to_keep: List<Text> = [
+  "I'm home to keep my throne, and keep it warm! / I'm piping hot, and in the finest form.",
+  "They rinsed me, but the royalty stayed on. / I'll keep this throne as if I'd never gone!",
+]
+
 pub table greetings(excuse: Excuse) -> List<Text> {
   :exile       => [
     "You're home! So soon! We said it was for life. / How nice. We were just running low on strife.",

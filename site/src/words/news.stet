@@ -69,9 +69,7 @@ fn of_new_desire(who: Singer, before: World, after: World) -> Text? {
   match now[0] {
     :love(other) => "{who.title} falls for {other.title}."
     :revenge(other) => "{who.title} swears revenge on {other.title}."
-    // A returning exile sings of claiming the throne, even if married to whoever has it.
-    :throne if after.has_won(who, :throne) and not before.is_borrowed(who) =>
-      "{who.title} vows to keep the throne."
+    :throne if after.has_won(who, :throne) => "{who.title} vows to keep the throne."
     :throne => "{who.title} sets {who.their} heart on the throne."
   }
 }

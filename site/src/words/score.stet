@@ -79,7 +79,8 @@ spec fn is_fitting_vow(voice: Voice, couplet: Text, scene: Scene) -> Bool {
     lyrics.vows_to_keep.has(couplet) == has_throne
       and lyrics.laments(:exile).has(couplet) != has_throne
   } else if scene.event.returns(who) and scene.before.role(who).excuse == :exile {
-    lyrics.entrances(:exile).has(couplet) != has_throne
+    lyrics.entrances_to_keep.has(couplet) == has_throne
+      and lyrics.entrances(:exile).has(couplet) != has_throne
   } else {
     true
   }
@@ -156,7 +157,9 @@ fn parts(scene: Scene, sung: [List<Verse>]) -> List<Part> {
     :intermezzo => chorus([lyrics.intermezzo])
     :homecoming(who, greeter) => {
       excuse = scene.before.role(who).excuse else return []
-      solo(who, lyrics.entrances(excuse), world) + solo(greeter, lyrics.greetings(excuse), world)
+      keeps_throne = excuse == :exile and world.has_won(who, :throne)
+      entrances = if keeps_throne { lyrics.entrances_to_keep } else { lyrics.entrances(excuse) }
+      solo(who, entrances, world) + solo(greeter, lyrics.greetings(excuse), world)
     }
     :finale => chorus([lyrics.moral(Singer.all.count(who => world.role(who).condition == :ghost))])
   }

@@ -88,10 +88,10 @@
   * Meringa has the napkin.
 20. Forchetta returns, still warm
   (The dishwasher beeps. Enter Forchetta, smelling of lemon. She walks straight into Mestolo. The hot cycle has taken off her prison sentence.)
-  Forchetta: From foreign racks I come to claim my own! / Excuse the drips. Now, which way is the throne?
+  Forchetta: I'm home to keep my throne, and keep it warm! / I'm piping hot, and in the finest form.
   Mestolo: Ah. Welcome back. We really meant to write. / You won't be staying, surely, overnight?
   * Forchetta is out of jail.
-  * Forchetta sets her heart on the throne.
+  * Forchetta vows to keep the throne.
 21. Dolcina duels with Forchetta
   (Wanting revenge on Forchetta, Dolcina draws the cocktail sword on Forchetta, who takes eleven minutes to die.)
   Dolcina: On guard! This blade has run an olive through, / and now it comes to do the same to you.

@@ -65,9 +65,9 @@
   Dolcina: That clink! That dreadful clink! It's in my head! / Why can't the dead in opera stay dead?
 15. Forchetta returns, still warm
   (The dishwasher beeps. Enter Forchetta, smelling of lemon. She walks straight into Mestolo.)
-  Forchetta: I've crossed the boiling seas, the rinse, the dry! / And who should rule this drawer, I ask, but I?
+  Forchetta: I'm home to keep my throne, and keep it warm! / I'm piping hot, and in the finest form.
   Mestolo: You're home! So soon! We said it was for life. / How nice. We were just running low on strife.
-  * Forchetta sets her heart on the throne.
+  * Forchetta vows to keep the throne.
 16. Dolcina kneels to Zuppo
   (Wanting to marry Zuppo, Dolcina bends before Zuppo, with an audible creak.)
   Dolcina: Behold, I bend! It's bad for me, I know. / Forgive me, and I'll straighten up and go.
