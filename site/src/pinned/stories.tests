@@ -45,7 +45,7 @@ fn libretto(evening: Opera) -> List<Text> {
     lines.push("{i + 1}. {directions.title(scene)}")
     lines.push("  ({directions.direction(scene)})")
     for verse in sung[i] { lines.push("  {name_of(verse.voice)}: {verse.couplet}") }
-    for change in news.between(scene.before, scene.after) { lines.push("  * {change}") }
+    for change in news.of(scene) { lines.push("  * {change}") }
   }
 
   lines + curtain_call(evening)
@@ -94,9 +94,7 @@ fn pin_night(night: Night) -> Text {
   for number in 0..500 {
     evening = drawn_evening(night, number)
     plots.push(fingerprint(plot(evening)))
-    reports.push(
-      fingerprint(evening.scenes.map(scene => news.between(scene.before, scene.after).join(" ")))
-    )
+    reports.push(fingerprint(evening.scenes.map(scene => news.of(scene).join(" "))))
   }
 
   "{night.name} {fingerprint(plots)} {fingerprint(reports)}"
@@ -143,7 +141,7 @@ fn script_shown(place: Str, tab: BrowserTab) -> Text {
 
 fn script_due(scene: Scene, verses: [Verse]) -> Text {
   words = verses.map(verse => "{name_of(verse.voice)} {verse.couplet.replace(" / ", " ")}")
-  ([directions.direction(scene)] + words + news.between(scene.before, scene.after)).join(" ")
+  ([directions.direction(scene)] + words + news.of(scene)).join(" ")
 }
 
 test "a shared libretto prints its pinned story, and only those who sing have open mouths"

@@ -4,10 +4,10 @@ import ../art/blocking
 import ../art/utensils { Portrait }
 import ../art/stand_ins { StandIn }
 import ../evening
-import ../rules/absences
 import ../rules/cast { Desire, Excuse, Singer }
 import ../rules/opera { Move }
 import ../rules/planner
+import ../rules/scene { Scene }
 import ../rules/scheme { Scheme }
 import ../rules/season { Night }
 import ../words/news
@@ -101,7 +101,7 @@ view Excuses(who: Singer) {
   <h2>"What has become of {who.title}?"</h2>
   <p>"The audience mustn't hear about the cook. What will you tell them?"</p>
   for excuse in Excuse.all {
-    changes = news.between(world, absences.explain(who, excuse, world))
+    changes = news.of(Scene(:explanation(who, excuse), world))
     <button
       class="choice plain paper light"
       data-excuse={excuse.name}

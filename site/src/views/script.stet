@@ -5,7 +5,7 @@ import ../words/news
 import ../words/score { Verse, Voice }
 
 pub view Script(scene: Scene, verses: [Verse], singing: [Voice] = []) {
-  changes = news.between(scene.before, scene.after)
+  changes = news.of(scene)
 
   <p class="direction">{directions.direction(scene)}</p>
   <dl class="verses">

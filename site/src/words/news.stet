@@ -1,8 +1,11 @@
 // What a scene has changed. It's found by comparing two worlds, so it can't drift from the rules.
 import ../rules/cast { Prop, Singer }
+import ../rules/scene { Scene }
 import ../rules/world { World, displaces }
 
-pub fn between(before: World, after: World) -> List<Text> {
+pub fn of(scene: Scene) -> List<Text> {
+  before = scene.before
+  after = scene.after
   var news = Singer.all.filter_map(who => of_condition(who, before, after))
   news.append(Singer.all.filter_map(who => of_marriage(who, before, after)))
   if after.monarch != before.monarch {

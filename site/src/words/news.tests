@@ -1,12 +1,11 @@
-import ../rules/absences
-import ../rules/deeds { Deed }
 import ../rules/opera
+import ../rules/scheme { Scheme }
 import ../rules/season { Night }
 import ../rules/world { Condition }
 
 test "the news tells all that each scene changes" {
   evening = opera.directed(:monday, "death mestolo mestolo death dolcina")
-  expect evening.scenes[1..].map(scene => between(scene.before, scene.after).join(" ")) == [
+  expect evening.scenes[1..].map(scene => of(scene).join(" ")) == [
     "",
     "Dolcina swears revenge on Coltello. Dolcina no longer loves Zuppo.",
     "Forchetta falls for Mestolo.",
@@ -19,15 +18,22 @@ test "the news tells all that each scene changes" {
 }
 
 test "a grudge that's dropped is reported as forgiven" {
-  before = World.opening()
-  expect between(before, Deed.kneel(:forchetta).outcome(:coltello, before))
-    == ["Forchetta forgives Coltello."]
+  var before = World.opening()
+  before.kindle(:coltello, :love(:forchetta))
+  courtship = Scheme {
+    who: :coltello,
+    desire: :love(:forchetta),
+    deed: :kneel(:forchetta),
+    later: [:serenade(:forchetta), :wed(:forchetta)],
+  }
+
+  expect of(Scene(:deed(courtship), before)) == ["Forchetta forgives Coltello."]
 }
 
 test "a returning exile vows to keep the throne, if his wife wears the crown" {
   before = copy opera.directed(:monday, "enchantment mestolo mestolo exile").latest().after
   expect before.monarch == :forchetta and before.spouse(:mestolo) == :forchetta
-  expect between(before, absences.bring_back(:mestolo, :forchetta, before))
+  expect of(Scene(:homecoming(:mestolo, :forchetta), before))
     == ["Mestolo vows to keep the throne."]
 }
 
@@ -53,8 +59,7 @@ test "a new passion for the throne is a vow to keep it, in anyone who has it" (
       )
     }
 
-    expect between(scene.before, scene.after).filter(line => line.ends_with(" the throne."))
-      == expected
+    expect of(scene).filter(line => line.ends_with(" the throne.")) == expected
   }
 }
 
@@ -91,7 +96,7 @@ test "the news is enough to know who reigns, has the peas, or is dead, jailed or
   set_time_limit(120s)
   var reader = Reader {}
   for scene in opera.random_opera(night, seed).scenes {
-    for line in between(scene.before, scene.after) { reader.learn(line) }
+    for line in of(scene) { reader.learn(line) }
     expect reader.monarch == scene.after.monarch
     expect reader.favorite == scene.after.favorite
     for i, role in scene.after.roles {
