@@ -53,6 +53,30 @@ test "an exile whose wife reigns comes home to keep the throne, and an unmarried
   expect tab.texts(css(".news")) == ["Mestolo vows to keep the throne."]
 }
 
+test "the news says when a love or a revenge is an old one" {
+  (code, news) = each(
+    ("monday-oelloido", "Zuppo falls for Dolcina all over again."),
+    (
+      "monday-oifmoi",
+      "The throne is empty. Forchetta swears revenge on Coltello all over again. "
+        + "Forchetta no longer loves Mestolo. Meringa no longer loves Mestolo.",
+    ),
+  )
+  tab = open_tab("/")
+  playing.play_code(tab, code)
+  expect tab.texts(css(".news")) == [news]
+}
+
+test "the Enchantment card names the beloved, even one who's loved and won already" {
+  tab = open_tab("/")
+  playing.play_code(tab, "friday-oedro")
+  news = "Dolcina falls for Coltello all over again."
+  expect tab.texts(css("[data-excuse=enchantment] .effects")) == [news]
+  expect tab.texts(css("[data-excuse=death] .effects")) == ["Dolcina swears revenge on Coltello."]
+  play(tab, "enchantment")
+  expect tab.texts(css(".news")) == [news]
+}
+
 test "the card for a supposed death says that it costs the absentee the peas" {
   tab = open_tab("/")
   playing.play_code(tab, "monday-oirfoilorro")
