@@ -1,3 +1,5 @@
+import ../rules/absences
+import ../rules/cast { Desire }
 import ../rules/opera
 import ../rules/scheme { Scheme }
 import ../rules/season { Night }
@@ -60,6 +62,53 @@ test "a new passion for the throne is a vow to keep it, in anyone who has it" (
     }
 
     expect of(scene).filter(line => line.ends_with(" the throne.")) == expected
+  }
+}
+
+// Whether a scene owes this love or revenge a sentence. An excuse or a return always does, for the
+// one that it brings. A deed does only if the desire is new, or has overtaken another.
+fn is_newsworthy(who: Singer, desire: Desire, scene: Scene) -> Bool {
+  match scene.event {
+    :explanation(absentee, excuse) => absences.reaction(absentee, excuse, scene.before)
+      == absences.Passion { who, desire }
+    :homecoming(singer, some(greeter)) => singer == who and match scene.before.role(who).excuse {
+      some(:enchantment) => desire == :love(greeter)
+      some(:death) => desire == :revenge(greeter)
+      else => false
+    }
+    :deed(_) => scene.after.role(who).desires.first() == desire
+      and scene.before.role(who).desires.first_where(older => scene.after.wants(who, older))
+        != desire
+    else => false
+  }
+}
+
+fn passions_due(scene: Scene) -> List<Text> {
+  var due = List<Text>()
+  for who in Singer.all {
+    for other in who.neighbors() {
+      for (desire, verb) in [
+        (Desire.love(other), "falls for"),
+        (Desire.revenge(other), "swears revenge on"),
+      ] {
+        if not is_newsworthy(who, desire, scene) { continue }
+        ending = if scene.before.wants(who, desire) { " all over again." } else { "." }
+        due.push("{who.title} {verb} {other.title}{ending}")
+      }
+    }
+  }
+
+  due
+}
+
+test "the news tells of each love and revenge that a scene brings, and says which are old" (
+  night: Night,
+  seed: Int,
+) {
+  set_time_limit(120s)
+  for scene in opera.random_opera(night, seed).scenes {
+    told = of(scene).filter(line => line.contains(" falls for ") or line.contains(" revenge "))
+    expect told == passions_due(scene)
   }
 }
 
