@@ -80,9 +80,10 @@ test "the Enchantment card names the beloved, even one who's loved and won alrea
 test "the card for a supposed death says that it costs the absentee the peas" {
   tab = open_tab("/")
   playing.play_code(tab, "monday-oirfoilorro")
-  expect tab.texts(css("[data-excuse=death] .effects")) == ["The peas no longer back Coltello."]
+  news = "The peas no longer back Coltello. Zuppo swears revenge on Meringa all over again."
+  expect tab.texts(css("[data-excuse=death] .effects")) == [news]
   play(tab, "death")
-  expect tab.texts(css(".news")) == ["The peas no longer back Coltello."]
+  expect tab.texts(css(".news")) == [news]
 }
 
 test "everyone who's left has a scheme, and only a changed one is marked as new" {

@@ -1,4 +1,5 @@
 // What a scene has changed. It's found by comparing two worlds, so it can't drift from the rules.
+import ../rules/absences
 import ../rules/cast { Prop, Singer }
 import ../rules/scene { Scene }
 import ../rules/world { World, displaces }
@@ -26,7 +27,7 @@ pub fn of(scene: Scene) -> List<Text> {
     }
   }
 
-  news.append(Singer.all.filter_map(who => of_new_desire(who, before, after)))
+  news.append(Singer.all.filter_map(who => of_new_desire(who, scene)))
   news + Singer.all.filter_map(who => of_lost_desire(who, before, after))
 }
 
@@ -65,14 +66,30 @@ fn of_lost_desire(who: Singer, before: World, after: World) -> Text? {
   }
 }
 
-// If the desires haven't merely thinned out, then the first of them has just been kindled.
-fn of_new_desire(who: Singer, before: World, after: World) -> Text? {
-  now = after.role(who).desires
-  if now == before.role(who).desires.filter(desire => now.has(desire)) { return none }
-  match now[0] {
-    :love(other) => "{who.title} falls for {other.title}."
-    :revenge(other) => "{who.title} swears revenge on {other.title}."
-    :throne if after.has_won(who, :throne) => "{who.title} vows to keep the throne."
+fn of_new_desire(who: Singer, scene: Scene) -> Text? {
+  was = scene.before.role(who).desires
+  now = scene.after.role(who).desires
+  newest = try now.first()
+
+  // If the desires haven't merely thinned out, then the first of them has just been kindled.
+  is_kindled = now != was.filter(desire => now.has(desire))
+  if not is_kindled and not brings_love_or_revenge(who, scene) { return none }
+  again = if was.has(newest) { " all over again" } else { "" }
+  match newest {
+    :love(other) => "{who.title} falls for {other.title}{again}."
+    :revenge(other) => "{who.title} swears revenge on {other.title}{again}."
+    :throne if scene.after.has_won(who, :throne) => "{who.title} vows to keep the throne."
     :throne => "{who.title} sets {who.their} heart on the throne."
+  }
+}
+
+// An excuse or a return can bring the desire that was newest already, which leaves no trace in the
+// world.
+fn brings_love_or_revenge(who: Singer, scene: Scene) -> Bool {
+  match scene.event {
+    :explanation(absentee, excuse) =>
+      excuse != :exile and absences.reaction(absentee, excuse, scene.before)?.who == who
+    :homecoming(singer, some(_)) => singer == who and scene.before.role(who).excuse != :exile
+    else => false
   }
 }

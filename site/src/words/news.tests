@@ -14,6 +14,7 @@ test "the news tells all that each scene changes" {
     "Mestolo and Forchetta are married. Meringa swears revenge on Forchetta.",
     "",
     "Mestolo and Forchetta are no longer married. Forchetta wears the crown. "
+      + "Forchetta swears revenge on Coltello all over again. "
       + "Forchetta no longer loves Mestolo. Meringa no longer loves Mestolo.",
     "Dolcina has the vinegar.",
   ]

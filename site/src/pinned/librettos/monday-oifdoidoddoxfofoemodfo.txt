@@ -98,7 +98,7 @@
   Dolcina: See here! “Two leeks, a lemon, and some thyme.” / A cipher! And the proof of monstrous crime!
   Coltello: I never met those leeks! It's all a lie! / Must I, like toast, be racked until I'm dry?
   * Coltello is in jail.
-  * Coltello swears revenge on Dolcina.
+  * Coltello swears revenge on Dolcina all over again.
 22. Forchetta marries Mestolo
   (Wanting to marry Mestolo, Forchetta hurries Mestolo to the altar, in a shower of uncooked rice.)
   Forchetta: For butter or for worse, till rust us part, / I offer you my handle and my heart.

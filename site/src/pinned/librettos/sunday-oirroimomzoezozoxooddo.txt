@@ -58,7 +58,7 @@
   (The company agrees on a story. Far off, Mestolo is loaded into the dishwasher.)
   Chorus of peas: Bewitched! And wafted upward by a spell! / That was no hand. We saw it very well.
   Coltello: A little of the spell has splashed on me. / Why, who's that gorgeous creature that I see?
-  * Coltello falls for Dolcina.
+  * Coltello falls for Dolcina all over again.
 14. Zuppo poisons Coltello
   (Wanting revenge on Coltello, Zuppo offers the vinegar to Coltello, who doesn't read the label.)
   Zuppo: A toast, dear friend! Drink deep, and do not halt. / It's quite a famous vintage. It is malt.

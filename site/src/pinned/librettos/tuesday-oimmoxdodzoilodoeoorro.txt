@@ -80,7 +80,7 @@
   (The company agrees on a story. Far off, Dolcina is loaded into the dishwasher.)
   Chorus of peas: Bewitched! And wafted upward by a spell! / That was no hand. We saw it very well.
   Mestolo: A little of the spell has splashed on me. / Why, who's that gorgeous creature that I see?
-  * Mestolo falls for Forchetta.
+  * Mestolo falls for Forchetta all over again.
 19. Intermezzo
   (Nobody has a scheme. The peas perform a short ballet.)
   Chorus of peas: While no one has a plot, and no one's pleased, / we fill the time. We hope you are appeased.
@@ -88,6 +88,7 @@
   (The dishwasher beeps. Enter Meringa, smelling of lemon. She walks straight into Forchetta.)
   Meringa: Not dead, but only on the lower rack! / I notice who's not glad to have me back.
   Forchetta: You're looking well, considering you're dead. / We've let your slot. A chopstick's there instead.
+  * Meringa swears revenge on Forchetta all over again.
 21. Meringa fetches the vinegar
   (Wanting revenge on Forchetta, Meringa rummages among the old batteries, and comes back with the vinegar.)
   Meringa: I've curdled better cream than you, my sweet. / There's no one in this drawer I cannot beat.
