@@ -77,6 +77,27 @@ test "the Enchantment card names the beloved, even one who's loved and won alrea
   expect tab.texts(css(".news")) == [news]
 }
 
+test "a singer in the dishwasher swears revenge silently, on the stage and in the libretto" {
+  (code, news) = each(
+    (
+      "monday-oed",
+      "Dolcina and Coltello are married. "
+        + "In the dishwasher, Zuppo silently swears revenge on Coltello.",
+    ),
+    (
+      "tuesday-oxmroilol",
+      "Mestolo and Coltello are married. "
+        + "In the dishwasher, Forchetta silently swears revenge on Coltello all over again. "
+        + "Meringa swears revenge on Coltello.",
+    ),
+  )
+  tab = open_tab("/")
+  playing.play_code(tab, code)
+  expect tab.texts(css(".news")) == [news]
+  tab.click("Libretto")
+  expect tab.texts(css(".plate:last-of-type .news")) == [news]
+}
+
 test "the card for a supposed death says that it costs the absentee the peas" {
   tab = open_tab("/")
   playing.play_code(tab, "monday-oirfoilorro")
