@@ -87,6 +87,8 @@ fn is_newsworthy(who: Singer, desire: Desire, scene: Scene) -> Bool {
 fn passions_due(scene: Scene) -> List<Text> {
   var due = List<Text>()
   for who in Singer.all {
+    is_away = scene.before.is_borrowed(who) and not scene.event.returns(who)
+    subject: Text = if is_away { "In the dishwasher, {who.title} silently" } else { who.title }
     for other in who.neighbors() {
       for (desire, verb) in [
         (Desire.love(other), "falls for"),
@@ -94,7 +96,7 @@ fn passions_due(scene: Scene) -> List<Text> {
       ] {
         if not is_newsworthy(who, desire, scene) { continue }
         ending = if scene.before.wants(who, desire) { " all over again." } else { "." }
-        due.push("{who.title} {verb} {other.title}{ending}")
+        due.push("{subject} {verb} {other.title}{ending}")
       }
     }
   }
@@ -102,7 +104,7 @@ fn passions_due(scene: Scene) -> List<Text> {
   due
 }
 
-test "the news tells of each love and revenge that a scene brings, and says which are old" (
+test "the news tells of each love and revenge that a scene brings, and which are old or silent" (
   night: Night,
   seed: Int,
 ) {
