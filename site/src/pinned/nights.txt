@@ -1,7 +1,7 @@
-monday b0fd68cd f77b829a
-tuesday 5f2f0c3c 5b03b9dd
-wednesday fba910c7 7303a673
-thursday af8c7bb2 fada7000
-friday 145d350e 3bd3acf6
-saturday dc54a5ce 59b97bd3
-sunday 2e888489 82659a7b
+monday b0fd68cd 92253c65
+tuesday 5f2f0c3c bdf5b72a
+wednesday fba910c7 08753b9b
+thursday af8c7bb2 85fcddd6
+friday 145d350e 27760bcc
+saturday dc54a5ce 4f2cd871
+sunday 2e888489 715454a6

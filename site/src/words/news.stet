@@ -77,6 +77,8 @@ fn of_new_desire(who: Singer, scene: Scene) -> Text? {
   again = if was.has(newest) { " all over again" } else { "" }
   match newest {
     :love(other) => "{who.title} falls for {other.title}{again}."
+    :revenge(other) if scene.after.is_borrowed(who) =>
+      "In the dishwasher, {who.title} silently swears revenge on {other.title}{again}."
     :revenge(other) => "{who.title} swears revenge on {other.title}{again}."
     :throne if scene.after.has_won(who, :throne) => "{who.title} vows to keep the throne."
     :throne => "{who.title} sets {who.their} heart on the throne."
