@@ -1,4 +1,4 @@
-import test_tabs { css, open_tab }
+import test_tabs { BrowserTab, css, open_blank_tab, open_tab }
 import ./playing { play_monday, scene_title }
 
 with test_tabs
@@ -98,4 +98,52 @@ test "the show goes on when nothing can be saved" {
   tab.set_storage_full(true)
   playing.play(tab, "exile meringa")
   expect scene_title(tab) == "Meringa fetches the honey"
+}
+
+const unreadable_notice = "Your saved evenings couldn't be read, so the season starts afresh."
+const monday_notice = "Part of Monday's performance couldn't be replayed. It goes on from here."
+
+// Monday gives a scene to the borrowed tenor. Wednesday is sound, and is on stage.
+const spoiled_monday = `{"night":"wednesday","moves":[`
+  + `["monday",["go_on",{"explain":"exile"},{"follow":"zuppo"},{"follow":"dolcina"}]],`
+  + `["wednesday",["go_on",{"explain":"enchantment"},{"follow":"coltello"}]]]}`
+
+fn open_with(season: Str) -> BrowserTab {
+  tab = open_blank_tab()
+  tab.store(:local, "season", season)
+  tab.visit("/")
+  tab
+}
+
+fn notices(tab: BrowserTab) -> List<Text> { tab.texts(css(".notice [role=alert]")) }
+
+test "an unreadable save gets a notice, and is set aside at the next move" {
+  tab = open_with("rubbish")
+  expect tab.is_visible("La Zuppa del Destino") and scene_title(tab) == "A love duet"
+  expect notices(tab) == [unreadable_notice]
+  tab.click("Cue the tenor's high note")
+  expect notices(tab).is_empty()
+  tab.reload()
+  expect scene_title(tab) == "The Hand takes Zuppo" and notices(tab).is_empty()
+  expect tab.stored(:local, "season.unread") == "rubbish"
+}
+
+test "a first visit or a sound save gets no notice" {
+  tab = if each(true, false) { open_tab("/") } else { open_with(old_save) }
+  expect notices(tab).is_empty()
+}
+
+test "a night that's cut short gets a notice when it comes on stage" {
+  tab = open_with(spoiled_monday)
+  wednesday = tab.screen()
+  expect tab.is_visible("The Magic Whisk") and notices(tab).is_empty()
+  playing.play_code(tab, "monday-")
+  expect scene_title(tab) == "Zuppo is exiled"
+  expect notices(tab) == [monday_notice]
+  playing.play(tab, "meringa")
+  expect notices(tab).is_empty()
+  tab.reload()
+  expect scene_title(tab) == "Meringa fetches the honey" and notices(tab).is_empty()
+  playing.play_code(tab, "wednesday-")
+  expect tab.screen() == wednesday
 }
