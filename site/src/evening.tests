@@ -1,5 +1,6 @@
 import test_tabs { BrowserTab, css, open_blank_tab, open_tab }
 import ./playing { play_monday, scene_title }
+import ./rules/season { running_order }
 
 with test_tabs
 
@@ -146,4 +147,33 @@ test "a night that's cut short gets a notice when it comes on stage" {
   expect scene_title(tab) == "Meringa fetches the honey" and notices(tab).is_empty()
   playing.play_code(tab, "wednesday-")
   expect tab.screen() == wednesday
+}
+
+test "a night gets a notice just when some of its saved moves weren't replayed" (
+  night: Night,
+  seed: Int,
+  played: u8,
+  added: List<Move>,
+) {
+  set_time_limit(120s)
+  var moves = opera.random_opera(night, seed).moves()
+  moves.truncate(Int(played) % running_order.size)
+  moves.extend(added)
+  var saved = Saved { night }
+  saved.moves[night] = moves
+  tab = open_with(json.encode(saved))
+  if Opera.replay(night, moves).moves() == moves {
+    expect notices(tab).is_empty()
+  } else {
+    expect notices(tab) == [monday_notice.replace("Monday", night.day)]
+  }
+}
+
+test "whichever character of a save is lost, its moves are kept or the player is told" {
+  set_time_limit(120s)
+  sound =
+    `{"night":"monday","moves":[["monday",["go_on",{"explain":"exile"},{"follow":"meringa"}]]]}`
+  at = each(0..sound.size)
+  tab = open_with(sound[..at] + sound[at + 1..])
+  expect notices(tab).is_empty() == (scene_title(tab) == "Meringa fetches the honey")
 }
