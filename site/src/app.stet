@@ -8,6 +8,7 @@ import ./evening
 import ./views/bookstall { Bookstall, SharedLibretto }
 import ./views/choices { Choices }
 import ./views/libretto { Libretto }
+import ./views/notice { Notice }
 import ./views/prompt_book { PromptBook }
 import ./views/stage { Stage }
 import ./views/toolbar { Toolbar }
@@ -55,6 +56,7 @@ view Theater() {
     <Toolbar on.curtain_up={@screen = :stage}/>
   </header>
   <main>
+    if evening.loss is some(loss) { <Notice key={loss} loss={loss}/> }
     <tabs.Panel id="screens" class="screen">
       match @screen {
         :stage => <div class="auditorium">

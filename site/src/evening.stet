@@ -9,16 +9,61 @@ import ./words/score
 data Saved { night: Night = :monday, moves: Map<Night, List<Move>> = Map() }
 Saved is Json
 
-live store = storage.slot("season", Saved {})
+pub type Loss = unreadable | cut_short(Night)
+
+live store = storage.slot("season", Saved {}, from_text: read_season)
+
+var has_unreadable_notice = false
+
+// The moves that each night had when its notice was dismissed, so that new damage gets a new one.
+var dismissed = Map<Night, List<Move>>()
 
 pub live performance = performance_on(@store.value.night)
 pub live scene = @performance.latest()
 pub live act = @performance.act()
 pub live verses = score.verses(@performance)[@performance.scenes.size - 1]
 
-pub fn performance_on(night: Night) -> Opera {
-  Opera.replay(night, @store.value.moves.get(night) else [])
+// What the player is to be told was lost in loading. A move in any tab saves just what's on stage,
+// and so ends either notice.
+pub live loss: Loss? = if @has_unreadable_notice {
+  :unreadable
+} else if @store.value.moves.get(@performance.night) is some(saved)
+    and saved != @performance.moves()
+    and @dismissed.get(@performance.night) != saved {
+  :cut_short(@performance.night)
+} else {
+  none
 }
+
+// Choosing a night makes the save readable again, but the notice has to last until a move.
+task track_unreadable {
+  restart on @store.is_unreadable, @store.value.moves.is_empty()
+
+  @has_unreadable_notice =
+    (@has_unreadable_notice or @store.is_unreadable) and @store.value.moves.is_empty()
+}
+
+// JSON's reader skips a field that it doesn't know, so a save in which the word "moves" is damaged
+// would pass for an empty season.
+fn read_season(text: Str) -> Saved? {
+  saved = try json.try_decode<Saved>(text)
+  if saved.moves.is_empty() {
+    _ = json.decode_strict<Saved>(text) catch _ { return none }
+  }
+
+  saved
+}
+
+pub fn dismiss(lost: Loss) {
+  match lost {
+    :unreadable => @has_unreadable_notice = false
+    :cut_short(night) => @dismissed[night] = saved_moves(night)
+  }
+}
+
+fn saved_moves(night: Night) -> List<Move> { @store.value.moves.get(night) else [] }
+
+pub fn performance_on(night: Night) -> Opera { Opera.replay(night, saved_moves(night)) }
 
 pub fn play(move: Move) {
   var next = copy @performance
@@ -35,4 +80,7 @@ pub fn start_over(night: Night) { save(night, []) }
 
 pub fn attend(night: Night) { @store.change(saved => saved.night = night) }
 
-fn save(night: Night, moves: List<Move>) { @store.change(saved => saved.moves[night] = copy moves) }
+fn save(night: Night, moves: List<Move>) {
+  @store.change(saved => saved.moves[night] = copy moves)
+  @dismissed.swap_remove(night)
+}

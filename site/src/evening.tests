@@ -1,4 +1,4 @@
-import test_tabs { BrowserTab, css, open_blank_tab, open_tab }
+import test_tabs { BrowserTab, css, open_blank_tab, open_tab, wait }
 import ./playing { play_monday, scene_title }
 import ./rules/season { running_order }
 
@@ -170,10 +170,77 @@ test "a night gets a notice just when some of its saved moves weren't replayed" 
 }
 
 test "whichever character of a save is lost, its moves are kept or the player is told" {
-  set_time_limit(120s)
+  set_time_limit(5m)
   sound =
     `{"night":"monday","moves":[["monday",["go_on",{"explain":"exile"},{"follow":"meringa"}]]]}`
-  at = each(0..sound.size)
-  tab = open_with(sound[..at] + sound[at + 1..])
-  expect notices(tab).is_empty() == (scene_title(tab) == "Meringa fetches the honey")
+  tab = open_tab("/")
+  for at in 0..sound.size {
+    tab.store(:local, "season", sound[..at] + sound[at + 1..], is_heard: false)
+    tab.reload()
+    expect notices(tab).is_empty() == (scene_title(tab) == "Meringa fetches the honey")
+  }
+}
+
+test "a notice stays until it's dismissed, whatever else the player looks at" {
+  (season, notice) = each(("rubbish", unreadable_notice), (spoiled_monday, monday_notice))
+  tab = open_with(season)
+  for code in ["monday-", "friday-", "monday-"] { playing.play_code(tab, code) }
+  wait(10m)
+  tab.click("Libretto")
+  expect notices(tab) == [notice]
+  tab.click("Dismiss")
+  for code in ["monday-", "friday-", "monday-"] {
+    playing.play_code(tab, code)
+    expect notices(tab).is_empty()
+  }
+}
+
+test "a move ends a notice in every tab, or in its own if it can't be saved" {
+  (season, notice) = each(("rubbish", unreadable_notice), (spoiled_monday, monday_notice))
+  is_full = each(false, true)
+  tab = open_with(season)
+  other = open_tab("/")
+  playing.play_code(other, "monday-")
+  expect notices(tab) == [notice] and notices(other) == [notice]
+  tab.set_storage_full(is_full)
+  tab.click(css(".cue, [data-schemer=meringa]"))
+  expect notices(tab).is_empty()
+  if not is_full { expect notices(other).is_empty() }
+}
+
+test "dismissing one notice doesn't hide the next" {
+  tab = open_with("rubbish")
+  tab.click("Dismiss")
+  for wrong_move in [`{"follow":"zuppo"}`, `"go_on"`] {
+    tab.store(:local, "season", spoiled_monday.replace(`{"follow":"coltello"}`, wrong_move))
+    expect notices(tab) == [monday_notice.replace("Monday", "Wednesday")]
+    tab.click("Dismiss")
+    playing.play_code(tab, "monday-")
+    expect notices(tab) == [monday_notice]
+    tab.click("Dismiss")
+    playing.play(tab, "meringa")
+  }
+}
+
+test "a tab that's open when the save becomes unreadable loses nothing, and saves it again" {
+  tab = open_with(old_save)
+  tab.store(:local, "season", "rubbish", is_heard: each(true, false))
+  expect scene_title(tab) == "Finale" and notices(tab).is_empty()
+  tab.click("Undo")
+  tab.click("Sing the finale")
+  expect tab.stored(:local, "season") == old_save
+}
+
+test "on a phone, a notice comes into view, covers nothing, and isn't printed" {
+  set_time_limit(120s)
+  tab = open_with(old_save.replace(`"wednesday",["go_on",`, `"saturday",[`))
+  tab.resize(360, 740)
+  tab.click("On to Saturday")
+  expect notices(tab) == [monday_notice.replace("Monday", "Saturday")]
+  box = tab.bounding_box(css(".notice"))
+  expect box.y >= 0.0 and box.y + box.height <= 740.0
+  expect not box.overlaps(tab.bounding_box(css(".auditorium")))
+  expect not tab.overflows_horizontally(css("html, .notice"))
+  tab.set_printing(true)
+  expect notices(tab).is_empty()
 }
