@@ -44,14 +44,10 @@ task track_unreadable {
 }
 
 // JSON's reader skips a field that it doesn't know, so a save in which the word "moves" is damaged
-// would pass for an empty season.
+// would pass for an empty season. Every evening's first move is "go_on", which gives it away.
 fn read_season(text: Str) -> Saved? {
   saved = try json.try_decode<Saved>(text)
-  if saved.moves.is_empty() {
-    _ = json.decode_strict<Saved>(text) catch _ { return none }
-  }
-
-  saved
+  if saved.moves.is_empty() and text.contains("go_on") { none } else { saved }
 }
 
 pub fn dismiss(lost: Loss) {
