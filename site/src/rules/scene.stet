@@ -41,7 +41,9 @@ pub type Scene { pub readonly event: Event, pub readonly before: World, pub read
     @after.is_borrowed(who)
       == (@event.borrows(who) or (@before.is_borrowed(who) and not @event.returns(who)))
   }
-  claim if @event is :homecoming(_, some(greeter)) { @before.is_here_alive(greeter) }
+  claim if @event is :homecoming(who, some(greeter)) {
+    greeter != who and @before.is_here_alive(greeter)
+  }
   // An excuse lasts from its explanation to the homecoming.
   claim every who: Singer {
     @after.role(who).excuse

@@ -2,7 +2,7 @@
 import ../evening { Loss }
 
 table wording(loss: Loss) -> Text {
-  :unreadable => "Your saved evenings couldn't be read, so the season starts afresh."
+  :unreadable       => "Your saved evenings couldn't be read, so the season starts afresh."
   :cut_short(night) => "Part of {night.day}'s performance couldn't be replayed. It goes on from here."
 }
 
