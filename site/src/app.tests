@@ -246,6 +246,26 @@ test "each return is what the excuse's card foretold" {
   expect tab.texts(css(".news")) == [news] and tab.count(css(".backdrop.second")) == 1
 }
 
+test "the last borrowing's cards say that the singer won't be back, even one who was before" {
+  (code, name) = each(("monday-oifdoidoddoxfofo", "Meringa"), ("sunday-oirroimomzoezozo", "Zuppo"))
+  tab = open_tab("/")
+  playing.play_code(tab, code)
+  promise = "{name} won't be back before the finale."
+  expect tab.texts(css("[data-excuse] em")) == [promise, promise, promise]
+  expect not tab.has_text(css(".choices"), "If {name} returns")
+}
+
+test "the earlier borrowings' cards say what a return would bring" {
+  (code, foretold) = each(
+    ("monday-o", "If Zuppo returns, he'll want the throne."),
+    ("monday-oifdo", "If Mestolo returns, he'll want the throne."),
+    ("monday-oifdoidoddo", "If Coltello returns, he'll want the throne."),
+  )
+  tab = open_tab("/")
+  playing.play_code(tab, code)
+  expect tab.texts(css("[data-excuse=exile] em")) == [foretold]
+}
+
 test "the picture shows who is married, who is crowned and who is in jail" {
   tab = open_tab("/")
   tab.click("Season")

@@ -57,6 +57,10 @@ pub data Slot { act: Act, cue: Cue }
 pub const running_order: List<Slot> =
   Act.all.flat_map(act => cues(act).map(cue => Slot { act, cue }))
 
+pub fn has_homecoming(course: Course) -> Bool {
+  running_order.any(slot => slot.cue == :homecoming(course))
+}
+
 // Whether one cue has come and the other hasn't, once this many scenes have been played.
 pub spec fn is_between(past: Cue, coming: Cue, played: Int) -> Bool {
   has_come(past, played) and not has_come(coming, played)

@@ -9,7 +9,7 @@ import ../rules/opera { Move }
 import ../rules/planner
 import ../rules/scene { Scene }
 import ../rules/scheme { Scheme }
-import ../rules/season { Night }
+import ../rules/season { Course, Night }
 import ../words/news
 import ../words/phrases
 import ./curtain_call { Endings, Review }
@@ -23,9 +23,7 @@ pub view Choices(on.read) {
         detail="A shadow falls over the drawer."
         button="Sing on regardless"
       />
-      some(:explanation(course)) => <Excuses
-        who={evening.performance.night.errands[course].singer}
-      />
+      some(:explanation(course)) => <Excuses course={course}/>
       some(:scheme) => <Schemes/>
       some(:homecoming(_)) => <Interruption
         title="The dishwasher has gone quiet"
@@ -95,7 +93,8 @@ view Bystander(who: Singer, words: Str) {
   </div>
 }
 
-view Excuses(who: Singer) {
+view Excuses(course: Course) {
+  who = evening.performance.night.errands[course].singer
   world = evening.scene.after
 
   <h2>"What has become of {who.title}?"</h2>
@@ -115,7 +114,13 @@ view Excuses(who: Singer) {
         <span class="effects">
           if changes.is_empty() { "Nothing changes, for now." } else { {changes.join(" ")} }
         </span>
-        <em>{phrases.foreboding(excuse, who)}</em>
+        <em>
+          if season.has_homecoming(course) {
+            {phrases.foreboding(excuse, who)}
+          } else {
+            "{who.title} won't be back before the finale."
+          }
+        </em>
       </span>
     </button>
   }
