@@ -1,9 +1,11 @@
-// How things stand after a deed, one fact at a time. `Deed.outcome` is proved to agree with this.
-// Like the rulebook, it reads only a world's fields, and must never call the code that it checks.
+// How things stand after a deed or a prompt, one fact at a time. `Deed.outcome` and
+// `Prompt.outcome` are proved to agree with this. Like the rulebook, it reads only a world's
+// fields, and must never call the code that it checks.
 import ./cast { Desire, Prop, Singer }
 import ./deeds { Deed }
+import ./prompts { Prompt }
 import ./rulebook { is_on_stage, loves, spouse_of }
-import ./world { Condition, World }
+import ./world { Condition, Role, World }
 
 // This covers everything but the props, which are in `holder`.
 pub spec fn follow(deed: Deed, doer: Singer, before: World, after: World) -> Bool {
@@ -93,6 +95,26 @@ pub spec fn wants(who: Singer, desire: Desire, deed: Deed, doer: Singer, before:
   if desire is :love(beloved) and kills(deed, beloved) { return false }
   if desire == :revenge(doer) and deed == :kneel(who) { return false }
   before.roles[Int(who)].desires.has(desire)
+}
+
+// A whisper changes one singer's desires, and a slip who has one prop. Nothing else changes.
+pub spec fn follow_prompt(prompt: Prompt, before: World, after: World) -> Bool {
+  match prompt {
+    :whisper(hearer, passion) => after == World { ..before, roles: after.roles }
+      and every who: Singer {
+        (was, now) = (before.roles[Int(who)], after.roles[Int(who)])
+        now == Role { ..was, desires: now.desires } and if who == hearer {
+          now.desires == [passion] + was.desires.filter(older => not clashes(passion, older))
+        } else {
+          now.desires == was.desires
+        }
+      }
+    :slip(taker, slipped) => after == World { ..before, holders: after.holders }
+      and every prop: Prop {
+        after.holders[Int(prop)]
+          == if prop == slipped { some(taker) } else { before.holders[Int(prop)] }
+      }
+  }
 }
 
 // Two desires can't share a heart if they're of one kind, or about one character.

@@ -1,8 +1,9 @@
-// What each deed requires, and what counts as winning, as Help tells it. The code is proved to
-// agree with this. So this reads only a world's fields, and must never call the code that it
-// checks.
+// What each deed and prompt requires, and what counts as winning, as Help tells it. The code is
+// proved to agree with this. So this reads only a world's fields, and must never call the code that
+// it checks.
 import ./cast { Desire, Prop, Singer }
 import ./deeds { Deed }
+import ./prompts { Prompt }
 import ./world { Condition, World }
 
 pub spec fn is_on_stage(who: Singer, condition: Condition, world: World) -> Bool {
@@ -69,6 +70,20 @@ pub spec fn allows(deed: Deed, you: Singer, world: World) -> Bool {
       and holds(you, :sword, world)
       and has_peas
       and world.monarch == them
+  }
+}
+
+spec fn can_hear(who: Singer, world: World) -> Bool {
+  is_on_stage(who, :free, world) or is_on_stage(who, :jailed, world)
+}
+
+pub spec fn allows_prompt(prompt: Prompt, world: World) -> Bool {
+  match prompt {
+    :whisper(who, desire) => can_hear(who, world)
+      and (if desire is :love(them) | :revenge(them) { them != who and can_hear(them, world) })
+      and world.roles[Int(who)].desires.get(0) != desire
+      and not is_won(desire, who, world)
+    :slip(who, prop) => is_on_stage(who, :free, world) and world.holders[Int(prop)] is none
   }
 }
 
