@@ -66,6 +66,8 @@ fn leads(scene: Scene) -> List<Lead> {
       lead(passion.who, mood_for(passion.desire)) + lead(passion.desire.object(), :shocked)
     }
     :deed(scheme) => deed_leads(scheme.who, scheme.deed)
+    :prompt(:whisper(who, desire)) => lead(who, mood_for(desire))
+    :prompt(:slip(who, _)) => lead(who, :sly)
     :homecoming(who, greeter) => lead(who, resting_mood(who, scene.after)) + lead(greeter, :shocked)
     :intermezzo | :finale => []
   }

@@ -14,12 +14,12 @@ table Effect | shape: Str                                 | color: Literal {
 }
 
 table effect_of(event: Event) -> Effect? {
-  :overture                                => :hearts
-  :explanation(_, :enchantment) or :finale => :sparkles
-  :deed(scheme)                            => effect_of_deed(scheme.deed)
-  :intermezzo                              => :notes
-  :homecoming(_, _)                        => :bubbles
-  :borrowing(_) or :explanation(_, _)      => none
+  :overture                                         => :hearts
+  :explanation(_, :enchantment) or :finale          => :sparkles
+  :deed(scheme)                                     => effect_of_deed(scheme.deed)
+  :intermezzo                                       => :notes
+  :homecoming(_, _)                                 => :bubbles
+  :borrowing(_) or :explanation(_, _) or :prompt(_) => none
 }
 
 table effect_of_deed(deed: Deed) -> Effect? {

@@ -103,11 +103,12 @@ pub spec fn follow_prompt(prompt: Prompt, before: World, after: World) -> Bool {
     :whisper(hearer, passion) => after == World { ..before, roles: after.roles }
       and every who: Singer {
         (was, now) = (before.roles[Int(who)], after.roles[Int(who)])
-        now == Role { ..was, desires: now.desires } and if who == hearer {
-          now.desires == [passion] + was.desires.filter(older => not clashes(passion, older))
-        } else {
-          now.desires == was.desires
-        }
+        now == Role { ..was, desires: now.desires }
+          and if who == hearer {
+            now.desires == [passion] + was.desires.filter(older => not clashes(passion, older))
+          } else {
+            now.desires == was.desires
+          }
       }
     :slip(taker, slipped) => after == World { ..before, holders: after.holders }
       and every prop: Prop {

@@ -1,6 +1,9 @@
 // One scene of the opera. Its claims hold of every scene that can be made.
 import ./absences
 import ./cast { Excuse, Singer }
+import ./consequences
+import ./prompts { Prompt }
+import ./rulebook
 import ./scheme { Scheme }
 import ./season { Errand }
 import ./world { World }
@@ -12,6 +15,7 @@ pub type Event =
   | explanation(Singer, Excuse)
   | deed(Scheme)
   | intermezzo
+  | prompt(Prompt)
   | homecoming(who: Singer, greeter: Singer?)
   | finale
 
@@ -26,6 +30,10 @@ pub type Scene { pub readonly event: Event, pub readonly before: World, pub read
   claim if @event is :deed(scheme) { scheme.is_sound(@before) }
   // The deed then has just the effect that its doer counted on.
   claim if @event is :deed(scheme) { @after == scheme.deed.outcome(scheme.who, @before) }
+  // A prompt is one that the rulebook allows, and changes just what it should.
+  claim if @event is :prompt(prompt) {
+    rulebook.allows_prompt(prompt, @before) and consequences.follow_prompt(prompt, @before, @after)
+  }
   // Nothing changes hands while the company is only singing.
   claim if @event is :overture | :intermezzo | :finale { @after == @before }
   // A character dies or goes to jail by a deed that fells them, and in no other way.
@@ -63,12 +71,13 @@ pub spec fn Scene.is_timely(self) -> Bool {
     :borrowing(errand) => not @before.is_borrowed(errand.singer)
     :explanation(who, _) => @before.is_borrowed(who)
     :homecoming(who, _) => @before.is_borrowed(who) and @before.role(who).excuse is not none
-    :deed(_) | :intermezzo | :finale => true
+    :deed(_) | :intermezzo | :prompt(_) | :finale => true
   }
 }
 
 pub fn Scene.new(event: Event, before: World) -> Scene {
   proved require if event is :deed(scheme) { scheme.is_sound(before) }
+  proved require if event is :prompt(prompt) { prompt.is_possible(before) }
   proved require if event is :homecoming(who, some(greeter)) {
     greeter != who and before.is_here_alive(greeter)
   }
@@ -79,6 +88,7 @@ pub fn Scene.new(event: Event, before: World) -> Scene {
     :borrowing(errand) => absences.borrow(errand.singer, before)
     :explanation(who, excuse) => absences.explain(who, excuse, before)
     :deed(scheme) => scheme.deed.outcome(scheme.who, before)
+    :prompt(prompt) => prompt.outcome(before)
     :homecoming(who, greeter) => absences.bring_back(who, greeter, before)
     :overture | :intermezzo | :finale => before
   }

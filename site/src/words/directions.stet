@@ -12,6 +12,8 @@ pub fn title(scene: Scene) -> Text {
     :explanation(who, excuse) => "{who.title} is {phrases.excused(excuse)}"
     :deed(scheme) => "{scheme.who.title} {deed_title(scheme.deed)}"
     :intermezzo => "Intermezzo"
+    :prompt(:whisper(who, _)) => "The prompter whispers to {who.title}"
+    :prompt(:slip(who, prop)) => "The prompter slips {who.title} {prop.title}"
     :homecoming(who, _) => "{who.title} returns, still warm"
     :finale => "Finale"
   }
@@ -46,6 +48,8 @@ pub fn direction(scene: Scene) -> Text {
     :deed(scheme) =>
       "Wanting {phrases.desire(scheme.desire)}, {scheme.who.title} {business(scheme.deed)}."
     :intermezzo => "Nobody has a scheme. The peas perform a short ballet."
+    :prompt(:whisper(who, desire)) => "A hiss from the prompter's box. {who.title} bends an ear, and learns that {who.they} wants {phrases.desire(desire)}."
+    :prompt(:slip(who, prop)) => "An arm comes out of the prompter's box with {prop.title}. {who.title} acts as if {who.they}'d had it all along."
     :homecoming(who, greeter) => homecoming(who, greeter, scene.before)
     :finale => "The kitchen light goes out. What remains of the company comes forward."
   }

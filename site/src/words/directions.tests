@@ -13,3 +13,11 @@ test "a return says who's run into, and what has washed off" {
     "She walks straight into Zuppo. To everyone's embarrassment, her death has come out in the wash."
   )
 }
+
+test "a prompt's title names the singer, and the prop but not the passion" {
+  whisper = Scene(:prompt(:whisper(:meringa, :revenge(:mestolo))), World.opening())
+  expect title(whisper) == "The prompter whispers to Meringa"
+  expect direction(whisper).ends_with("learns that she wants revenge on Mestolo.")
+  slip = Scene(:prompt(:slip(:forchetta, :vinegar)), World.opening())
+  expect title(slip) == "The prompter slips Forchetta the vinegar"
+}

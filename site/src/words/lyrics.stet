@@ -1,6 +1,7 @@
 // Every couplet in the opera. A slash divides its two lines. score.stet decides who sings which.
 import ../rules/cast { Desire, Excuse, Singer }
 import ../rules/deeds { Deed }
+import ../rules/prompts { Prompt }
 
 pub const overture_soprano =
   "We two shall lie together, spoon in spoon! / Oh, promise that you won't be leaving soon."
@@ -127,6 +128,31 @@ table last_words(who: Singer) -> Str {
   :coltello  => "So this is how it ends. I might have known: / I fall, as always, with the butter down."
   :forchetta => "The road divides. I see the setting sun. / Go, stick a fork in me, for I am done."
   :meringa   => "I sink, as does a soufflé in a draft. / Beaten! At last! And at my chosen craft!"
+}
+
+// What a singer sings on being prompted. Each kind needs a couplet for every act, so that none is
+// heard twice.
+pub table asides(prompt: Prompt) -> List<Text> {
+  :whisper(_, :love(_))    => [
+    "What's that? Speak up! In love? With whom? Oh, my! / I always was. I'd just forgotten why.",
+    "A little voice, from somewhere near the floor, / has told me whom I'm dying to adore.",
+    "My heart's aflame! It says so in the script. / Stand back, for I am melting. There, I dripped.",
+  ]
+  :whisper(_, :revenge(_)) => [
+    "They said I'm what? And right behind my back? / I'll see that scoundrel rusting on the rack!",
+    "I'm told I'm furious. Why, so I am! / I'll spread my foe on toast, as thin as jam.",
+    "Line, please? Ah, “Vengeance!” Thank you. Yes, of course. / I'll serve it piping hot, with extra sauce.",
+  ]
+  :whisper(_, :throne)     => [
+    "Who, me? The throne? I couldn't. Well, I could. / And now you mention it, I think I should.",
+    "The floorboards murmur that I'm born to reign. / I'd hate to make them tell me so again.",
+    "Is that the voice of Fate, so hoarse and low? / It says, “The crown, you fool!” And off I go.",
+  ]
+  :slip(_, _)              => [
+    "Why, what is this, that's poking at my shin? / The very thing! And now I can begin.",
+    "I've had this all along. You saw no arm. / I only keep it by me for its charm.",
+    "Some toil and rummage, hunting high and low. / I find that things come up from down below.",
+  ]
 }
 
 // What a witness sings as the hand comes down.

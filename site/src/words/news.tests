@@ -1,6 +1,7 @@
 import ../rules/absences
 import ../rules/cast { Desire }
 import ../rules/opera
+import ../rules/prompts { Prompt }
 import ../rules/scheme { Scheme }
 import ../rules/season { Night }
 import ../rules/world { Condition }
@@ -31,6 +32,18 @@ test "a grudge that's dropped is reported as forgiven" {
   }
 
   expect of(Scene(:deed(courtship), before)) == ["Forchetta forgives Coltello."]
+}
+
+test "a prompt's news is in the usual words" {
+  (prompt, line) = each(
+    (Prompt.whisper(:meringa, :revenge(:mestolo)), "Meringa swears revenge on Mestolo."),
+    (Prompt.whisper(:coltello, :love(:dolcina)), "Coltello falls for Dolcina all over again."),
+    (Prompt.whisper(:coltello, :love(:meringa)), "Coltello falls for Meringa."),
+    (Prompt.whisper(:meringa, :throne), "Meringa sets her heart on the throne."),
+    (Prompt.slip(:forchetta, :vinegar), "Forchetta has the vinegar."),
+  )
+  expect prompt.is_possible(World.opening())
+  expect of(Scene(:prompt(prompt), World.opening())) == [line]
 }
 
 test "a returning exile vows to keep the throne, if his wife wears the crown" {

@@ -55,6 +55,7 @@ spec fn voices(scene: Scene) -> [Voice] {
       none => [:chorus]
     }
     :deed(scheme) => [:solo(scheme.who), solo_or_chorus(scheme.deed.target())]
+    :prompt(:whisper(who, _) | :slip(who, _)) => [:solo(who)]
     :homecoming(who, some(greeter)) => [:solo(who), :solo(greeter)]
     :homecoming(who, none) => [:solo(who)]
     :intermezzo | :finale => [:chorus]
@@ -155,6 +156,7 @@ fn parts(scene: Scene, sung: [List<Verse>]) -> List<Part> {
     }
     :deed(scheme) => deed_parts(scheme, world)
     :intermezzo => chorus([lyrics.intermezzo])
+    :prompt(prompt) => solo(prompt.singer(), lyrics.asides(prompt), world)
     :homecoming(who, greeter) => {
       excuse = scene.before.role(who).excuse else return []
       keeps_throne = excuse == :exile and world.has_won(who, :throne)
