@@ -1,6 +1,5 @@
 import test_tabs { BrowserTab, css, open_blank_tab, open_tab, wait }
 import ./playing { play_monday, scene_title }
-import ./rules/season { running_order }
 
 with test_tabs
 
@@ -149,6 +148,39 @@ test "a night that's cut short gets a notice when it comes on stage" {
   expect tab.screen() == wednesday
 }
 
+// This is in the form that's saved, and has every kind of prompt.
+const prompted_save = `{"night":"monday","moves":[`
+  + `["monday",["go_on",{"explain":"exile"},{"prompt":{"slip":["forchetta","vinegar"]}}]],`
+  + `["tuesday",["go_on",{"explain":"exile"},{"prompt":{"whisper":["meringa","throne"]}}]],`
+  + `["friday",["go_on",{"explain":"exile"},{"prompt":{"whisper":["meringa",{"love":"dolcina"}]}}]],`
+  + `["sunday",["go_on",{"explain":"exile"},{"prompt":{"whisper":["meringa",{"revenge":"dolcina"}]}}]]]}`
+
+test "a saved prompt is replayed" {
+  tab = open_with(prompted_save)
+  for (night, news) in [
+    ("monday", "Forchetta has the vinegar."),
+    ("tuesday", "Meringa sets her heart on the throne."),
+    ("friday", "Meringa falls for Dolcina."),
+    ("sunday", "Meringa swears revenge on Dolcina."),
+  ] {
+    playing.play_code(tab, "{night}-")
+    expect tab.texts(css(".news")) == [news] and notices(tab).is_empty()
+  }
+}
+
+test "a save with a second prompt in one act is cut short there" {
+  var saved = Saved {}
+  saved.moves[:monday] = [
+    :go_on,
+    :explain(:exile),
+    :prompt(:slip(:forchetta, :vinegar)),
+    :follow(:forchetta),
+    :prompt(:slip(:meringa, :honey)),
+  ]
+  tab = open_with(json.encode(saved))
+  expect scene_title(tab) == "Forchetta poisons Coltello" and notices(tab) == [monday_notice]
+}
+
 test "a night gets a notice just when some of its saved moves weren't replayed" (
   night: Night,
   seed: Int,
@@ -157,7 +189,7 @@ test "a night gets a notice just when some of its saved moves weren't replayed" 
 ) {
   set_time_limit(120s)
   var moves = opera.random_opera(night, seed).moves()
-  moves.truncate(Int(played) % running_order.size)
+  moves.truncate(Int(played) % (moves.size + 1))
   moves.extend(added)
   var saved = Saved { night }
   saved.moves[night] = moves

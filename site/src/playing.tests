@@ -26,6 +26,7 @@ pub fn play_move(tab: BrowserTab, move: Move) {
     :go_on => tab.click(css(".cue"))
     :explain(excuse) => play(tab, excuse.name)
     :follow(who) => play(tab, who.name)
+    :prompt(_) => panic("the page can't give a prompt yet")
   }
 }
 

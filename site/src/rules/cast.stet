@@ -20,7 +20,11 @@ pub table Prop | title: Str {
   cloak        | "the napkin"
 }
 
+pub Prop is Json
+
 pub type Desire = love(Singer) | revenge(Singer) | throne
+
+pub Desire is Json
 
 // The character that a desire is about, if there is one.
 pub fn Desire.object(self) -> Singer? {

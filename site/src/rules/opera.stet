@@ -3,23 +3,34 @@ import json { Json }
 import ./absences
 import ./cast { Excuse, Singer }
 import ./planner
+import ./prompts { Prompt }
+import ./rulebook
 import ./scene { Event, Scene }
 import ./scheme { Scheme }
-import ./season { Act, Cue, Night, running_order }
+import ./season { Act, Cue, Night, Slot, running_order }
 import ./world { World }
 
-pub type Move = go_on | explain(Excuse) | follow(Singer)
+pub type Move = go_on | explain(Excuse) | follow(Singer) | prompt(Prompt)
 
 pub Move is Json
 
 pub const all_moves: List<Move> = [Move.go_on]
   + Excuse.all.map(excuse => Move.explain(excuse))
   + Singer.all.map(who => Move.follow(who))
+  + prompts.all.map(prompt => Move.prompt(prompt))
 
 pub type Opera { pub readonly night: Night, pub readonly scenes: List<Scene> }
-  claim 1 <= @scenes.size <= running_order.size
-  // Each scene is the one that the running order calls for.
-  claim every i, scene in @scenes { answers(scene.event, running_order[i].cue, @night) }
+  claim 1 <= @cues_played() <= running_order.size
+  // Each scene is the one that the running order calls for, or a prompt before a scheme.
+  claim every i, scene in @scenes {
+    cues_in(@scenes[..i]) < running_order.size and answers(scene.event, @slot_of(i).cue, @night)
+  }
+  // No act has more than one prompt.
+  claim every later in 0..@scenes.size {
+    every earlier in 0..later {
+      not (@scenes[earlier].event is :prompt(_) and @is_prompt_in(later, @slot_of(earlier).act))
+    }
+  }
   // Each scene begins where the one before it ended.
   claim every i in 1..@scenes.size { @scenes[i].before == @scenes[i - 1].after }
   // Whoever is dead or jailed has a deed to thank for it, and only ghosts haunt.
@@ -31,10 +42,10 @@ pub type Opera { pub readonly night: Night, pub readonly scenes: List<Scene> }
   claim every scene in @scenes { scene.after.makes_sense() }
   // A singer is away just when the running order says so, and keeps the excuse that's given.
   claim every who: Singer {
-    @latest().after.is_borrowed(who) == season.is_away(who, @night, @scenes.size)
+    @latest().after.is_borrowed(who) == season.is_away(who, @night, @cues_played())
   }
   claim every course in 0..4 {
-    if season.is_between(:explanation(course), :homecoming(course), @scenes.size) {
+    if season.is_between(:explanation(course), :homecoming(course), @cues_played()) {
       @latest().after.role(@night.errands[course].singer).excuse is not none
     }
   }
@@ -45,7 +56,7 @@ spec fn answers(event: Event, cue: Cue, night: Night) -> Bool {
     :overture => event == :overture
     :borrowing(course) => event == :borrowing(night.errands[course])
     :explanation(course) => event is :explanation(who, _) and who == night.errands[course].singer
-    :scheme => event is :deed(_) | :intermezzo
+    :scheme => event is :deed(_) | :intermezzo | :prompt(_)
     :homecoming(course) => event is :homecoming(who, _) and who == night.errands[course].singer
     :finale => event == :finale
   }
@@ -73,10 +84,43 @@ pub fn Opera.replay(night: Night, moves: [Move]) -> Opera {
 
 pub fn Opera.latest(self) -> read Scene { @scenes[@scenes.size - 1] }
 
-// This is none once the finale has been sung.
-pub fn Opera.next_cue(self) -> Cue? { running_order.get(@scenes.size)?.cue }
+// A prompt leaves the running order where it is.
+fn cues_in(scenes: [Scene]) -> Size { scenes.count(scene => scene.event is not :prompt(_)) }
 
-pub fn Opera.act(self) -> Act { running_order[@scenes.size - 1].act }
+// How far down the running order the evening has got.
+pub fn Opera.cues_played(self) -> Size { cues_in(@scenes) }
+
+// A prompt shares its slot with the scheme that follows it.
+pub fn Opera.slot_of(self, index: Size) -> Slot { running_order[cues_in(@scenes[..index])] }
+
+// This is none once the finale has been sung.
+pub fn Opera.next_cue(self) -> Cue? { running_order.get(@cues_played())?.cue }
+
+pub fn Opera.act(self) -> Act { @slot_of(@scenes.size - 1).act }
+
+fn Opera.is_prompt_in(self, index: Size, act: Act) -> Bool {
+  @scenes[index].event is :prompt(_) and @slot_of(index).act == act
+}
+
+pub fn Opera.has_prompted(self, act: Act) -> Bool {
+  for index in 0..@scenes.size {
+    if @is_prompt_in(index, act) { return true }
+  }
+
+  false
+}
+
+fn Opera.can_give(self, prompt: Prompt) -> Bool {
+  slot = running_order.get(@cues_played()) else return false
+  slot.cue == :scheme and not @has_prompted(slot.act) and prompt.is_possible(@latest().after)
+}
+
+// The prompts that can be given now.
+pub fn Opera.offered_prompts(self) -> List<Prompt> {
+  claim every prompt: Prompt { result.has(prompt) == @allows(:prompt(prompt)) }
+
+  prompts.all.filter(prompt => @can_give(prompt))
+}
 
 pub fn Opera.has_begun(self) -> Bool { @scenes.size > 1 }
 
@@ -90,6 +134,7 @@ pub fn Opera.moves(self) -> List<Move> {
   @scenes[1..].map(scene => match scene.event {
     :explanation(_, excuse) => Move.explain(excuse)
     :deed(scheme) => Move.follow(scheme.who)
+    :prompt(prompt) => Move.prompt(prompt)
     else => Move.go_on
   })
 }
@@ -107,19 +152,22 @@ pub fn Opera.play(edit self, move: Move) -> Bool {
   claim terminates
 
   event = @event_for(move) else return false
-  proof season.errands_are_in_order(@night, @scenes.size)
+  proof season.errands_are_in_order(@night, @cues_played())
   @scenes.push(Scene(event, @latest().after))
   true
 }
 
 // The player can give any excuse, or follow anyone who has a scheme. They can just go on only when
-// there's nothing to choose.
+// there's nothing to choose. Before a scheme, they can prompt, if they haven't yet in that act.
 spec fn Opera.allows(self, move: Move) -> Bool {
-  cue = running_order.get(@scenes.size)?.cue else return false
+  Slot { act, cue } = running_order.get(@cues_played()) else return false
   world = @latest().after
   match move {
     :explain(_) => cue is :explanation(_)
     :follow(who) => cue == :scheme and planner.scheme_for(who, world) is not none
+    :prompt(prompt) => cue == :scheme
+      and rulebook.allows_prompt(prompt, world)
+      and every i, scene in @scenes { scene.event is not :prompt(_) or @slot_of(i).act != act }
     :go_on if cue == :scheme => every who: Singer { planner.scheme_for(who, world) is none }
     :go_on => cue is not :explanation(_)
   }
@@ -129,12 +177,13 @@ spec fn carries_out(event: Event, move: Move) -> Bool {
   match move {
     :explain(excuse) => event is :explanation(_, given) and given == excuse
     :follow(who) => event is :deed(scheme) and scheme.who == who
-    :go_on => event is not :explanation(_, _) | :deed(_)
+    :prompt(prompt) => event == :prompt(prompt)
+    :go_on => event is not :explanation(_, _) | :deed(_) | :prompt(_)
   }
 }
 
-// An evening has a next move until its finale, and none after it. Each move adds a scene, so every
-// evening gets there.
+// An evening has a next move until its finale, and none after it. Each move adds a scene, and only
+// three can be prompts, so every evening gets there.
 pub proof fn goes_on_until_the_finale(opera: Opera) {
   spec has_ended = opera.latest().event == :finale
   claim has_ended
@@ -142,7 +191,8 @@ pub proof fn goes_on_until_the_finale(opera: Opera) {
     or opera.allows(:explain(:exile))
     or any who: Singer { opera.allows(:follow(who)) }
   claim every move: Move { not (has_ended and opera.allows(move)) }
-  claim has_ended == (opera.scenes.size == running_order.size)
+  claim has_ended == (opera.cues_played() == running_order.size)
+  claim opera.scenes.size <= opera.cues_played() + 3
   claim has_ended == opera.is_over()
 }
 
@@ -153,6 +203,7 @@ fn Opera.event_for(self, move: Move) -> Event? {
     (:explanation(course), :explain(excuse)) => :explanation(@night.errands[course].singer, excuse)
     (:scheme, :follow(who)) => :deed(try planner.scheme_for(who, world))
     (:scheme, :go_on) if planner.schemes(world).is_empty() => :intermezzo
+    (:scheme, :prompt(prompt)) if @can_give(prompt) => :prompt(prompt)
     (:homecoming(course), :go_on) => {
       who = @night.errands[course].singer
       :homecoming(who, absences.greeter(who, @last_schemer(), world))
@@ -164,7 +215,8 @@ fn Opera.event_for(self, move: Move) -> Event? {
 
 // Whether a character has changed its mind since the last time that a scheme could be chosen.
 pub fn Opera.is_new_plan(self, scheme: Scheme) -> Bool {
-  scene = @scenes.last_where(it => it.event is :overture | :deed(_) | :intermezzo) else return true
+  scene = @scenes.last_where(it => it.event is :overture | :deed(_) | :intermezzo | :prompt(_))
+    else return true
   earlier = planner.scheme_for(scheme.who, scene.before) else return true
   earlier != scheme and (earlier.desire != scheme.desire or earlier.later != scheme.steps())
 }

@@ -1,14 +1,21 @@
 import random
+import ./ticket
 
+// This leaves out the prompts, since the pinned evenings are drawn from it.
 pub fn allowed_moves(opera: Opera) -> List<Move> {
-  all_moves.filter(move => opera.event_for(move) is not none)
+  all_moves.filter(move => move is not :prompt(_) and opera.event_for(move) is not none)
 }
 
-// A whole evening, chosen by a player who more often than not stays with the same schemer.
+// A whole evening, chosen by a player who more often than not stays with the same schemer, and who
+// prompts in about half of the acts.
 pub fn random_opera(night: Night, seed: Int) -> Opera {
   var rng = random.new(seed)
   var opera = Opera(night)
   while not opera.is_over() {
+    if rng.chance(0.2) and rng.choice(opera.offered_prompts()) is some(prompt) {
+      expect opera.play(:prompt(prompt))
+    }
+
     moves = allowed_moves(opera)
     var move = rng.choice(moves) else panic("the plot has stopped")
     if opera.last_schemer() is some(who) and moves.has(:follow(who)) and rng.chance(0.6) {
@@ -74,4 +81,45 @@ test "the story always makes sense" (night: Night, seed: Int) {
       expect not world.wants(who, :love(who)) and not world.wants(who, :revenge(who))
     }
   }
+}
+
+fn after(code: Str) -> Opera { ticket.decode(code) else panic("the code can't be played") }
+
+test "a prompt is offered just when a scheme is to be chosen" {
+  var opera = Opera(:monday)
+  for move in after("monday-oifdoidoddoxfofoemodfo").moves() {
+    expect opera.offered_prompts().is_empty() == (opera.next_cue() != :scheme)
+    expect opera.play(move)
+  }
+
+  expect opera.is_over() and opera.offered_prompts().is_empty()
+}
+
+test "a prompt leaves the running order where it is, and uses up only its own act's" {
+  var opera = after("monday-ox")
+  expect opera.play(:prompt(:slip(:forchetta, :vinegar)))
+  expect opera.scenes.size == 4 and opera.cues_played() == 3 and opera.act() == :first
+  for move in [
+    Move.follow(:forchetta), :follow(:meringa), :go_on, :explain(:death), :follow(:dolcina), :go_on,
+  ] {
+    expect opera.offered_prompts().is_empty()
+    expect not opera.play(:prompt(:slip(:dolcina, :cloak)))
+    expect opera.play(move)
+  }
+
+  expect opera.act() == :second and opera.play(:prompt(:slip(:dolcina, :cloak)))
+}
+
+test "an unused prompt doesn't carry over" {
+  var opera = after("friday-oidfoifo")
+  expect opera.play(:prompt(:whisper(:dolcina, :love(:coltello))))
+  expect opera.offered_prompts().is_empty() and not opera.play(:prompt(:slip(:dolcina, :cloak)))
+}
+
+test "after a prompt, only a plan that it has changed is new" {
+  (code, changed) =
+    each(("monday-oxvrm", "meringa"), ("monday-oxpfv", ""), ("monday-oxpds", "coltello"))
+  opera = after(code)
+  fresh = planner.schemes(opera.latest().after).filter(scheme => opera.is_new_plan(scheme))
+  expect fresh.map(scheme => scheme.who.name).join(" ") == changed
 }

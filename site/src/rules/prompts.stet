@@ -1,10 +1,13 @@
 // The prompter's own hand in the plot: what can be whispered or slipped, and what it does.
+import json { Json }
 import ./cast { Desire, Prop, Singer }
 import ./consequences
 import ./rulebook
 import ./world { World }
 
 pub type Prompt = whisper(Singer, Desire) | slip(Singer, Prop)
+
+pub Prompt is Json
 
 const passions: List<Desire> = Singer.all.map(other => Desire.love(other))
   + Singer.all.map(other => Desire.revenge(other))

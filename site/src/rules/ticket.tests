@@ -8,3 +8,27 @@ test "a code that's damaged, or that breaks a rule, is refused" {
   expect decode("monday-oxd") is not none
   expect decode(each("", "monday", "someday-o", "monday-o?", "monday-oxz", "monday-oo")) is none
 }
+
+test "no move's letters begin another's" {
+  for move in opera.all_moves {
+    expect opera.all_moves.filter(other => letters(other).starts_with(letters(move))) == [move]
+  }
+}
+
+// Links that people have shared depend on these.
+test "each kind of prompt keeps its letters" {
+  moves: List<Move> = [
+    :prompt(:whisper(:forchetta, :love(:meringa))),
+    :prompt(:whisper(:meringa, :revenge(:mestolo))),
+    :prompt(:whisper(:zuppo, :throne)),
+  ]
+  expect moves.map(letters) == ["afr", "vrm", "tz"]
+  expect Prop.all.map(prop => letters(:prompt(:slip(:dolcina, prop))))
+    == ["pds", "pdv", "pdh", "pdl", "pdc"]
+}
+
+test "a code with a prompt that's cut off, or that isn't allowed, is refused" {
+  expect decode(each("monday-oxpfvf", "monday-oxprh", "monday-oxtr")) is not none
+  expect decode(each("monday-oxpfvfprh", "monday-oxtz", "monday-tr", "monday-otr")) is none
+  expect decode(each("monday-oxp", "monday-oxpf", "monday-oxpfz", "monday-oxarr")) is none
+}

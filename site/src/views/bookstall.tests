@@ -18,7 +18,7 @@ test "a friend can read a libretto from its link, and keeps their own evening" {
   expect scene_title(friend) == "Zuppo is exiled"
 }
 
-test "a link that has the borrowed tenor sing shows no libretto" {
-  tab = open_tab("/?libretto=monday-oxz")
+test "a link that has the borrowed tenor sing or be prompted, or prompts twice, shows no libretto" {
+  tab = open_tab("/?libretto={each("monday-oxz", "monday-oxtz", "monday-oxpfvfprh")}")
   expect tab.has_text(css("main"), "can't be read") and tab.count(css(".libretto")) == 0
 }

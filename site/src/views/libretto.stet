@@ -4,7 +4,7 @@ import ../art/utensils { Portrait }
 import ../rules/cast { Singer }
 import ../rules/opera { Opera }
 import ../rules/scene { Scene }
-import ../rules/season { Act, running_order }
+import ../rules/season { Act }
 import ../words/directions
 import ../words/score { Verse }
 import ./curtain_call { Endings, Review }
@@ -16,8 +16,8 @@ pub view Libretto(opera: Opera) {
   <article class="libretto paper light">
     <TitlePage opera={opera}/>
     for i, scene in opera.scenes key i {
-      act = running_order[i].act
-      if i == 0 or running_order[i - 1].act != act {
+      act = opera.slot_of(i).act
+      if i == 0 or opera.slot_of(i - 1).act != act {
         <header class="act">
           <h3>"Act {act.numeral}"</h3><p class="caption">{act.setting}</p>
         </header>

@@ -22,7 +22,7 @@ view RunningOrder(opera: Opera) {
       for i, slot in running_order key i {
         if slot.cue is :overture | :explanation(_) { continue }
         label = phrases.capitalized(describe(slot.cue, opera.night))
-        <li class.played={i < opera.scenes.size} tabindex="0" data-tip={label} aria-label={label}>
+        <li class.played={i < opera.cues_played()} tabindex="0" data-tip={label} aria-label={label}>
           match slot.cue {
             :borrowing(course) => {
               <Portrait who={opera.night.errands[course].singer} mood={:shocked}/>
@@ -55,7 +55,7 @@ fn describe(cue: Cue, night: Night) -> Text {
 // The next interruption, and how many schemes can be played before it.
 fn forecast(opera: Opera) -> Text {
   var scenes = 0
-  for slot in running_order[opera.scenes.size..] {
+  for slot in running_order[opera.cues_played()..] {
     if slot.cue is :scheme { scenes += 1 }
     if slot.cue is :scheme | :explanation(_) { continue }
     when = if scenes == 0 {

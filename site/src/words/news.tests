@@ -61,7 +61,10 @@ test "a new passion for the throne is a vow to keep it, in anyone who has it" (
   for scene in opera.random_opera(night, seed).scenes {
     var expected = List<Text>()
     for who in Singer.all {
-      if not scene.event.returns(who) and scene.event is not :explanation(_, :exile) { continue }
+      if not scene.event.returns(who) and scene.event is not :explanation(_, :exile) | :prompt(_) {
+        continue
+      }
+
       if scene.before.role(who).desires.first() == :throne { continue }
       if scene.after.role(who).desires.first() != :throne { continue }
       has_throne =
@@ -79,8 +82,9 @@ test "a new passion for the throne is a vow to keep it, in anyone who has it" (
   }
 }
 
-// Whether a scene owes this love or revenge a sentence. An excuse or a return always does, for the
-// one that it brings. A deed does only if the desire is new, or has overtaken another.
+// Whether a scene owes this love or revenge a sentence. An excuse, a return or a whisper always
+// does, for the one that it brings. A deed does only if the desire is new, or has overtaken
+// another.
 fn is_newsworthy(who: Singer, desire: Desire, scene: Scene) -> Bool {
   match scene.event {
     :explanation(absentee, excuse) => absences.reaction(absentee, excuse, scene.before)
@@ -90,6 +94,7 @@ fn is_newsworthy(who: Singer, desire: Desire, scene: Scene) -> Bool {
       some(:death) => desire == :revenge(greeter)
       else => false
     }
+    :prompt(prompt) => prompt == :whisper(who, desire)
     :deed(_) => scene.after.role(who).desires.first() == desire
       and scene.before.role(who).desires.first_where(older => scene.after.wants(who, older))
         != desire

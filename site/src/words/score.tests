@@ -1,3 +1,4 @@
+import ../rules/opera { Move }
 import ../rules/season { Night }
 import ../rules/ticket
 
@@ -30,5 +31,31 @@ test "every scene has something to sing, in couplets" (night: Night, seed: Int) 
   for scene in verses(opera.random_opera(night, seed)) {
     expect not scene.is_empty()
     expect scene.all(verse => verse.couplet.split('/').list().size == 2)
+  }
+}
+
+test "a prompted singer sings alone, and no such couplet is heard twice in an evening" {
+  kind = each(0..4)
+  var evening = Opera(:monday)
+  while not evening.is_over() {
+    wanted = evening.offered_prompts().first_where(
+      prompt => kind == match prompt {
+        :whisper(_, :love(_)) => 0
+        :whisper(_, :revenge(_)) => 1
+        :whisper(_, :throne) => 2
+        :slip(_, _) => 3
+      }
+    )
+    expect evening.play(
+      wanted.map(prompt => Move.prompt(prompt)) else opera.allowed_moves(evening).reversed()[0]
+    )
+  }
+
+  expect evening.scenes.size == 26
+  sung = verses(evening)
+  for i, scene in evening.scenes {
+    :prompt(prompt) = scene.event else continue
+    expect sung[i] is [verse] and verse.voice == :solo(prompt.singer())
+    expect sung.count(other => other.any(verse => verse.couplet == sung[i][0].couplet)) == 1
   }
 }
