@@ -3,7 +3,9 @@ import test_tabs { BrowserTab, css }
 import ./rules/cast { Singer }
 import ./rules/critic
 import ./rules/opera { Move }
+import ./rules/prompts { Prompt }
 import ./rules/ticket
+import ./words/phrases
 
 // Makes choices such as "exile dolcina", and presses whatever cue comes before each.
 pub fn play(tab: BrowserTab, choices: Str) {
@@ -26,8 +28,20 @@ pub fn play_move(tab: BrowserTab, move: Move) {
     :go_on => tab.click(css(".cue"))
     :explain(excuse) => play(tab, excuse.name)
     :follow(who) => play(tab, who.name)
-    :prompt(_) => panic("the page can't give a prompt yet")
+    :prompt(prompt) => give(tab, prompt)
   }
+}
+
+// Opens the prompter's dialog, and goes as far as the preview.
+pub fn pick(tab: BrowserTab, prompt: Prompt) {
+  tab.click("Give a prompt")
+  tab.click(prompt.singer().title)
+  tab.click(phrases.offer(prompt))
+}
+
+pub fn give(tab: BrowserTab, prompt: Prompt) {
+  pick(tab, prompt)
+  tab.click("Give this prompt")
 }
 
 pub fn scene_title(tab: BrowserTab) -> Text { tab.texts(css(".surtitles h2")).join("") }

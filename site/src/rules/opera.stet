@@ -122,6 +122,11 @@ pub fn Opera.offered_prompts(self) -> List<Prompt> {
   prompts.all.filter(prompt => @can_give(prompt))
 }
 
+// The scene that a prompt would add, if it can be given now.
+pub fn Opera.preview(self, prompt: Prompt) -> Scene? {
+  if @can_give(prompt) { Scene(:prompt(prompt), @latest().after) } else { none }
+}
+
 pub fn Opera.has_begun(self) -> Bool { @scenes.size > 1 }
 
 pub fn Opera.is_over(self) -> Bool { @next_cue() is none }

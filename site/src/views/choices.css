@@ -19,10 +19,6 @@ p { margin: 0; line-height: 1.35 }
 .wording { display: grid; flex: 1; gap: 0.25rem; line-height: 1.3 }
 strong { font-size: 1.15rem; color: var(--costume, var(--velvet)) }
 em { font-size: 0.95rem; color: var(--faded-ink) }
-.steps { display: flex; flex-wrap: wrap; align-items: baseline; gap: 0.15rem 0.35rem; font-size: 0.95rem }
-.step { color: var(--faded-ink) }
-.step:not(.next)::before { content: "→ " }
-.step.next { padding: 0.1rem 0.55rem; border-radius: 1rem; background: var(--costume); color: #fff }
 
 .passion {
   position: absolute;

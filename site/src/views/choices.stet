@@ -13,6 +13,8 @@ import ../rules/season { Course, Night }
 import ../words/news
 import ../words/phrases
 import ./curtain_call { Endings, Review }
+import ./prompter { Prompter }
+import ./steps { Steps }
 
 pub view Choices(on.read) {
   <section class="choices" aria-label="Your choice" tabindex="-1">
@@ -42,7 +44,10 @@ pub view Choices(on.read) {
 
 // The second half of a double click would land on a choice that the player hasn't read.
 fn choose(move: Move, click: PointerEvent) {
-  if click.click_count > 1 { return }
+  if click.click_count <= 1 { play(move) }
+}
+
+fn play(move: Move) {
   evening.play(move)
   Window.scroll_into_view("stage")
 }
@@ -136,6 +141,8 @@ view Schemes() {
     <h2>"Whose scheme gets the next scene?"</h2>
   }
   for scheme in @schemes { <SchemeCard scheme={scheme}/> }
+  // The key closes an open prompt if another tab moves.
+  <Prompter key={evening.performance} opera={evening.performance} on.give={play(:prompt(value))}/>
   for who in Singer.all.filter(it => not @schemes.any(scheme => scheme.who == it)) {
     <Bystander who={who} words={phrases.idleness(who, evening.scene.after)}/>
   }
@@ -156,12 +163,7 @@ view SchemeCard(scheme: Scheme) {
         <strong>{scheme.who.title}</strong>
         " wants {phrases.desire(scheme.desire)}"
       </span>
-      <span class="steps">
-        <span class="step next">{phrases.step(scheme.deed, scheme.desire)}</span>
-        for i, deed in scheme.later key i {
-          <span class="step">{phrases.step(deed, scheme.desire)}</span>
-        }
-      </span>
+      <Steps scheme={scheme}/>
       if not waiting.is_empty() {
         <em class="aside">"Also wants {phrases.desires(waiting)}."</em>
       }

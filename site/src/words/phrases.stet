@@ -3,6 +3,7 @@ import ../rules/cast { Desire, Excuse, Singer }
 import ../rules/critic { Wish }
 import ../rules/deeds { Deed }
 import ../rules/finale { Ending }
+import ../rules/prompts { Prompt }
 import ../rules/world { World }
 
 pub fn capitalized(words: Str) -> Text { words.first_bytes(1).upper_ascii() + words[1..] }
@@ -40,6 +41,14 @@ table command(deed: Deed) -> Text {
   :rally              => "Rally the peas"
   :crown              => "Take the crown"
   :usurp(other)       => "Overthrow {other.title}"
+}
+
+// What a prompt has to offer its singer.
+pub table offer(prompt: Prompt) -> Text {
+  :whisper(_, :love(other))    => "Love for {other.title}"
+  :whisper(_, :revenge(other)) => "Revenge on {other.title}"
+  :whisper(_, :throne)         => "The throne"
+  :slip(_, prop)               => capitalized(prop.title)
 }
 
 pub table excuse_name(excuse: Excuse) -> Str {
