@@ -45,8 +45,9 @@ fn downstage(leading: [Lead], place: Size, scene: Scene) -> Mark {
     return Mark { who, x: 545, y: 305, scale: 1.2, tilt, gaze: 1, mood }
   }
 
-  // An explanation leaves room in the middle for the absentee's stand-in.
-  offset = if scene.event is :explanation(_, _) { 135 } else if leading.size == 1 { 0 } else { 92 }
+  // An explanation leaves room for the absentee's stand-in, and a prompt for the prompter's box.
+  is_alone = leading.size == 1 and scene.event is not :prompt(_)
+  offset = if scene.event is :explanation(_, _) { 135 } else if is_alone { 0 } else { 92 }
   x = if place == 0 { center - offset } else { center + offset }
   Mark { who, x, y: 436, scale: 1.25, tilt, gaze: toward_center(x), mood }
 }
@@ -66,8 +67,8 @@ fn leads(scene: Scene) -> List<Lead> {
       lead(passion.who, mood_for(passion.desire)) + lead(passion.desire.object(), :shocked)
     }
     :deed(scheme) => deed_leads(scheme.who, scheme.deed)
-    :prompt(:whisper(who, desire)) => lead(who, mood_for(desire))
-    :prompt(:slip(who, _)) => lead(who, :sly)
+    :prompt(:whisper(who, desire)) => [Lead { who, mood: mood_for(desire), tilt: 12 }]
+    :prompt(:slip(who, _)) => [Lead { who, mood: :sly, tilt: 10 }]
     :homecoming(who, greeter) => lead(who, resting_mood(who, scene.after)) + lead(greeter, :shocked)
     :intermezzo | :finale => []
   }

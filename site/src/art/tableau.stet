@@ -8,6 +8,7 @@ import ./effects { Effects }
 import ./stand_ins { StandIn }
 import ../rules/cast { Singer }
 import ./figure { Figure }
+import ./prompters_box { PromptersBox }
 import ./scenery { Backdrop, Proscenium }
 
 pub view Tableau(scene: Scene, act: Act, singing: [Voice]) {
@@ -16,6 +17,7 @@ pub view Tableau(scene: Scene, act: Act, singing: [Voice]) {
     <path d="M420 0H540L690 430Q480 470 270 430Z" fill="url(#beam)"/>
     <Effects event={scene.event}/>
     <StandIns scene={scene}/>
+    if scene.event is :prompt(prompt) { <PromptersBox prompt={prompt}/> }
     for mark in blocking.marks(scene) {
       <Figure mark={mark} scene={scene} is_singing={singing.has(:solo(mark.who))}/>
     }

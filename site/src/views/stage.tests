@@ -30,3 +30,20 @@ test "the stage sings whenever it shows another scene, and only then" {
     expect (tab.count(css(".singing")) > 0) == (tab.texts(place) != before)
   }
 }
+
+test "a prompt's picture has the prompter's box, and the whisper or the prop" {
+  (code, part) = each(
+    ("monday-oxarf", ".prompters-box .whisper .love"),
+    ("monday-oxvrm", ".prompters-box .whisper .revenge"),
+    ("monday-oxtr", ".prompters-box .whisper .throne"),
+    ("monday-oxprh", ".prompters-box .arm"),
+  )
+  tab = open_tab("/")
+  play_code(tab, code)
+  expect tab.count(css(part)) == 1 and tab.count(css(".whisper, .arm")) == 1
+  playing.play(tab, "dolcina")
+  expect tab.count(css(".prompters-box")) == 0
+  tab.click("Libretto")
+  expect tab.count(css(".plate:nth-of-type(4) {part}")) == 1
+    and tab.count(css(".prompters-box")) == 1
+}
