@@ -23,6 +23,7 @@ li { margin: 0; line-height: 1.35 }
 
 .sign.washed { background: #a8dcf5 }
 .forecast { margin: 0.55rem 0 0 }
+.prompt-left { margin: 0; line-height: 1.2; color: var(--gold) }
 .star { margin-right: 0.45rem; color: var(--gold) }
 .granted .star :global(svg) { fill: currentColor }
 

@@ -39,6 +39,7 @@ view RunningOrder(opera: Opera) {
       }
     </ol>
     <p class="forecast">{forecast(opera)}</p>
+    <p class="prompt-left">"Act {opera.act().numeral}'s prompt {prompt_left(opera)}."</p>
   </section>
 }
 
@@ -68,6 +69,18 @@ fn forecast(opera: Opera) -> Text {
   }
 
   "The cook has gone to bed."
+}
+
+// An act's prompt lapses with its last scheme.
+fn prompt_left(opera: Opera) -> Text {
+  act = opera.act()
+  if opera.has_prompted(act) { return "has been given" }
+  to_come = running_order[opera.cues_played()..]
+  if to_come.any(slot => slot.act == act and slot.cue == :scheme) {
+    "is still to be had"
+  } else {
+    "went unused"
+  }
 }
 
 view Wishes(opera: Opera) {

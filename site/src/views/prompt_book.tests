@@ -16,6 +16,22 @@ test "the running order counts down to each interruption, which then comes" {
   expect scene_title(tab) == "Zuppo returns, still warm"
 }
 
+test "the page says whether this act's prompt is still to be had" {
+  (code, words) = each(
+    ("monday-", "Act I's prompt is still to be had."),
+    ("monday-oxpfv", "Act I's prompt has been given."),
+    ("monday-oxpfvfroid", "Act I's prompt has been given."),
+    ("monday-oxpfvfroido", "Act II's prompt is still to be had."),
+    ("friday-oidfoi", "Act I's prompt is still to be had."),
+    ("friday-oidfoif", "Act I's prompt went unused."),
+    ("friday-oidfoifoadl", "Act II's prompt has been given."),
+    ("monday-oifdoidoddoxfofoemodfo", "Act III's prompt went unused."),
+  )
+  tab = open_tab("/")
+  playing.play_code(tab, code)
+  expect tab.texts(css(".prompt-left")) == [words]
+}
+
 test "a wish's star is lit only while the wish is true" {
   tab = open_tab("/")
   expect tab.texts(css(".wish"))
