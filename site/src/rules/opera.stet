@@ -90,6 +90,8 @@ fn cues_in(scenes: [Scene]) -> Size { scenes.count(scene => scene.event is not :
 // How far down the running order the evening has got.
 pub fn Opera.cues_played(self) -> Size { cues_in(@scenes) }
 
+pub fn Opera.prompts_given(self) -> Int { @scenes.count(scene => scene.event is :prompt(_)) }
+
 // A prompt shares its slot with the scheme that follows it.
 pub fn Opera.slot_of(self, index: Size) -> Slot { running_order[cues_in(@scenes[..index])] }
 

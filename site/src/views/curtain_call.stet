@@ -21,14 +21,20 @@ pub view Review(opera: Opera) {
   stars = critic.stars(opera.night, opera.latest().after)
 
   <figure class="review">
-    <Stars count={stars}/>
+    <Stars opera={opera}/>
     <q>{phrases.review(stars)}</q>
     <figcaption class="caption">"The Pepper Mill, in the Daily Grind"</figcaption>
   </figure>
 }
 
-pub view Stars(count: Int) {
+// The stars never appear without the prompts that they took.
+pub view Stars(opera: Opera) {
+  count = critic.stars(opera.night, opera.latest().after)
+
   <span class="stars" role="img" aria-label="{count} of 3 stars">
     "{"★".repeat(count)}{"☆".repeat(3 - count)}"
   </span>
+  if phrases.prompting(opera.prompts_given()) is some(words) {
+    <small class="prompted">{words}</small>
+  }
 }

@@ -15,4 +15,4 @@
 .wording { display: grid }
 cite { font-size: 1.15rem; font-weight: 700; color: var(--velvet) }
 small { color: var(--faded-ink) }
-.reached { white-space: nowrap }
+.reached { text-align: end; white-space: nowrap }

@@ -33,7 +33,7 @@ view Billing(night: Night, on.pick) {
     </span>
     <span class="reached">
       if @opera.is_over() {
-        <Stars count={critic.stars(night, @opera.latest().after)}/>
+        <Stars opera={@opera}/>
       } else if @opera.has_begun() {
         "In Act {@opera.act().numeral}"
       }

@@ -116,4 +116,11 @@ pub table review(stars: Int) -> Str {
   else => "Sterling! I wept until I clogged."
 }
 
+pub table prompting(prompts_given: Int) -> Text? {
+  0    => none
+  1    => "With one prompt"
+  2    => "With two prompts"
+  else => "With three prompts"
+}
+
 expect capitalized("the honey") == "The honey"
