@@ -186,6 +186,14 @@ test "the program notes say who is left with a grudge, and how a prop or the pea
   expect tab.has_text(css("[data-deed=rally]"), "or your death, real or supposed.")
 }
 
+test "the welcome mentions prompts, and the program notes explain them" {
+  tab = open_tab("/")
+  expect tab.has_text(css(".choices"), "Once in each act, you may also give a prompt")
+  tab.click("Help")
+  expect tab.has_text(css(".leaflet"), "You have one prompt in each act")
+  expect tab.texts(css("[data-prompt] dt")) == ["Whisper a passion", "Slip a prop"]
+}
+
 test "a character stops scheming against an enemy whom another has killed, as Help says" {
   tab = open_tab("/")
   play(tab, "death forchetta")

@@ -55,7 +55,7 @@ fn play(move: Move) {
 view Welcome() {
   <h2>"Tonight, you're the prompter"</h2>
   <p>
-    "The spoons are performing a tragedy, and the cook is making supper. Whenever a singer is borrowed, you'll explain it to the audience. The rest will scheme afresh, and you'll choose whose scheme gets the next scene."
+    "The spoons are performing a tragedy, and the cook is making supper. Whenever a singer is borrowed, you'll explain it to the audience. The rest will scheme afresh, and you'll choose whose scheme gets the next scene. Once in each act, you may also give a prompt: whisper a passion to a singer, or slip one a prop."
   </p>
   <button class="cue" on.click={choose(:go_on, event)}>"Cue the tenor's high note"</button>
   for who in Singer.all {
