@@ -28,12 +28,26 @@ view Whisper(desire: Desire) {
     <circle cx="-34" cy="-92" r="6"/>
     <circle cx="-24" cy="-116" r="9"/>
     <ellipse cx="-12" cy="-180" rx="58" ry="48"/>
-    <text x="-12" y="-200" text-anchor="middle" font-size="21" font-style="italic" fill="#2b1d2a" stroke="none">
+    <text
+      x="-12"
+      y="-200"
+      text-anchor="middle"
+      font-size="21"
+      font-style="italic"
+      fill="#2b1d2a"
+      stroke="none"
+    >
       "Psst!"
     </text>
     <g transform="translate(-12 -166)">
       match desire {
-        :love(_) => <path class="love" d={heart} transform="scale(3.2)" fill="#d62f4b" stroke-width="0.7"/>
+        :love(_) => <path
+          class="love"
+          d={heart}
+          transform="scale(3.2)"
+          fill="#d62f4b"
+          stroke-width="0.7"
+        />
         :revenge(_) => <Dagger/>
         :throne => <g class="throne" transform="translate(0 13) scale(1.2)"><Crown/></g>
       }

@@ -17,18 +17,20 @@ pub Move is Json
 pub const all_moves: List<Move> = [Move.go_on]
   + Excuse.all.map(excuse => Move.explain(excuse))
   + Singer.all.map(who => Move.follow(who))
-  + prompts.all.map(prompt => Move.prompt(prompt))
+  + prompts.all().map(prompt => Move.prompt(prompt))
 
 pub type Opera { pub readonly night: Night, pub readonly scenes: List<Scene> }
   claim 1 <= @cues_played() <= running_order.size
   // Each scene is the one that the running order calls for, or a prompt before a scheme.
   claim every i, scene in @scenes {
-    cues_in(@scenes[..i]) < running_order.size and answers(scene.event, @slot_of(i).cue, @night)
+    running_order.get(cues_in(@scenes[..i])) is some(slot)
+      and answers(scene.event, slot.cue, @night)
   }
   // No act has more than one prompt.
   claim every later in 0..@scenes.size {
     every earlier in 0..later {
-      not (@scenes[earlier].event is :prompt(_) and @is_prompt_in(later, @slot_of(earlier).act))
+      prompted_act(@scenes, later) is none
+        or prompted_act(@scenes, later) != prompted_act(@scenes, earlier)
     }
   }
   // Each scene begins where the one before it ended.
@@ -50,6 +52,12 @@ pub type Opera { pub readonly night: Night, pub readonly scenes: List<Scene> }
     }
   }
   claim every scene in @scenes { scene.is_timely() }
+
+// The act in which this scene is a prompt, if it is one.
+spec fn prompted_act(scenes: [Scene], index: Size) -> Act? {
+  if scenes.get(index)?.event is not some(:prompt(_)) { return none }
+  running_order.get(cues_in(scenes[..index]))?.act
+}
 
 spec fn answers(event: Event, cue: Cue, night: Night) -> Bool {
   match cue {
@@ -100,19 +108,20 @@ pub fn Opera.next_cue(self) -> Cue? { running_order.get(@cues_played())?.cue }
 
 pub fn Opera.act(self) -> Act { @slot_of(@scenes.size - 1).act }
 
-fn Opera.is_prompt_in(self, index: Size, act: Act) -> Bool {
-  @scenes[index].event is :prompt(_) and @slot_of(index).act == act
-}
-
 pub fn Opera.has_prompted(self, act: Act) -> Bool {
-  for index in 0..@scenes.size {
-    if @is_prompt_in(index, act) { return true }
+  claim result == any i in 0..@scenes.size { prompted_act(@scenes, i) == act }
+  claim never panics
+
+  for i, scene in @scenes {
+    if scene.event is :prompt(_) and @slot_of(i).act == act { return true }
   }
 
   false
 }
 
 fn Opera.can_give(self, prompt: Prompt) -> Bool {
+  claim result == @allows(:prompt(prompt))
+
   slot = running_order.get(@cues_played()) else return false
   slot.cue == :scheme and not @has_prompted(slot.act) and prompt.is_possible(@latest().after)
 }
@@ -121,7 +130,7 @@ fn Opera.can_give(self, prompt: Prompt) -> Bool {
 pub fn Opera.offered_prompts(self) -> List<Prompt> {
   claim every prompt: Prompt { result.has(prompt) == @allows(:prompt(prompt)) }
 
-  prompts.all.filter(prompt => @can_give(prompt))
+  prompts.all().filter(prompt => @can_give(prompt))
 }
 
 // The scene that a prompt would add, if it can be given now.
@@ -151,6 +160,10 @@ pub fn Opera.play(edit self, move: Move) -> Bool {
   claim if result { @scenes[..@scenes.size - 1] == old @scenes } else { identical(self, old self) }
   claim result == old @allows(move)
   claim if result { @night == old @night and carries_out(@latest().event, move) }
+  claim if result {
+    @cues_played() == old @cues_played() + (if move is :prompt(_) { 0 } else { 1 })
+  }
+
   claim if result and @latest().event is :deed(scheme) {
     planner.scheme_for(scheme.who, @latest().before) == scheme
   }
@@ -160,7 +173,12 @@ pub fn Opera.play(edit self, move: Move) -> Bool {
 
   event = @event_for(move) else return false
   proof season.errands_are_in_order(@night, @cues_played())
+  spec earlier = @scenes
   @scenes.push(Scene(event, @latest().after))
+  prove every i in 0..=earlier.size { @scenes[..i] == earlier[..i] }
+  prove every i in 0..=earlier.size { cues_in(@scenes[..i]) == cues_in(earlier[..i]) }
+  prove cues_in(@scenes[..earlier.size]) == cues_in(earlier)
+  prove every i in 0..earlier.size { prompted_act(@scenes, i) == prompted_act(earlier, i) }
   true
 }
 
@@ -174,7 +192,7 @@ spec fn Opera.allows(self, move: Move) -> Bool {
     :follow(who) => cue == :scheme and planner.scheme_for(who, world) is not none
     :prompt(prompt) => cue == :scheme
       and rulebook.allows_prompt(prompt, world)
-      and every i, scene in @scenes { scene.event is not :prompt(_) or @slot_of(i).act != act }
+      and every i in 0..@scenes.size { prompted_act(@scenes, i) != act }
     :go_on if cue == :scheme => every who: Singer { planner.scheme_for(who, world) is none }
     :go_on => cue is not :explanation(_)
   }
@@ -201,6 +219,23 @@ pub proof fn goes_on_until_the_finale(opera: Opera) {
   claim has_ended == (opera.cues_played() == running_order.size)
   claim opera.scenes.size <= opera.cues_played() + 3
   claim has_ended == opera.is_over()
+
+  prompts_are_few(opera, opera.scenes.size)
+}
+
+// Among the first so many scenes, there's one prompt for each act that has any.
+proof fn prompts_are_few(opera: Opera, played: Size) {
+  require played <= opera.scenes.size
+  claim played - cues_in(opera.scenes[..played])
+    == opera.prompts_in(:first, played)
+      + opera.prompts_in(:second, played)
+      + opera.prompts_in(:third, played)
+
+  if played > 0 { prompts_are_few(opera, played - 1) }
+}
+
+spec fn Opera.prompts_in(self, act: Act, played: Size) -> Int {
+  if any i in 0..played { prompted_act(@scenes, i) == act } { 1 } else { 0 }
 }
 
 fn Opera.event_for(self, move: Move) -> Event? {

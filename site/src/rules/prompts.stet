@@ -13,9 +13,17 @@ const passions: List<Desire> = Singer.all.map(other => Desire.love(other))
   + Singer.all.map(other => Desire.revenge(other))
   + [Desire.throne]
 
-pub const all: List<Prompt> = Singer.all.flat_map(who => {
+// Every prompt that can be put into words, whether or not it's ever possible.
+pub fn all() -> List<Prompt> {
+  claim every prompt: Prompt { result.has(prompt) }
+
+  prove every prompt: Prompt { all_to(prompt.singer()).has(prompt) }
+  Singer.all.flat_map(all_to)
+}
+
+fn all_to(who: Singer) -> List<Prompt> {
   passions.map(desire => Prompt.whisper(who, desire)) + Prop.all.map(prop => Prompt.slip(who, prop))
-})
+}
 
 pub fn Prompt.singer(self) -> Singer {
   match self {

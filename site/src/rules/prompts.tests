@@ -5,7 +5,7 @@ fn world_after(code: Str) -> World {
   (ticket.decode(code) else panic("the code can't be played")).latest().after
 }
 
-fn possible(world: World) -> List<Prompt> { all.filter(prompt => prompt.is_possible(world)) }
+fn possible(world: World) -> List<Prompt> { all().filter(prompt => prompt.is_possible(world)) }
 
 fn names(prompt: Prompt, who: Singer) -> Bool {
   prompt.singer() == who or (prompt is :whisper(_, desire) and desire.object() == who)

@@ -34,6 +34,17 @@ pub type Scene { pub readonly event: Event, pub readonly before: World, pub read
   claim if @event is :prompt(prompt) {
     rulebook.allows_prompt(prompt, @before) and consequences.follow_prompt(prompt, @before, @after)
   }
+  // Nobody who's borrowed or a ghost is prompted, or made the object of a whisper.
+  claim every who: Singer {
+    if @event is :prompt(prompt)
+        and (@before.is_borrowed(who) or @before.role(who).condition == :ghost) {
+      match prompt {
+        :whisper(hearer, desire) =>
+          hearer != who and desire != :love(who) and desire != :revenge(who)
+        :slip(taker, _) => taker != who
+      }
+    }
+  }
   // Nothing changes hands while the company is only singing.
   claim if @event is :overture | :intermezzo | :finale { @after == @before }
   // A character dies or goes to jail by a deed that fells them, and in no other way.

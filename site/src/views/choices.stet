@@ -141,6 +141,7 @@ view Schemes() {
     <h2>"Whose scheme gets the next scene?"</h2>
   }
   for scheme in @schemes { <SchemeCard scheme={scheme}/> }
+
   // The key closes an open prompt if another tab moves.
   <Prompter key={evening.performance} opera={evening.performance} on.give={play(:prompt(value))}/>
   for who in Singer.all.filter(it => not @schemes.any(scheme => scheme.who == it)) {
