@@ -175,6 +175,8 @@ pub fn Opera.play(edit self, move: Move) -> Bool {
   proof season.errands_are_in_order(@night, @cues_played())
   spec earlier = @scenes
   @scenes.push(Scene(event, @latest().after))
+
+  // A new scene moves no earlier one to another slot or act.
   prove every i in 0..=earlier.size { @scenes[..i] == earlier[..i] }
   prove every i in 0..=earlier.size { cues_in(@scenes[..i]) == cues_in(earlier[..i]) }
   prove cues_in(@scenes[..earlier.size]) == cues_in(earlier)

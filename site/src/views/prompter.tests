@@ -1,5 +1,6 @@
 import test_tabs { BrowserTab, css, open_tab }
 import ../playing { drawn_with, give, pick, play, play_code, scene_title }
+import ../rules/season { Night }
 
 with test_tabs
 
@@ -148,6 +149,29 @@ test "a singer who'd see no way to a whisper is shown with the scheme that they'
     "She'd have this scheme, wanting revenge on Coltello:",
     "Poison Coltello",
   ]
+}
+
+test "in random evenings, the dialog offers every allowed prompt, and its preview comes true" {
+  set_time_limit(120s)
+  night = each(Night.all)
+  tab = open_after("{night.name}-")
+  var so_far = Opera(night)
+  for move in opera.random_opera(night, Int(night)).moves() {
+    allowed = so_far.offered_prompts()
+    expect can_prompt(tab) != allowed.is_empty()
+    if move is :prompt(prompt) {
+      pick(tab, prompt)
+      theirs = allowed.filter(other => other.singer() == prompt.singer())
+      expect tab.texts(css(".options label")) == theirs.map(phrases.offer)
+      foreseen = tab.texts(css(".tidings, .preview .step"))
+      tab.click("Give this prompt")
+      expect tab.texts(css(".news")) + steps_of(prompt.singer().name, tab) == foreseen
+    } else {
+      playing.play_move(tab, move)
+    }
+
+    expect so_far.play(move)
+  }
 }
 
 test "a move in another tab closes the dialog, so that a stale preview is never given" {
