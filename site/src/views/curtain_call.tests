@@ -89,4 +89,9 @@ test "an unprompted evening has no word of prompts" {
   tab = open_tab("/?libretto=monday-oifdoidoddoxfofoemodfo")
   expect tab.count(css(".plate")) == 23 and tab.texts(css(".stars")) == ["★☆☆"]
   expect not tab.screen().lower_ascii().contains("prompt")
+  tab.visit("/")
+  play_code(tab, "monday-oifdoidoddoxfofoemodfo")
+  expect not tab.screen().lower_ascii().contains("prompt")
+  tab.click("Season")
+  expect tab.texts(css(".reached"))[0] == "★☆☆"
 }

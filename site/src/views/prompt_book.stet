@@ -39,7 +39,9 @@ view RunningOrder(opera: Opera) {
       }
     </ol>
     <p class="forecast">{forecast(opera)}</p>
-    <p class="prompt-left">"Act {opera.act().numeral}'s prompt {prompt_left(opera)}."</p>
+    if not opera.is_over() {
+      <p class="prompt-left">"Act {opera.act().numeral}'s prompt {prompt_left(opera)}."</p>
+    }
   </section>
 }
 

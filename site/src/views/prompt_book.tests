@@ -25,7 +25,7 @@ test "the page says whether this act's prompt is still to be had" {
     ("friday-oidfoi", "Act I's prompt is still to be had."),
     ("friday-oidfoif", "Act I's prompt went unused."),
     ("friday-oidfoifoadl", "Act II's prompt has been given."),
-    ("monday-oifdoidoddoxfofoemodfo", "Act III's prompt went unused."),
+    ("monday-oifdoidoddoxfofoemodf", "Act III's prompt went unused."),
   )
   tab = open_tab("/")
   playing.play_code(tab, code)
