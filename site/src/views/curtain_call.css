@@ -12,4 +12,4 @@ p { margin: 0; line-height: 1.3 }
 .review { display: grid; gap: 0.3rem; margin: 0; text-align: center; break-inside: avoid }
 q { font-size: 1.1rem; font-style: italic }
 .stars { font-size: 1.6rem; line-height: 1; color: #a8730a; white-space: nowrap }
-.prompted { display: block; color: var(--faded-ink) }
+.prompted { display: block; line-height: 1.15; color: var(--faded-ink); white-space: normal }

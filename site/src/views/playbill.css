@@ -15,4 +15,4 @@
 .wording { display: grid }
 cite { font-size: 1.15rem; font-weight: 700; color: var(--velvet) }
 small { color: var(--faded-ink) }
-.reached { text-align: end; white-space: nowrap }
+.reached { flex: 0 0 min-content; text-align: center; white-space: nowrap }

@@ -207,13 +207,14 @@ test "a prompt can be given by keyboard, and the cards come next" {
 test "on a phone, the dialog fits, and a prompt brings the stage back into view" {
   set_time_limit(120s)
   tab = open_after("monday-ox")
-  tab.resize(360, 740)
+  (width, height) = each((360, 740), (320, 568))
+  tab.resize(width, height)
   pick(tab, :whisper(:meringa, :love(:forchetta)))
   box = tab.bounding_box(css(".prompter"))
   expect box.x >= 0.0
-    and box.x + box.width <= 360.0
+    and box.x + box.width <= F64(width)
     and box.y >= 0.0
-    and box.y + box.height <= 740.0
+    and box.y + box.height <= F64(height)
   expect not tab.overflows_horizontally(css("html, .prompter, .prompter label"))
   tab.click("Give this prompt")
   expect tab.bounding_box(css(".tableau")).y >= 0.0
