@@ -1,0 +1,77 @@
+import ../rules/finale { Ending }
+import ./phrases
+
+fn all_fates() -> List<Fate> {
+  var fates: List<Fate> = [
+    :missing(none), :ghost, :jailed, :crowned, :thwarted(:throne), :untroubled,
+  ]
+  for excuse in Excuse.all { fates.push(:missing(excuse)) }
+  for other in Singer.all {
+    fates.extend([:married(other), :avenged(other)])
+    fates.extend([:thwarted(:love(other)), :thwarted(:revenge(other))])
+    for doer in Singer.all { fates.push(:forestalled(other, doer)) }
+  }
+
+  fates
+}
+
+// The characters that some words name, in the order that they're first named.
+fn named_in(words: Str) -> List<Singer> {
+  Singer.all
+    .filter(who => words.contains(who.title))
+    .sorted_by(who => words.cut_text(who.title).0.size)
+}
+
+test "no two farewells have the same words" {
+  couplets = Singer.all.flat_map(who => all_fates().map(fate => farewell(who, fate)))
+  expect Set.of(couplets).size == couplets.size
+}
+
+test "a farewell is a couplet, and names just those whom its ending names, in the same order" {
+  who = each(Singer.all)
+  for fate in all_fates() {
+    couplet = farewell(who, fate)
+    expect couplet.split('/').list().size == 2
+    named = if fate is :missing(_) { [who] } else { named_in(phrases.fate(Ending { who, fate })) }
+    expect named_in(couplet) == named
+  }
+}
+
+// A farewell has to have one of these.
+table telltales(fate: Fate) -> List<Text> {
+  :missing(some(:exile))       => ["exiled"]
+  :missing(some(:enchantment)) => ["enchanted"]
+  :missing(some(:death))       => ["presumed"]
+  :missing(none)               => ["cook"]
+  :ghost                       => ["dead"]
+  :jailed                      => ["jail"]
+  :crowned                     => ["i reign"]
+  :married(_)                  => ["married", "wed"]
+  :avenged(_)                  => ["revenge"]
+  :forestalled(_, _)           => ["meant to", "planned", "owed", "sought", "sworn", "swore"]
+  :thwarted(:love(_))          => ["wed", "bride", "propose"]
+  :thwarted(:revenge(_))       => ["venge"]
+  :thwarted(:throne)           => ["throne"]
+  :untroubled                  => ["polish"]
+}
+
+test "a farewell tells of its ending, and says 'still' just for what's still wanted" {
+  who = each(Singer.all)
+  for fate in all_fates() {
+    couplet = farewell(who, fate).lower_ascii()
+    expect telltales(fate).any(word => couplet.contains(word))
+    if fate is not :missing(_) { expect couplet.contains("still") == (fate is :thwarted(_)) }
+  }
+}
+
+test "whoever's revenge was seen to by another gives that other the deed" {
+  couplet = farewell(each(Singer.all), :forestalled(enemy: :mestolo, doer: :dolcina))
+  expect ["did", "served it", "saw to that", "beat me to it"].any(
+    deed => couplet.contains("Dolcina {deed}")
+  )
+}
+
+test "Zuppo's name is filled out to keep the meter" {
+  expect farewell(:coltello, :married(:meringa)).starts_with("I've wed Meringa! Raise")
+  expect farewell(:coltello, :married(:zuppo)).starts_with("I've wed young Zuppo! Raise")
+}
