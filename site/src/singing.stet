@@ -3,8 +3,9 @@ import browser
 import ./melody { Note }
 import ./words/score { Verse, Voice }
 
-// These are the voices whose mouths are open.
-pub var voices: List<Voice> = []
+// This is the verse that's being sung, and these are the voices whose mouths are open.
+pub var current: Verse? = none
+pub live voices: List<Voice> = if @current is some(verse) { [verse.voice] } else { [] }
 pub var is_aloud = false
 
 // A browser allows sound only after a click, so this isn't made until the sound is turned on.
@@ -21,14 +22,14 @@ pub fn toggle_sound() {
 pub fn perform(verses: List<Verse>) {
   if @last_tone is some(tone) { tone.stop() }
   for verse in verses {
-    @voices = [verse.voice]
+    @current = verse
     for note in melody.tune(verse) {
       if @is_aloud { @last_tone = start_tone(note) }
       await sleep(note.length)
     }
   }
 
-  @voices = []
+  @current = none
 }
 
 fn start_tone(note: Note) -> OscillatorNode? {

@@ -2,15 +2,15 @@
 import ../rules/scene { Scene }
 import ../words/directions
 import ../words/news
-import ../words/score { Verse, Voice }
+import ../words/score { Verse }
 
-pub view Script(scene: Scene, verses: [Verse], singing: [Voice] = []) {
+pub view Script(scene: Scene, verses: [Verse], current: Verse? = none) {
   changes = news.of(scene)
 
   <p class="direction">{directions.direction(scene)}</p>
   <dl class="verses">
     for i, verse in verses key i {
-      <div class.current={singing.has(verse.voice)}>
+      <div class.current={current == verse}>
         match verse.voice {
           :solo(who) => <dt class={who.name}>{who.title}</dt>
           :chorus => <dt class="chorus">"Chorus of peas"</dt>

@@ -19,7 +19,7 @@ pub view Stage() {
         <h2>{directions.title(evening.scene)}</h2>
         <p class="caption">"Act {evening.act.numeral} · {evening.act.setting}"</p>
       </header>
-      <Script scene={evening.scene} verses={evening.verses} singing={singing.voices}/>
+      <Script scene={evening.scene} verses={evening.verses} current={singing.current}/>
     </div>
   </section>
 }

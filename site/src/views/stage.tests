@@ -12,6 +12,16 @@ test "the peas sing a second intermezzo in a row" {
   expect tab.count(css(".peas.singing")) == 1
 }
 
+test "only the verse that's being sung is marked" {
+  tab = open_tab("/")
+  for expected in ["Dolcina", "Zuppo"] {
+    expect tab.texts(css(".verses .current dt")) == [expected]
+    wait(5s)
+  }
+
+  expect tab.count(css(".verses .current")) == 0
+}
+
 type Step = play_on | undo | attend_friday
 
 test "the stage sings whenever it shows another scene, and only then" {
