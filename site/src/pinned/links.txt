@@ -1,350 +1,350 @@
-monday-oedloxlozloefofoxfozlo 9048a6e2 fb83f2c8
-monday-oedmoxfoffoefomoxdofdo 9df56e34 7737decd
-monday-oedmoxlolzoxfomoefoffo 34c94dfa c0af0640
-monday-oedroxrofloxforoifoffo 6c459db9 828b7cf5
-monday-oefdoifodloxdodoxdommo a9ba9b71 e6deb8bc
-monday-oeffoirorloedoroizozmo d5ab1d47 df048612
-monday-oefroxrordoidodoemommo 4b4d5bf9 719ddba9
-monday-oelloeloffoirozoxzoffo 50d67639 e717e002
-monday-oemfoedofroeroroimomzo a938b2ce f397c2b4
-monday-oemroelozzoifofoxzollo d9b2a0bc 942650ac
-monday-oerloelozzoefomoxzodfo b586e25f 84fdcdde
-monday-oerroifofdoizozoxzofmo a05e6999 79adc9e4
-monday-oerroilodloefofoxfoflo f7d33c0d 4ce72c0e
-monday-oidfoxrorfoxzozoizozlo 0810d9b2 2783ee9f
-monday-oidloilofloxfodoedodfo a860fb67 606636a0
-monday-oidloilorroifofoifozzo b83e208d 0f17c884
-monday-oidmoelofzoizofoifozzo 890fa39d 4ebd6380
-monday-oidmoidolzoxzozoifodmo 90be3d64 f7a74480
-monday-oifdoedoddoizozoxmomfo b15875f1 6841b7cc
-monday-oifdoefolroxzoroizozzo 13175909 c2f64e6f
-monday-oifdoidoddoxfofoimodmo 0f0cad2e e322b605
-monday-oifdoidofzoizofoizozmo add0585b c74d14fb
-monday-oifdoidorloefofoidodmo 04f8365f 08116a76
-monday-oiffoerorloiroroeoollo 8466e0d3 883c1bd8
-monday-oiffoerozloizozoizolfo 09cd730a 71cf5e85
-monday-oiffoxrorloeromoimommo 68a6b733 a0956fdb
-monday-oifloirorloizozoxmommo a7a7e017 fe30ca06
-monday-oildoeroffoxzozoxzozdo e1156a53 0c319132
-monday-oilfoidodloerofoxmommo b6f39d45 8fcb3d08
-monday-oilloelorloezozoizozzo 6276cb44 fb2fc42d
-monday-oimmoifoddoirozoxzolmo 3d9d2351 a95def8e
-monday-oimmoiroddoeroroimommo c153f0d2 1b13667c
-monday-oirdoxfofdoxzozoezozfo 01804b02 c753c841
-monday-oirroerolroizozoeoollo 3e599874 98d29fde
-monday-oirroxdodzoxroroedozzo ba617964 1471f24c
-monday-oxddoefofdoiroroidollo b5bcd46e 87352672
-monday-oxddoifozzoezodoedoddo 8a4a71ca 207d06d5
-monday-oxdfoxfodloidozoemommo ec46da48 0f011cd6
-monday-oxdloidodloifozoizodzo 17d70137 502ad4c2
-monday-oxfdoirorroizodoedoddo edd1f5d2 69720665
-monday-oxfdoxdozzoiroroezozfo fddd6af3 93d58f93
-monday-oxffoelozroxrozoimomlo 0b0ba60d e03ce565
-monday-oxffoerorloizozoxzozlo f9de9ce5 6f44d1b7
-monday-oxffoxdodloizomoemommo c1aed3d7 8601d07b
-monday-oxffoxrorzoizozoemozmo fa636f47 33977306
-monday-oxfloxdoddoiroroefofmo e4c3aaa4 5d4bb934
-monday-oxlloelozloxfomoemollo e49dbf8c 110b0abc
-monday-oxmmoxroffoiroroxmomzo 28f5fb85 525b6811
-monday-oxrloefolloizodoxfoffo a7c52f80 1b5ecd8a
-monday-oxrroxrolzoxzomoimozmo f571f670 171092a2
-tuesday-oedmoimomzoizomoxfofmo 15dc3db9 f3b839b0
-tuesday-oeffoimomdoezodoilorzo cbe3629b 0f559d1b
-tuesday-oeffoimomzoezozoizolro ab2971fb 0ccf0026
-tuesday-oeffoxrozzoxzoloxfofzo 17743e7f 8f3eb9aa
-tuesday-oefmoimordoiloloilozfo 852c716e b620f171
-tuesday-oeldoilolmoimomoimomro 39635b53 024deb77
-tuesday-oeldoimolmoelozoemorro cbb6c6af 51ecbfe2
-tuesday-oelfoimomdoizofoelolfo 88b59218 cefce8fa
-tuesday-oerdoemozzoezofoefoffo d5f3b016 9128a2f0
-tuesday-oerfoxlolroelomoimomfo ae27e738 1a2b64f1
-tuesday-oermoxrozdoilofoelozzo fcc89919 0c15a0dd
-tuesday-oiddoilomzoizodoimozzo 1cbab68f 20af276f
-tuesday-oiddoimomroelozoezofzo 2c9d53fe 0092569e
-tuesday-oiddoimomzoilofoxfofzo 57830658 50f672fc
-tuesday-oidloimomzoizozoizolro fae50e02 801d7ab9
-tuesday-oidloxloldoezomoifozfo 079f3061 e129d3f6
-tuesday-oidmoedolmoimofoiforro 797204e1 7da137fd
-tuesday-oidmoilorroemofoxmomfo 6882601b bf9a224e
-tuesday-oidmoimodmoelofoizozfo 361e5c56 b9b0510a
-tuesday-oifdoidorroxloloelolzo 27771516 f39e527f
-tuesday-oifdoidozroizoloelolro 87b07abe ddf77caf
-tuesday-oifdoimomroimomoilollo b2c8ac2f 27d53ca4
-tuesday-oifdoimomroxmodoizozmo 22efc417 9217fcbf
-tuesday-oiffoimomroxzofoefolro 03a20b52 0ffac298
-tuesday-oiffoirorroizozoizomzo c3dd1bce 37073754
-tuesday-oifmoimozdoidodoemorro 41ab7410 b97be6b5
-tuesday-oilloerodloiloloilofzo effd2968 9081268b
-tuesday-oilloimomzoizozoimollo 8894d4c6 0f3bf02b
-tuesday-oilroxdodroxlofoxforfo 60e8ee78 818e14ec
-tuesday-oimdoedozroizozoizomfo 4fd7e328 0482eca5
-tuesday-oimloedodroxzozoeooooo ddf8e532 7d1147ee
-tuesday-oirdoimomzoxzozoizommo 949a03a7 77d844ae
-tuesday-oirloidommoedoloemommo 1c44c2c8 231f9640
-tuesday-oxddoedodmoxmomoilorlo 04b558ad ec5d2692
-tuesday-oxddoidodmoxloloeforfo df6780bb 8e5d50e8
-tuesday-oxdloilolloeloloilozmo 26924cf5 a9aad762
-tuesday-oxffoemozdoedodoxzozmo 69c167b2 efd035ed
-tuesday-oxffoxdorroxdodoxfoflo 3b5392fa f2409077
-tuesday-oxfloimomroilofoiloflo 25fb8724 8efef08c
-tuesday-oxfmoimomzoiloloilomlo 57fd7b0d fe3ec2f6
-tuesday-oxfroedozzoimomoizozzo af18463b beba430f
-tuesday-oxlloimomzoeloloilolfo dc06cb23 85addb21
-tuesday-oxlloiroddoidodoxlollo 24323940 904976d8
-tuesday-oxlloxdoddoidodoilolzo 15f60221 ebbe4666
-tuesday-oxlmoxdorroezozoezozzo 413664b0 4a6ac2cf
-tuesday-oxmroemozdoxdodoxfoffo 8df8d829 c6819d5d
-tuesday-oxrdoidoddoeloloimommo f48860a5 77eef340
-tuesday-oxrmoemoddoxdozoelolzo 718543ea 8faa6ee0
-tuesday-oxrroimoldoemomoimollo 11e652a3 7784d740
-tuesday-oxrroirorzoxzofoifofmo 1e959fbf 1dd71189
-wednesday-oefdoxfolroxroroedodmo 9ae860c6 2b658ea8
-wednesday-oeffoerorloiroroxrorzo 6de40a22 59b8061f
-wednesday-oefloilolfoxfozoxdoddo 7459a4da 4e3e9b6a
-wednesday-oefroxfozloerodoidoddo c9fcbfd4 077de715
-wednesday-oeldoilolroelofoxzozro 5012c01e 009e6d45
-wednesday-oeldoimolloelofoxlollo 1f63c653 02099ad2
-wednesday-oelloelolzoizozoilommo 7ec24b21 a3e6bf3c
-wednesday-oelmoerolroezozoezoddo c022537e bfe8dfaf
-wednesday-oelmoirorloefofoezommo 8019cd32 7addd30e
-wednesday-oelroemomloelofoxlomlo 312d1ce9 42378c08
-wednesday-oemdoifolloxlozoizoldo fb769a0d 046b1178
-wednesday-oemmoelozroifofoezommo 74b0ab9c 5f10c5ca
-wednesday-oerloelolfoeloloxdoddo b90d67e8 d0b49f24
-wednesday-oerloelomloxloloxrolmo 0098db43 70c98a54
-wednesday-oermoilolloilodoedodro c521c40b ba175bc9
-wednesday-oermoxlolroefofoizommo 51a49e97 6326978a
-wednesday-oerroerolloxloroerommo c03154e8 ebfbfc05
-wednesday-oiddoerorroxzoloxdoooo 3c0ff4ab 7f28ba7a
-wednesday-oiddoimomroifofoxloddo c353a548 7b8373f6
-wednesday-oidfoerorfoeloloxzozzo 96df4a91 2aab3e60
-wednesday-oidfoiforroeroroirordo 32e11d0c bb5e9067
-wednesday-oidfoilolfoxroroxrorro 9a182a28 5ca5a1dd
-wednesday-oidloilolmoefofoezorro 6a97a8a2 36f6c3ae
-wednesday-oidloilozloeloloirorzo 703100d6 ffd7983f
-wednesday-oiffoemomloifofoedommo 9ed1a15f ced0c3f6
-wednesday-oiffoimomfoioodoxdoddo bc187144 097e6a0c
-wednesday-oiffoxmomroxlodoidoddo b3d46836 283fe80f
-wednesday-oifloxlolzoefozoizozmo 76c1609f e5828eac
-wednesday-oifroxrorzoxzodoidodlo 19c06fb7 ad68ad09
-wednesday-oilloelolfoifodoidodlo 1c810004 39f0fd84
-wednesday-oilloilolfoxfofoxlomro 2ebae138 f74f1115
-wednesday-oilloilolmoxloroizorzo 10e3b88a 5c0f3a78
-wednesday-oilloilolroelozoezozmo 86130f9d b6a3c26e
-wednesday-oimloxlozloifofoxrorro 8f54cb77 15a4f510
-wednesday-oimmoerorroiloloxrommo 7742fd71 413ef4f2
-wednesday-oimmoifozzoeroroxrorro f4deb979 526604b7
-wednesday-oirdoxlolzoefofoelollo e1ffce3a fc2e1325
-wednesday-oirfoelolmoizozoilodro 62904937 34925cf2
-wednesday-oxdloilorroxroroirordo 7d174238 75a6a8b7
-wednesday-oxfloilolmoezozoxlomlo 581c1b3d 51a6ead4
-wednesday-oxfroxrofroelodoeoommo bb372a78 9b1dd2ad
-wednesday-oxlloilolloerofoidodro 21d2c698 05d24aaa
-wednesday-oxlloimozzoxfofoxlollo d1cb3e18 20b731c1
-wednesday-oxlloxmomloifozoxzozzo 9b34c035 121af0a4
-wednesday-oxmmoilorloeroloidoddo 14e56ccd 84ec2e5c
-wednesday-oxmmoilozzoiloloirorlo bc279a76 61508801
-wednesday-oxrloelolzoxzozoezorro 20f9092a 0bc83c32
-wednesday-oxrloilolmoeroroerormo b6ca9e0e 2257e7cc
-wednesday-oxrroirolzoxzoloirorzo 4199cc16 64a30cfc
-wednesday-oxrroxrozzoizozoxlolzo ab7ad849 c2b4bfb0
-thursday-oedfoefoffoimomoxzozlo db4e6170 bb3edccc
-thursday-oedfoefofmoezozoxlolzo 2995a95b a5e9816b
-thursday-oedmoxmodroezofoxlofro 5729a339 65bd9371
-thursday-oefdoxdodfoeroroifoldo fcbd26a5 59d26179
-thursday-oeffoedodroizozoxloddo 90112efc 3125968c
-thursday-oeffoirorroerofoizolzo 8d696f0f 88eb63ac
-thursday-oefroidodmoimomoezoddo b2865867 6f1ae467
-thursday-oefroirorfoxzozoefoflo 21777cfa fad12238
-thursday-oelfoefommoimozoxzollo 75c8ef4c 96c17e98
-thursday-oelfoefozroimomoezoddo dd9b3e5a c5589aed
-thursday-oelloefommoimomoilollo 17d538f9 29b3ea87
-thursday-oelloefommoimomoxlozzo 7bcb4a95 416c1c99
-thursday-oelloifofdoxroroelollo 0859b229 1a4c8ff0
-thursday-oelloxmomzoxzozoxfoddo 32ac27ee d692529a
-thursday-oemdoxfoddoimomoizodzo f0298bc2 c6c83a1f
-thursday-oemmoirormoxfomoezozzo 709d4ada 23da26da
-thursday-oemmoxrorfoerozoeoodlo 2e386fdf 989495e3
-thursday-oerdoeroffoezozoezoddo ffe91070 7114efe1
-thursday-oerfoefommoxmoroefolzo 827f7788 b77f8459
-thursday-oerfoefommoxmoroxfoffo ad37bdcc a0694f0e
-thursday-oerfoifozzoemomoxloldo 5102f154 41b0cfe2
-thursday-oiddoimomroeroroirodfo 800e048e 8f784800
-thursday-oiddoirorfoimomoiooooo d13520e5 4e2f9901
-thursday-oiddoirormoxmoroelollo 1d5cd885 f06dcea9
-thursday-oiddoirorroeroroelollo 75127852 2d15419d
-thursday-oiddoirozroxroroilofdo bef01c3a c40d6f93
-thursday-oidfoerormoxmomoizozzo 1e0f7fcb 8febcb5e
-thursday-oidfoimozmoizozoxlolfo 9a221478 7d92a3ee
-thursday-oiffoxmozzoxroroirorzo f930e485 55638fc5
-thursday-oifroirorroifofoxfofro 327a6d9c 19751aba
-thursday-oilfoxforfoeroroxzozfo 40b58892 bbd5f246
-thursday-oilloxmomzoxzoloilollo 31109d46 1c594bfe
-thursday-oimdoemorroxromoilolzo 786df8c4 ea5bce4c
-thursday-oimmoerormoemomoefoffo 510c7a32 3c39abd3
-thursday-oirdoefofroizomoxfofro 4de93948 0b91f633
-thursday-oxddoedoffoxroroxlollo 1aeec696 0e8fe6e9
-thursday-oxddoidommoemofoxfoffo b2aff78f 4505601d
-thursday-oxdfoxfozfoezozoxzofro 91e1a02e 3bb5d7d4
-thursday-oxdmoxdodzoxmomoefoddo b8f79b57 5da3e92a
-thursday-oxffoimomzoezozoifofzo ec013562 ef233aac
-thursday-oxffoirozzoxzofoelozro fcae43a4 2b8ef56d
-thursday-oxffoxmozzoizozoxzolfo 41c749c6 19d9d82a
-thursday-oxffoxrorzoxzoroxfofzo 6adc95b1 1ab5b77e
-thursday-oxfroiroffoirofoefoffo d91a17d5 bee885e2
-thursday-oxlloiroffoxzozoirolzo 96e799a8 27a3f82c
-thursday-oxmmoedoddoxmomoeoodoo e8107205 8e91f53c
-thursday-oxmmoerormoxzomoerorro f6539130 242b078a
-thursday-oxrfoefoffoxrofoxfozlo f3fda1d8 d9361257
-thursday-oxrfoxdodzoizozoxzofro 9b3384a5 75174529
-thursday-oxrloedoddoxroroezozzo e59d7d29 45092153
-friday-oedloelolmoemozoeooooo 37baf4c7 2dbff999
-friday-oefdoefoddoizozoxdoffo 9f644a6f 5c25eb56
-friday-oeffoidozzoxooroerofro be1f5469 b116466d
-friday-oeffoxdodloedoroxmommo 63af6c6f 600abb5a
-friday-oefloedolloxmomoizozmo 403f782f da237057
-friday-oelloelofzoezomoimomfo a87ddd1c 2100c938
-friday-oelloxlommoimomoimomzo 55cb0d2b 01b96d5d
-friday-oemdoxfoffoedodoidoffo fc420464 98b43e02
-friday-oermoimodzoidodoimomzo 201f0efb 16a8f449
-friday-oerroilolloeloloirordo 5ac21ea8 23b9d6eb
-friday-oerroimomdoxdodoidorro 040bece9 056b07e4
-friday-oerroxloffoxooroeooddo 5d2a948e 4b666e59
-friday-oiddoedomzoxloroirorro 634fea08 c6ef38dd
-friday-oiddoedozzoezomoimozzo 4e0a44f0 79774829
-friday-oiddoidodmoxzoloizomzo 02f4bc89 ca420fe2
-friday-oiddoidodzoizoroirodmo 28ce8b66 0ba4236a
-friday-oiddoidoldoimomoedodro 100d97d9 b5c9c21a
-friday-oiddoidommoxlozoxzozmo bf3ddae4 4b31254d
-friday-oiddoidozloxzozoimofzo cc7f86b6 25da60cc
-friday-oidfoefoddoizozoezoffo 835ab078 f29601ac
-friday-oidfoifommoeloloxrorzo 5efc48ea 1d821fba
-friday-oidmoemoddoidomoizozzo f47e8864 2236c860
-friday-oidroxdoddoedoloxdorro 86482200 6cc7a47f
-friday-oifdoedofdoxzozoerorro 5f93306c 462d1b83
-friday-oifdoefomdoxzoroxzomfo 29b0bd47 d1cdb880
-friday-oiffoxdodzoidoroirorro 0e9d62b8 048125a3
-friday-oildoxloddoidodoxzoffo 2a519dd4 914dfad6
-friday-oilloxdoddoiloloizozro 018d8f95 5c8fafa5
-friday-oilloxlolloemozoizoddo 77301666 4d09c536
-friday-oimloilolmoxmodoidodro 350c00f2 4969f680
-friday-oimmoidodfoxloloirorro 962dc366 fbfd2dc4
-friday-oirloilomloiloloxrommo 60798679 03b4b734
-friday-oirroemozzoxloloxroffo 942f102d 9a1186f3
-friday-oirroidommoxloloerorro 15239556 791e5891
-friday-oirroxdozloelozoirozzo 49d16ed1 e026ba5f
-friday-oxddoidoddoxlodoxdoffo 31f76bd5 7d7566b3
-friday-oxddoidoffoidomoemofdo 2a52f775 d505c930
-friday-oxddoxdodloiloroxrorro 6522d615 da4c8625
-friday-oxddoxmomdoidomoemoffo db9ca726 89a8efa5
-friday-oxffoedolzoezozoimomfo 5c515645 0ff5fd8b
-friday-oxffoidomdoemomoizozzo 2c681c5f 6653c4ff
-friday-oxfmoidoddoemozoemoffo ff961e51 631b891b
-friday-oxlmoiloddoidoloxrorfo 01fe5d5a 229fcf52
-friday-oxmmoifoddoidomoemozzo 3f3b5d53 94087e08
-friday-oxmmoxlolloiloloimozzo 2affa816 7e947a13
-friday-oxrdoedodloiloloidoddo 6f74007f a2ffdd3e
-friday-oxrdoidoddoezodoezozzo b6080f17 7d6ffdb0
-friday-oxrfoefoddoedodoxdoffo d043719d 85739288
-friday-oxrroedozzoizozoezoffo ac93e2b7 fa0dd54d
-friday-oxrroxdozzoxdoroxdodro c3f0b002 240d8019
-saturday-oedfoefofdoxroloilollo 080949fc 1f53b5fa
-saturday-oedfoirorfoemoloxlollo 52c47feb 1b4249e4
-saturday-oedmoemoddoxdodoilorlo 0574ef2b 52d26e93
-saturday-oedmoimodroimomoxzozmo 22aedddc 83d95e52
-saturday-oefdoidodmoemoloelozzo a7e0bfa8 f3bb8b61
-saturday-oeffoedodfoemozoxlolfo 22c38f7a f0974aa3
-saturday-oeffoimomdoirodoemozzo df716a9e d7e740ca
-saturday-oeffoiroddoeroloizozro 182275dc d2763f8e
-saturday-oeffoiroddoimomoxrorro be09131c 62673f73
-saturday-oefmoimorroiroroeroffo 18e3bf60 42460d43
-saturday-oeldoefoffoiroroilolmo 3e1bebca fb2c9c16
-saturday-oelloefommoidodoxlollo 5d41a24f 1f209668
-saturday-oelloiroffoxzozoizorfo 2d7708c7 9294d94e
-saturday-oelloxdoddoxmozoimommo 2ecda80d c2ace6d7
-saturday-oelloxfoffoidodoxlollo 9452b1c1 6cf75bc7
-saturday-oelroerorzoidodoizozmo 940fb0ab 9b7c89bd
-saturday-oelroirorfoezozoizofmo 5541f265 4fa89a3e
-saturday-oemroedodroezozoxlorlo 61cd27ff 567762f2
-saturday-oerloidodroemoroxmomro 571db098 50614a4e
-saturday-oermoimorroezomoemozzo 3d6e9ae9 70575feb
-saturday-oerroefomzoeooloilollo 36ab5044 2a9fff4d
-saturday-oerroxroddoedodoilolfo 434004e0 628290fb
-saturday-oiddoerorzoizomoilollo 85f0a23c 3aa5d665
-saturday-oiddoxmomroxzozoxzoffo dbb20031 672eeb8c
-saturday-oidmoirofroezodoizozfo bfc2169a 33e9932d
-saturday-oidroirorroizozoxmomro b527126e baa2e32a
-saturday-oifdoemomzoezozoelolmo bcc6c8c7 f21b5ac3
-saturday-oiffoimorzoxzozoxzorfo 22d78759 da78ad66
-saturday-oiffoxrormoimomoxrolfo 74317241 20ac624f
-saturday-oiffoxrormoxromoemorlo 4875853d cca8a1b8
-saturday-oifroirorzoxromoxzolro 226c84f3 fea4fc35
-saturday-oilloxrozmoizoloelolmo e631362b 04ffb892
-saturday-oimdoemorroeroroeloffo 3bcfe7d3 9d1ae78d
-saturday-oimdoxrorroezozoerorro 83aaa215 3b024613
-saturday-oimmoirozzoxzozoxmoffo 24e336c8 4e3cdaaa
-saturday-oimroirozzoerozoerozfo 9ab97850 9467b0a6
-saturday-oirmoemorroeromoxrollo a642c350 dc604379
-saturday-oirroirozroerozoezozfo a00f625b 6042798a
-saturday-oxdmoedofdoxdomoimolmo 9483e46d cd750563
-saturday-oxdroemomzoxdodoimozzo 166240c9 bd946cb9
-saturday-oxfdoxrozroizozoxzorfo 6f2b8314 14cfff51
-saturday-oxffoemomzoxzozoizozlo 6e0ca28a e43854ab
-saturday-oxffoxdozroxroroilolro 803c27a4 12b2f4db
-saturday-oxfloirorzoizozoelolro 0cf5423a 0a203a39
-saturday-oxldoirodroirozoerozmo 3b872c48 4b7c10aa
-saturday-oxmmoirormoemoloilollo ee7049fa 4a59347e
-saturday-oxmmoirormoemozoxzozro 6431e0f3 1cc79956
-saturday-oxmroeforroxroroemorfo f863081f 0329ea23
-saturday-oxrdoxdodroidodoxrormo ea4ecdfd 9fb6d12a
-saturday-oxrroxforfoezozoxlolzo 5ae46009 a4d435d2
-sunday-oedmoxmoffoxloroxfofdo 63423b34 5a049836
-sunday-oeffoxdodloedofoifordo 84f5ad1e 6b45d899
-sunday-oefloelommoelofoilollo bc8024c7 38833237
-sunday-oelloedoffoedofoifoflo fc53d183 5d30578a
-sunday-oelloelodzoxzozoirormo ac1321f5 97e07909
-sunday-oelloimomloxloroxrorfo 509eeb61 7505792a
-sunday-oemmoelozloxzoroidoddo e8e82110 0072ff57
-sunday-oemmoifoddoxdozoefoffo b16cc21f 0cbab504
-sunday-oerdoidozzoedoloxloldo d771e71a 70021438
-sunday-oiddoedozloizofoioommo f9b58164 d39d8223
-sunday-oiddoxlozzoedodoirofro f1ca22c8 aea99715
-sunday-oidfoefoddoedodoidolro 5f5f9152 6ed4d8b0
-sunday-oidfoelolfoiloloxlomfo 10cb7ce1 47fe9a71
-sunday-oidfoelozzoifofoerommo 7fbece51 1f2a074d
-sunday-oidfoifozmoedofoifoflo fe99591c 122ffb0b
-sunday-oidfoxfolloidodoedorro 88522509 c3f21d7f
-sunday-oidfoxfozzoiloloiloddo f4fe2995 6a8e798c
-sunday-oidloelozzoezozoioollo 8f96d1b6 75ff6e74
-sunday-oidloxdodmoezoroxroddo dac6048f c92fcea5
-sunday-oidmoemozdoizodoilollo 8f789691 1463966b
-sunday-oidroxloddoidoroxrorro 7384c7b5 a57ba968
-sunday-oiffoedolfoezozoxooroo f9b13b87 986ea7fe
-sunday-oiffoemozzoxzozoelommo 33a4cfaa 515d40f2
-sunday-oiffoxdodloizozoedoffo 3029100f fc92f972
-sunday-oiffoxdomloezozoeoommo b48d9fde 821ff0db
-sunday-oifloxdodloilozoilofdo 6d4961e2 3bf90c6f
-sunday-oilfoidodloxloroirorro 4aa96662 e79316c3
-sunday-oimroedozzoizozoxrordo d62ecf3a 22d1c0ed
-sunday-oirroelolfoxloloelorro ef2d9e52 26b2e203
-sunday-oirroemozzoizozoilollo 56bc2829 d96d9776
-sunday-oirroimofdoiloloedoffo 273e8874 329066df
-sunday-oirroimomloxzozoedoddo 16eb9030 37946ffa
-sunday-oxddoelodzoezozoxoodro 79e0155b c52ee7ab
-sunday-oxddoidoddoiloroedodro d1150f9e bf19e1de
-sunday-oxdfoilommoiloloelollo af8ac736 6db000a3
-sunday-oxdfoimozzoxdoloirordo cf771360 63913312
-sunday-oxdmoemoddoxdodoeroddo 93f5ecfa 2b8f981a
-sunday-oxdroidolloxloroirofmo ca71c6b7 4e1b5938
-sunday-oxfdoidodzoizozoilorro 479bd200 7353e569
-sunday-oxfdoxdodfoxfofoifolmo af1456b9 061c7799
-sunday-oxfdoxdoldoxdoroxrorlo 0e4d451e a1e57dc8
-sunday-oxffoidoddoxdodoidofro 397d5cc8 7b3e2975
-sunday-oxfmoefoddoezozoirorfo e0c141ed d2e220a3
-sunday-oxfmoefoddoidodoidoddo 918529e3 4f77ac0d
-sunday-oxfmoimozzoiloloelommo bd6f9d3e ca0e8e30
-sunday-oxlloelozloxzozoxrormo ba14ee77 f0441522
-sunday-oxlloifolzoezozoxfolro dd11fa0f 362ba779
-sunday-oxmdoxdoddoelofoefoflo 9b1ecbc0 f9744cdc
-sunday-oxmmoifofzoxzozoxfoflo 4e1d9430 80a9f4e2
-sunday-oxrroelofloiloloelolfo 922847f6 1b04c389
+monday-oedloxlozloefofoxfozlo 9048a6e2 fb83f2c8 ac579f45
+monday-oedmoxfoffoefomoxdofdo 9df56e34 7737decd c16aaef9
+monday-oedmoxlolzoxfomoefoffo 34c94dfa c0af0640 b9b02780
+monday-oedroxrofloxforoifoffo 6c459db9 828b7cf5 0ae0e95d
+monday-oefdoifodloxdodoxdommo a9ba9b71 e6deb8bc 8a254fc8
+monday-oeffoirorloedoroizozmo d5ab1d47 df048612 c9098d91
+monday-oefroxrordoidodoemommo 4b4d5bf9 719ddba9 846377ef
+monday-oelloeloffoirozoxzoffo 50d67639 e717e002 448db371
+monday-oemfoedofroeroroimomzo a938b2ce f397c2b4 f4c86433
+monday-oemroelozzoifofoxzollo d9b2a0bc 942650ac 031a24d0
+monday-oerloelozzoefomoxzodfo b586e25f 84fdcdde e2ed510b
+monday-oerroifofdoizozoxzofmo a05e6999 79adc9e4 b997cf4d
+monday-oerroilodloefofoxfoflo f7d33c0d 4ce72c0e d7632a29
+monday-oidfoxrorfoxzozoizozlo 0810d9b2 2783ee9f 54f6bb5a
+monday-oidloilofloxfodoedodfo a860fb67 606636a0 e9c705e8
+monday-oidloilorroifofoifozzo b83e208d 0f17c884 a041ddc7
+monday-oidmoelofzoizofoifozzo 890fa39d 4ebd6380 74973dbf
+monday-oidmoidolzoxzozoifodmo 90be3d64 f7a74480 a753f049
+monday-oifdoedoddoizozoxmomfo b15875f1 6841b7cc 75e048e6
+monday-oifdoefolroxzoroizozzo 13175909 c2f64e6f 91fe1e19
+monday-oifdoidoddoxfofoimodmo 0f0cad2e e322b605 a4143e1e
+monday-oifdoidofzoizofoizozmo add0585b c74d14fb ce23efde
+monday-oifdoidorloefofoidodmo 04f8365f 08116a76 364b3b27
+monday-oiffoerorloiroroeoollo 8466e0d3 883c1bd8 176efba3
+monday-oiffoerozloizozoizolfo 09cd730a 71cf5e85 b9bc27a6
+monday-oiffoxrorloeromoimommo 68a6b733 a0956fdb 5f4b1e55
+monday-oifloirorloizozoxmommo a7a7e017 fe30ca06 9be243e1
+monday-oildoeroffoxzozoxzozdo e1156a53 0c319132 c5adfc88
+monday-oilfoidodloerofoxmommo b6f39d45 8fcb3d08 6ed72f81
+monday-oilloelorloezozoizozzo 6276cb44 fb2fc42d 460294c6
+monday-oimmoifoddoirozoxzolmo 3d9d2351 a95def8e ab9ab114
+monday-oimmoiroddoeroroimommo c153f0d2 1b13667c 4acdf23d
+monday-oirdoxfofdoxzozoezozfo 01804b02 c753c841 d5433ae0
+monday-oirroerolroizozoeoollo 3e599874 98d29fde b7335796
+monday-oirroxdodzoxroroedozzo ba617964 1471f24c b1bc84c7
+monday-oxddoefofdoiroroidollo b5bcd46e 87352672 e7ed053c
+monday-oxddoifozzoezodoedoddo 8a4a71ca 207d06d5 500ac83e
+monday-oxdfoxfodloidozoemommo ec46da48 0f011cd6 1cee5e04
+monday-oxdloidodloifozoizodzo 17d70137 502ad4c2 1e8bb77e
+monday-oxfdoirorroizodoedoddo edd1f5d2 69720665 52362473
+monday-oxfdoxdozzoiroroezozfo fddd6af3 93d58f93 bdf27e13
+monday-oxffoelozroxrozoimomlo 0b0ba60d e03ce565 b74f012b
+monday-oxffoerorloizozoxzozlo f9de9ce5 6f44d1b7 f7133ef1
+monday-oxffoxdodloizomoemommo c1aed3d7 8601d07b dd656e35
+monday-oxffoxrorzoizozoemozmo fa636f47 33977306 2c1414c9
+monday-oxfloxdoddoiroroefofmo e4c3aaa4 5d4bb934 04fc9895
+monday-oxlloelozloxfomoemollo e49dbf8c 110b0abc f0990620
+monday-oxmmoxroffoiroroxmomzo 28f5fb85 525b6811 4d352d9b
+monday-oxrloefolloizodoxfoffo a7c52f80 1b5ecd8a a569ccfa
+monday-oxrroxrolzoxzomoimozmo f571f670 171092a2 5a471f9a
+tuesday-oedmoimomzoizomoxfofmo 15dc3db9 f3b839b0 5384ef31
+tuesday-oeffoimomdoezodoilorzo cbe3629b 0f559d1b c70ed5c1
+tuesday-oeffoimomzoezozoizolro ab2971fb 0ccf0026 61f30760
+tuesday-oeffoxrozzoxzoloxfofzo 17743e7f 8f3eb9aa 9ce20eeb
+tuesday-oefmoimordoiloloilozfo 852c716e b620f171 c160a52f
+tuesday-oeldoilolmoimomoimomro 39635b53 024deb77 39ee5824
+tuesday-oeldoimolmoelozoemorro cbb6c6af 51ecbfe2 c1b5f23e
+tuesday-oelfoimomdoizofoelolfo 88b59218 cefce8fa d7b2ec29
+tuesday-oerdoemozzoezofoefoffo d5f3b016 9128a2f0 ff14d543
+tuesday-oerfoxlolroelomoimomfo ae27e738 1a2b64f1 b2042fee
+tuesday-oermoxrozdoilofoelozzo fcc89919 0c15a0dd 6412fb91
+tuesday-oiddoilomzoizodoimozzo 1cbab68f 20af276f c4b62f37
+tuesday-oiddoimomroelozoezofzo 2c9d53fe 0092569e b42e74e0
+tuesday-oiddoimomzoilofoxfofzo 57830658 50f672fc 18a211d0
+tuesday-oidloimomzoizozoizolro fae50e02 801d7ab9 25466154
+tuesday-oidloxloldoezomoifozfo 079f3061 e129d3f6 fa25e308
+tuesday-oidmoedolmoimofoiforro 797204e1 7da137fd c0b423fe
+tuesday-oidmoilorroemofoxmomfo 6882601b bf9a224e 8b34b8b2
+tuesday-oidmoimodmoelofoizozfo 361e5c56 b9b0510a 3065acb2
+tuesday-oifdoidorroxloloelolzo 27771516 f39e527f 694a1605
+tuesday-oifdoidozroizoloelolro 87b07abe ddf77caf e758e678
+tuesday-oifdoimomroimomoilollo b2c8ac2f 27d53ca4 9703d12b
+tuesday-oifdoimomroxmodoizozmo 22efc417 9217fcbf e23c72a2
+tuesday-oiffoimomroxzofoefolro 03a20b52 0ffac298 9416a158
+tuesday-oiffoirorroizozoizomzo c3dd1bce 37073754 6c3f21f9
+tuesday-oifmoimozdoidodoemorro 41ab7410 b97be6b5 cf80c0d0
+tuesday-oilloerodloiloloilofzo effd2968 9081268b 84a91b07
+tuesday-oilloimomzoizozoimollo 8894d4c6 0f3bf02b de319918
+tuesday-oilroxdodroxlofoxforfo 60e8ee78 818e14ec 46015c19
+tuesday-oimdoedozroizozoizomfo 4fd7e328 0482eca5 e838519d
+tuesday-oimloedodroxzozoeooooo ddf8e532 7d1147ee d9547d1c
+tuesday-oirdoimomzoxzozoizommo 949a03a7 77d844ae b051eebd
+tuesday-oirloidommoedoloemommo 1c44c2c8 231f9640 000cff63
+tuesday-oxddoedodmoxmomoilorlo 04b558ad ec5d2692 dc71ca19
+tuesday-oxddoidodmoxloloeforfo df6780bb 8e5d50e8 545e2823
+tuesday-oxdloilolloeloloilozmo 26924cf5 a9aad762 8f95ee8d
+tuesday-oxffoemozdoedodoxzozmo 69c167b2 efd035ed dcd2c2d4
+tuesday-oxffoxdorroxdodoxfoflo 3b5392fa f2409077 1de8aff1
+tuesday-oxfloimomroilofoiloflo 25fb8724 8efef08c aba8bf43
+tuesday-oxfmoimomzoiloloilomlo 57fd7b0d fe3ec2f6 3063131c
+tuesday-oxfroedozzoimomoizozzo af18463b beba430f ba9c7011
+tuesday-oxlloimomzoeloloilolfo dc06cb23 85addb21 87bdd571
+tuesday-oxlloiroddoidodoxlollo 24323940 904976d8 e6075a31
+tuesday-oxlloxdoddoidodoilolzo 15f60221 ebbe4666 05263ef7
+tuesday-oxlmoxdorroezozoezozzo 413664b0 4a6ac2cf 8bf06906
+tuesday-oxmroemozdoxdodoxfoffo 8df8d829 c6819d5d 5b387208
+tuesday-oxrdoidoddoeloloimommo f48860a5 77eef340 193c86ee
+tuesday-oxrmoemoddoxdozoelolzo 718543ea 8faa6ee0 68539a75
+tuesday-oxrroimoldoemomoimollo 11e652a3 7784d740 d0920754
+tuesday-oxrroirorzoxzofoifofmo 1e959fbf 1dd71189 1e91b35b
+wednesday-oefdoxfolroxroroedodmo 9ae860c6 2b658ea8 964e1706
+wednesday-oeffoerorloiroroxrorzo 6de40a22 59b8061f f766b1c5
+wednesday-oefloilolfoxfozoxdoddo 7459a4da 4e3e9b6a 94602342
+wednesday-oefroxfozloerodoidoddo c9fcbfd4 077de715 82701957
+wednesday-oeldoilolroelofoxzozro 5012c01e 009e6d45 ab5af7ab
+wednesday-oeldoimolloelofoxlollo 1f63c653 02099ad2 da75d42a
+wednesday-oelloelolzoizozoilommo 7ec24b21 a3e6bf3c 90f004c4
+wednesday-oelmoerolroezozoezoddo c022537e bfe8dfaf 42e2cd0f
+wednesday-oelmoirorloefofoezommo 8019cd32 7addd30e d7794cd5
+wednesday-oelroemomloelofoxlomlo 312d1ce9 42378c08 72947815
+wednesday-oemdoifolloxlozoizoldo fb769a0d 046b1178 58040032
+wednesday-oemmoelozroifofoezommo 74b0ab9c 5f10c5ca dcffa5c4
+wednesday-oerloelolfoeloloxdoddo b90d67e8 d0b49f24 831a0200
+wednesday-oerloelomloxloloxrolmo 0098db43 70c98a54 84a463d1
+wednesday-oermoilolloilodoedodro c521c40b ba175bc9 20c494f1
+wednesday-oermoxlolroefofoizommo 51a49e97 6326978a 5eef2d33
+wednesday-oerroerolloxloroerommo c03154e8 ebfbfc05 ce0ffada
+wednesday-oiddoerorroxzoloxdoooo 3c0ff4ab 7f28ba7a 5bb8f72c
+wednesday-oiddoimomroifofoxloddo c353a548 7b8373f6 2f78d3d3
+wednesday-oidfoerorfoeloloxzozzo 96df4a91 2aab3e60 828ead14
+wednesday-oidfoiforroeroroirordo 32e11d0c bb5e9067 0f720d3d
+wednesday-oidfoilolfoxroroxrorro 9a182a28 5ca5a1dd 67cab906
+wednesday-oidloilolmoefofoezorro 6a97a8a2 36f6c3ae 1d091fba
+wednesday-oidloilozloeloloirorzo 703100d6 ffd7983f cb7c2a88
+wednesday-oiffoemomloifofoedommo 9ed1a15f ced0c3f6 262d0126
+wednesday-oiffoimomfoioodoxdoddo bc187144 097e6a0c 3d66b4b6
+wednesday-oiffoxmomroxlodoidoddo b3d46836 283fe80f b725ac09
+wednesday-oifloxlolzoefozoizozmo 76c1609f e5828eac 470ae8d0
+wednesday-oifroxrorzoxzodoidodlo 19c06fb7 ad68ad09 25bd2327
+wednesday-oilloelolfoifodoidodlo 1c810004 39f0fd84 dc57fdb4
+wednesday-oilloilolfoxfofoxlomro 2ebae138 f74f1115 25623cf9
+wednesday-oilloilolmoxloroizorzo 10e3b88a 5c0f3a78 5b6f32c8
+wednesday-oilloilolroelozoezozmo 86130f9d b6a3c26e 961f2804
+wednesday-oimloxlozloifofoxrorro 8f54cb77 15a4f510 7ad1d0dc
+wednesday-oimmoerorroiloloxrommo 7742fd71 413ef4f2 215edda9
+wednesday-oimmoifozzoeroroxrorro f4deb979 526604b7 fb81936b
+wednesday-oirdoxlolzoefofoelollo e1ffce3a fc2e1325 f224a947
+wednesday-oirfoelolmoizozoilodro 62904937 34925cf2 bbecf3a0
+wednesday-oxdloilorroxroroirordo 7d174238 75a6a8b7 23b3853b
+wednesday-oxfloilolmoezozoxlomlo 581c1b3d 51a6ead4 b61e1dd1
+wednesday-oxfroxrofroelodoeoommo bb372a78 9b1dd2ad 7fa07f18
+wednesday-oxlloilolloerofoidodro 21d2c698 05d24aaa c6718f96
+wednesday-oxlloimozzoxfofoxlollo d1cb3e18 20b731c1 f25c7e6b
+wednesday-oxlloxmomloifozoxzozzo 9b34c035 121af0a4 0c19276b
+wednesday-oxmmoilorloeroloidoddo 14e56ccd 84ec2e5c 2e630c0c
+wednesday-oxmmoilozzoiloloirorlo bc279a76 61508801 70902330
+wednesday-oxrloelolzoxzozoezorro 20f9092a 0bc83c32 d0348403
+wednesday-oxrloilolmoeroroerormo b6ca9e0e 2257e7cc 2f1bf47a
+wednesday-oxrroirolzoxzoloirorzo 4199cc16 64a30cfc 2dda8a93
+wednesday-oxrroxrozzoizozoxlolzo ab7ad849 c2b4bfb0 1e2fd8f1
+thursday-oedfoefoffoimomoxzozlo db4e6170 bb3edccc 391dda3c
+thursday-oedfoefofmoezozoxlolzo 2995a95b a5e9816b 2666cd45
+thursday-oedmoxmodroezofoxlofro 5729a339 65bd9371 b2610263
+thursday-oefdoxdodfoeroroifoldo fcbd26a5 59d26179 136e12c5
+thursday-oeffoedodroizozoxloddo 90112efc 3125968c edd2014d
+thursday-oeffoirorroerofoizolzo 8d696f0f 88eb63ac 6dbcefdc
+thursday-oefroidodmoimomoezoddo b2865867 6f1ae467 f6d7436d
+thursday-oefroirorfoxzozoefoflo 21777cfa fad12238 a71970ae
+thursday-oelfoefommoimozoxzollo 75c8ef4c 96c17e98 70008116
+thursday-oelfoefozroimomoezoddo dd9b3e5a c5589aed 34573648
+thursday-oelloefommoimomoilollo 17d538f9 29b3ea87 b24bb153
+thursday-oelloefommoimomoxlozzo 7bcb4a95 416c1c99 6f13c9d1
+thursday-oelloifofdoxroroelollo 0859b229 1a4c8ff0 9d398ae7
+thursday-oelloxmomzoxzozoxfoddo 32ac27ee d692529a 1dff2437
+thursday-oemdoxfoddoimomoizodzo f0298bc2 c6c83a1f 68a83b16
+thursday-oemmoirormoxfomoezozzo 709d4ada 23da26da 52afd49f
+thursday-oemmoxrorfoerozoeoodlo 2e386fdf 989495e3 a70851a7
+thursday-oerdoeroffoezozoezoddo ffe91070 7114efe1 5e64211e
+thursday-oerfoefommoxmoroefolzo 827f7788 b77f8459 b74618db
+thursday-oerfoefommoxmoroxfoffo ad37bdcc a0694f0e 0cb2fca8
+thursday-oerfoifozzoemomoxloldo 5102f154 41b0cfe2 49e694da
+thursday-oiddoimomroeroroirodfo 800e048e 8f784800 efb52cd4
+thursday-oiddoirorfoimomoiooooo d13520e5 4e2f9901 3a4408a3
+thursday-oiddoirormoxmoroelollo 1d5cd885 f06dcea9 1225ef0c
+thursday-oiddoirorroeroroelollo 75127852 2d15419d fafdc53d
+thursday-oiddoirozroxroroilofdo bef01c3a c40d6f93 1ca89248
+thursday-oidfoerormoxmomoizozzo 1e0f7fcb 8febcb5e 7d5fd375
+thursday-oidfoimozmoizozoxlolfo 9a221478 7d92a3ee fb5169e7
+thursday-oiffoxmozzoxroroirorzo f930e485 55638fc5 f87003a2
+thursday-oifroirorroifofoxfofro 327a6d9c 19751aba aa5f6a7f
+thursday-oilfoxforfoeroroxzozfo 40b58892 bbd5f246 4cf66bd1
+thursday-oilloxmomzoxzoloilollo 31109d46 1c594bfe 605b2921
+thursday-oimdoemorroxromoilolzo 786df8c4 ea5bce4c 6838db0a
+thursday-oimmoerormoemomoefoffo 510c7a32 3c39abd3 6b5485ed
+thursday-oirdoefofroizomoxfofro 4de93948 0b91f633 16572d5e
+thursday-oxddoedoffoxroroxlollo 1aeec696 0e8fe6e9 3f7e5afe
+thursday-oxddoidommoemofoxfoffo b2aff78f 4505601d 8bf0be1b
+thursday-oxdfoxfozfoezozoxzofro 91e1a02e 3bb5d7d4 0927fb9d
+thursday-oxdmoxdodzoxmomoefoddo b8f79b57 5da3e92a 8e1d7232
+thursday-oxffoimomzoezozoifofzo ec013562 ef233aac ce98c642
+thursday-oxffoirozzoxzofoelozro fcae43a4 2b8ef56d 715a19f5
+thursday-oxffoxmozzoizozoxzolfo 41c749c6 19d9d82a 39ae17b1
+thursday-oxffoxrorzoxzoroxfofzo 6adc95b1 1ab5b77e bbe22a93
+thursday-oxfroiroffoirofoefoffo d91a17d5 bee885e2 e6fbc253
+thursday-oxlloiroffoxzozoirolzo 96e799a8 27a3f82c 1044354c
+thursday-oxmmoedoddoxmomoeoodoo e8107205 8e91f53c 74898600
+thursday-oxmmoerormoxzomoerorro f6539130 242b078a 9868d527
+thursday-oxrfoefoffoxrofoxfozlo f3fda1d8 d9361257 5f5b8049
+thursday-oxrfoxdodzoizozoxzofro 9b3384a5 75174529 8aa512e8
+thursday-oxrloedoddoxroroezozzo e59d7d29 45092153 45266db1
+friday-oedloelolmoemozoeooooo 37baf4c7 2dbff999 6af57598
+friday-oefdoefoddoizozoxdoffo 9f644a6f 5c25eb56 100fcc68
+friday-oeffoidozzoxooroerofro be1f5469 b116466d c3cef478
+friday-oeffoxdodloedoroxmommo 63af6c6f 600abb5a 60b92dc4
+friday-oefloedolloxmomoizozmo 403f782f da237057 946e7f29
+friday-oelloelofzoezomoimomfo a87ddd1c 2100c938 4d750693
+friday-oelloxlommoimomoimomzo 55cb0d2b 01b96d5d 7376c9c1
+friday-oemdoxfoffoedodoidoffo fc420464 98b43e02 efcf8fa0
+friday-oermoimodzoidodoimomzo 201f0efb 16a8f449 75fdd4da
+friday-oerroilolloeloloirordo 5ac21ea8 23b9d6eb e704e519
+friday-oerroimomdoxdodoidorro 040bece9 056b07e4 da8d0f77
+friday-oerroxloffoxooroeooddo 5d2a948e 4b666e59 92209345
+friday-oiddoedomzoxloroirorro 634fea08 c6ef38dd df76a080
+friday-oiddoedozzoezomoimozzo 4e0a44f0 79774829 4805e701
+friday-oiddoidodmoxzoloizomzo 02f4bc89 ca420fe2 b707a2fe
+friday-oiddoidodzoizoroirodmo 28ce8b66 0ba4236a d15c6ad8
+friday-oiddoidoldoimomoedodro 100d97d9 b5c9c21a 9ae2a96b
+friday-oiddoidommoxlozoxzozmo bf3ddae4 4b31254d 755de550
+friday-oiddoidozloxzozoimofzo cc7f86b6 25da60cc 0a20b708
+friday-oidfoefoddoizozoezoffo 835ab078 f29601ac d83b1bea
+friday-oidfoifommoeloloxrorzo 5efc48ea 1d821fba 82e41ce1
+friday-oidmoemoddoidomoizozzo f47e8864 2236c860 6c8b8811
+friday-oidroxdoddoedoloxdorro 86482200 6cc7a47f addb9244
+friday-oifdoedofdoxzozoerorro 5f93306c 462d1b83 1abc109b
+friday-oifdoefomdoxzoroxzomfo 29b0bd47 d1cdb880 1ca55f9c
+friday-oiffoxdodzoidoroirorro 0e9d62b8 048125a3 644d3baf
+friday-oildoxloddoidodoxzoffo 2a519dd4 914dfad6 a574d5f6
+friday-oilloxdoddoiloloizozro 018d8f95 5c8fafa5 772b64f6
+friday-oilloxlolloemozoizoddo 77301666 4d09c536 e494a2eb
+friday-oimloilolmoxmodoidodro 350c00f2 4969f680 2c754e77
+friday-oimmoidodfoxloloirorro 962dc366 fbfd2dc4 defff6a1
+friday-oirloilomloiloloxrommo 60798679 03b4b734 7c53d0b4
+friday-oirroemozzoxloloxroffo 942f102d 9a1186f3 cf29083f
+friday-oirroidommoxloloerorro 15239556 791e5891 f68cd036
+friday-oirroxdozloelozoirozzo 49d16ed1 e026ba5f 98c40888
+friday-oxddoidoddoxlodoxdoffo 31f76bd5 7d7566b3 c0ce975e
+friday-oxddoidoffoidomoemofdo 2a52f775 d505c930 ff34e9e3
+friday-oxddoxdodloiloroxrorro 6522d615 da4c8625 e41e7ece
+friday-oxddoxmomdoidomoemoffo db9ca726 89a8efa5 499df8f6
+friday-oxffoedolzoezozoimomfo 5c515645 0ff5fd8b ef16ec6f
+friday-oxffoidomdoemomoizozzo 2c681c5f 6653c4ff 8324fa83
+friday-oxfmoidoddoemozoemoffo ff961e51 631b891b 25b8548d
+friday-oxlmoiloddoidoloxrorfo 01fe5d5a 229fcf52 1695cd92
+friday-oxmmoifoddoidomoemozzo 3f3b5d53 94087e08 60f38bc7
+friday-oxmmoxlolloiloloimozzo 2affa816 7e947a13 4a532d13
+friday-oxrdoedodloiloloidoddo 6f74007f a2ffdd3e ec7ce58b
+friday-oxrdoidoddoezodoezozzo b6080f17 7d6ffdb0 33386068
+friday-oxrfoefoddoedodoxdoffo d043719d 85739288 b6f7de99
+friday-oxrroedozzoizozoezoffo ac93e2b7 fa0dd54d f16b79fd
+friday-oxrroxdozzoxdoroxdodro c3f0b002 240d8019 c296c434
+saturday-oedfoefofdoxroloilollo 080949fc 1f53b5fa 6591a447
+saturday-oedfoirorfoemoloxlollo 52c47feb 1b4249e4 28fb40ce
+saturday-oedmoemoddoxdodoilorlo 0574ef2b 52d26e93 cfed103a
+saturday-oedmoimodroimomoxzozmo 22aedddc 83d95e52 854a5eab
+saturday-oefdoidodmoemoloelozzo a7e0bfa8 f3bb8b61 97f46181
+saturday-oeffoedodfoemozoxlolfo 22c38f7a f0974aa3 b6dc2a52
+saturday-oeffoimomdoirodoemozzo df716a9e d7e740ca 1ac7e847
+saturday-oeffoiroddoeroloizozro 182275dc d2763f8e 52cd42c9
+saturday-oeffoiroddoimomoxrorro be09131c 62673f73 1be03e27
+saturday-oefmoimorroiroroeroffo 18e3bf60 42460d43 2bb99695
+saturday-oeldoefoffoiroroilolmo 3e1bebca fb2c9c16 2656c403
+saturday-oelloefommoidodoxlollo 5d41a24f 1f209668 baf04a0c
+saturday-oelloiroffoxzozoizorfo 2d7708c7 9294d94e 2c13eb8f
+saturday-oelloxdoddoxmozoimommo 2ecda80d c2ace6d7 03b9d437
+saturday-oelloxfoffoidodoxlollo 9452b1c1 6cf75bc7 2370dc31
+saturday-oelroerorzoidodoizozmo 940fb0ab 9b7c89bd 04ba0774
+saturday-oelroirorfoezozoizofmo 5541f265 4fa89a3e 0b7b94af
+saturday-oemroedodroezozoxlorlo 61cd27ff 567762f2 d7384d4f
+saturday-oerloidodroemoroxmomro 571db098 50614a4e 5ac47360
+saturday-oermoimorroezomoemozzo 3d6e9ae9 70575feb f4e74801
+saturday-oerroefomzoeooloilollo 36ab5044 2a9fff4d 08d49782
+saturday-oerroxroddoedodoilolfo 434004e0 628290fb b747ec5b
+saturday-oiddoerorzoizomoilollo 85f0a23c 3aa5d665 d8de0191
+saturday-oiddoxmomroxzozoxzoffo dbb20031 672eeb8c 1bfd75a2
+saturday-oidmoirofroezodoizozfo bfc2169a 33e9932d a689a936
+saturday-oidroirorroizozoxmomro b527126e baa2e32a d85ece87
+saturday-oifdoemomzoezozoelolmo bcc6c8c7 f21b5ac3 2bd95a35
+saturday-oiffoimorzoxzozoxzorfo 22d78759 da78ad66 46ea3fc2
+saturday-oiffoxrormoimomoxrolfo 74317241 20ac624f aa343036
+saturday-oiffoxrormoxromoemorlo 4875853d cca8a1b8 7968fe54
+saturday-oifroirorzoxromoxzolro 226c84f3 fea4fc35 231b0e38
+saturday-oilloxrozmoizoloelolmo e631362b 04ffb892 80a1432d
+saturday-oimdoemorroeroroeloffo 3bcfe7d3 9d1ae78d 21367744
+saturday-oimdoxrorroezozoerorro 83aaa215 3b024613 6329288f
+saturday-oimmoirozzoxzozoxmoffo 24e336c8 4e3cdaaa 671c89a3
+saturday-oimroirozzoerozoerozfo 9ab97850 9467b0a6 c228f426
+saturday-oirmoemorroeromoxrollo a642c350 dc604379 d731b6f5
+saturday-oirroirozroerozoezozfo a00f625b 6042798a 44cad683
+saturday-oxdmoedofdoxdomoimolmo 9483e46d cd750563 45cf187e
+saturday-oxdroemomzoxdodoimozzo 166240c9 bd946cb9 aab843b5
+saturday-oxfdoxrozroizozoxzorfo 6f2b8314 14cfff51 f0aa7439
+saturday-oxffoemomzoxzozoizozlo 6e0ca28a e43854ab de320ea6
+saturday-oxffoxdozroxroroilolro 803c27a4 12b2f4db 46cadf8f
+saturday-oxfloirorzoizozoelolro 0cf5423a 0a203a39 8e3dac9e
+saturday-oxldoirodroirozoerozmo 3b872c48 4b7c10aa 1a096f7f
+saturday-oxmmoirormoemoloilollo ee7049fa 4a59347e 893c2716
+saturday-oxmmoirormoemozoxzozro 6431e0f3 1cc79956 0d36a4a1
+saturday-oxmroeforroxroroemorfo f863081f 0329ea23 5ceaaf07
+saturday-oxrdoxdodroidodoxrormo ea4ecdfd 9fb6d12a 6ab2d614
+saturday-oxrroxforfoezozoxlolzo 5ae46009 a4d435d2 ef9e831c
+sunday-oedmoxmoffoxloroxfofdo 63423b34 5a049836 45b5e3c9
+sunday-oeffoxdodloedofoifordo 84f5ad1e 6b45d899 6dab3f5d
+sunday-oefloelommoelofoilollo bc8024c7 38833237 82660480
+sunday-oelloedoffoedofoifoflo fc53d183 5d30578a b605b75a
+sunday-oelloelodzoxzozoirormo ac1321f5 97e07909 f5b41915
+sunday-oelloimomloxloroxrorfo 509eeb61 7505792a 7f216adc
+sunday-oemmoelozloxzoroidoddo e8e82110 0072ff57 61cddf3d
+sunday-oemmoifoddoxdozoefoffo b16cc21f 0cbab504 29dd0514
+sunday-oerdoidozzoedoloxloldo d771e71a 70021438 42bd6301
+sunday-oiddoedozloizofoioommo f9b58164 d39d8223 115d922f
+sunday-oiddoxlozzoedodoirofro f1ca22c8 aea99715 d3a83908
+sunday-oidfoefoddoedodoidolro 5f5f9152 6ed4d8b0 a271b385
+sunday-oidfoelolfoiloloxlomfo 10cb7ce1 47fe9a71 7bca4758
+sunday-oidfoelozzoifofoerommo 7fbece51 1f2a074d 6379e4f8
+sunday-oidfoifozmoedofoifoflo fe99591c 122ffb0b ed6e4f21
+sunday-oidfoxfolloidodoedorro 88522509 c3f21d7f 0bd8861a
+sunday-oidfoxfozzoiloloiloddo f4fe2995 6a8e798c 9b8bee9d
+sunday-oidloelozzoezozoioollo 8f96d1b6 75ff6e74 60711827
+sunday-oidloxdodmoezoroxroddo dac6048f c92fcea5 a3cb59bb
+sunday-oidmoemozdoizodoilollo 8f789691 1463966b a062f483
+sunday-oidroxloddoidoroxrorro 7384c7b5 a57ba968 3fc033f9
+sunday-oiffoedolfoezozoxooroo f9b13b87 986ea7fe f5667e4b
+sunday-oiffoemozzoxzozoelommo 33a4cfaa 515d40f2 3b95aa45
+sunday-oiffoxdodloizozoedoffo 3029100f fc92f972 7afdd0bd
+sunday-oiffoxdomloezozoeoommo b48d9fde 821ff0db 57864f05
+sunday-oifloxdodloilozoilofdo 6d4961e2 3bf90c6f 812745fa
+sunday-oilfoidodloxloroirorro 4aa96662 e79316c3 a9271abc
+sunday-oimroedozzoizozoxrordo d62ecf3a 22d1c0ed 51e3509b
+sunday-oirroelolfoxloloelorro ef2d9e52 26b2e203 0c7cb469
+sunday-oirroemozzoizozoilollo 56bc2829 d96d9776 d54025a7
+sunday-oirroimofdoiloloedoffo 273e8874 329066df c64ab728
+sunday-oirroimomloxzozoedoddo 16eb9030 37946ffa a23d0108
+sunday-oxddoelodzoezozoxoodro 79e0155b c52ee7ab e991aa2a
+sunday-oxddoidoddoiloroedodro d1150f9e bf19e1de 8ffc913c
+sunday-oxdfoilommoiloloelollo af8ac736 6db000a3 d5c00509
+sunday-oxdfoimozzoxdoloirordo cf771360 63913312 117c7dad
+sunday-oxdmoemoddoxdodoeroddo 93f5ecfa 2b8f981a b59e5140
+sunday-oxdroidolloxloroirofmo ca71c6b7 4e1b5938 5cb840c1
+sunday-oxfdoidodzoizozoilorro 479bd200 7353e569 b5afde8e
+sunday-oxfdoxdodfoxfofoifolmo af1456b9 061c7799 ee9b7fac
+sunday-oxfdoxdoldoxdoroxrorlo 0e4d451e a1e57dc8 f2abe2ff
+sunday-oxffoidoddoxdodoidofro 397d5cc8 7b3e2975 c2b0fd7e
+sunday-oxfmoefoddoezozoirorfo e0c141ed d2e220a3 6125fa17
+sunday-oxfmoefoddoidodoidoddo 918529e3 4f77ac0d 23fdba39
+sunday-oxfmoimozzoiloloelommo bd6f9d3e ca0e8e30 d66b860e
+sunday-oxlloelozloxzozoxrormo ba14ee77 f0441522 16d4d90d
+sunday-oxlloifolzoezozoxfolro dd11fa0f 362ba779 b6097c2c
+sunday-oxmdoxdoddoelofoefoflo 9b1ecbc0 f9744cdc abf17c77
+sunday-oxmmoifofzoxzozoxfoflo 4e1d9430 80a9f4e2 ca02a8fc
+sunday-oxrroelofloiloloelolfo 922847f6 1b04c389 f3528b2c

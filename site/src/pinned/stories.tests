@@ -21,7 +21,8 @@ import ../words/score { Verse, Voice }
 // Each file is named for a link's code.
 const librettos = embed "librettos/"
 
-// Each line has a link's code, a fingerprint of its plot, and one of its whole libretto.
+// Each line has a link's code, and fingerprints of its plot, of its libretto apart from the
+// farewells, and of those.
 const links: Str = embed "links.txt"
 
 // Each line has a night, a fingerprint of the plots of many more evenings, and one of their news.
@@ -38,13 +39,15 @@ fn name_of(voice: Voice) -> Text {
   if voice is :solo(who) { who.title } else { "Chorus of peas" }
 }
 
+fn verse_line(verse: Verse) -> Text { "  {name_of(verse.voice)}: {verse.couplet}" }
+
 fn libretto(evening: Opera) -> List<Text> {
   sung = score.verses(evening)
   var lines = List<Text>()
   for i, scene in evening.scenes {
     lines.push("{i + 1}. {directions.title(scene)}")
     lines.push("  ({directions.direction(scene)})")
-    for verse in sung[i] { lines.push("  {name_of(verse.voice)}: {verse.couplet}") }
+    for verse in sung[i] { lines.push(verse_line(verse)) }
     for change in news.of(scene) { lines.push("  * {change}") }
   }
 
@@ -74,7 +77,9 @@ fn fingerprint(lines: [Text]) -> Text { codec.hex(sha256.sha256(lines.join("\n")
 
 fn pin(code: Str) -> Text {
   evening = opera_of(code)
-  "{code} {fingerprint(plot(evening))} {fingerprint(libretto(evening))}"
+  farewells = score.verses(evening)[evening.scenes.size - 1][..6].map(verse_line)
+  rest = libretto(evening).filter(line => not farewells.has(line))
+  "{code} {fingerprint(plot(evening))} {fingerprint(rest)} {fingerprint(farewells)}"
 }
 
 // A hash makes the choices, so that they don't depend on a library's random numbers.
@@ -173,15 +178,16 @@ test "the stage prints each scene's verses, and its singers take just their turn
     playing.play_move(tab, move)
     verses = sung[i + 1]
     expect script_shown(".stage", tab) == script_due(evening.scenes[i + 1], verses)
-    var heard = List<Voice>()
+    var heard = List<(Voice, List<Text>)>()
     while tab.count(css(".singing")) > 0 {
       open_mouths = playing.drawn_with(".open-mouth", tab)
       expect open_mouths.size <= 1
       voice = open_mouths.first().map(who => Voice.solo(who)) else Voice.chorus
-      if heard.last() != voice { heard.push(voice) }
+      turn = (voice, tab.texts(css(".verses .current dd")))
+      if heard.last() != turn { heard.push(turn) }
       wait(2s)
     }
 
-    expect heard == verses.map(verse => verse.voice)
+    expect heard.map(((voice, lines)) => Verse { voice, couplet: lines.join(" / ") }) == verses
   }
 }

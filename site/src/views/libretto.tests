@@ -95,5 +95,5 @@ test "the closing chorus counts a murdered singer who's still in the dishwasher"
   news = tab.texts(css(".news"))
   expect news.count(line => line.contains("is a ghost.")) == murders
   expect not news.any(line => line.contains("is alive again."))
-  expect tab.texts(css(".grand dd"))[0] == moral
+  expect tab.texts(css(".grand .verses > :last-child dd"))[0] == moral
 }

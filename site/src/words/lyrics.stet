@@ -283,7 +283,7 @@ pub table farewell(who: Singer, fate: Fate) -> Text {
   :meringa   | :married(spouse)             => "I've whisked {name(spouse)} off, and we are wed. / “Fold gently till combined,” the parson said."
 
   :zuppo     | :avenged(enemy)              => "I've had revenge, {name(enemy)}! It was sweet, / with just a hint of leek, and lots of heat."
-  :dolcina   | :avenged(enemy)              => "I've poured revenge, {name(enemy)}, in your cup. / I did it with my little finger up."
+  :dolcina   | :avenged(enemy)              => "I've had revenge, {name(enemy)}, by the cup. / I took it with my little finger up."
   :mestolo   | :avenged(enemy)              => "I've served {name(enemy)} my revenge, ice cold. / The portion was as large as I could hold."
   :coltello  | :avenged(enemy)              => "Revenge is mine, {name(enemy)}! I can boast / that I, a butter knife, have made you toast."
   :forchetta | :avenged(enemy)              => "I took revenge, {name(enemy)}, and I won. / I've prodded you to check, and you are done."

@@ -2,6 +2,7 @@
 // here.
 import ../rules/absences
 import ../rules/cast { Excuse, Singer }
+import ../rules/finale { Ending }
 import ../rules/opera { Opera }
 import ../rules/scene { Scene }
 import ../rules/scheme { Scheme }
@@ -37,9 +38,10 @@ pub fn verses(opera: Opera) -> List<List<Verse>> {
 
   claim never panics
 
+  endings = finale.endings(opera)
   var sung = List<List<Verse>>()
   for scene in opera.scenes {
-    sung.push(parts(scene, sung)
+    sung.push(parts(scene, endings, sung)
       .map(part => Verse { voice: part.voice, couplet: freshest(part.couplets, sung) }))
   }
 
@@ -128,7 +130,7 @@ fn freshest(couplets: [Text], sung: [List<Verse>]) -> Text {
     else panic("a part has no words")
 }
 
-fn parts(scene: Scene, sung: [List<Verse>]) -> List<Part> {
+fn parts(scene: Scene, endings: [Ending], sung: [List<Verse>]) -> List<Part> {
   claim every part in result { can_sing(part.voice, scene.after) }
   claim every part in result {
     every couplet in part.couplets { is_fitting_vow(part.voice, couplet, scene) }
@@ -163,7 +165,8 @@ fn parts(scene: Scene, sung: [List<Verse>]) -> List<Part> {
       entrances = if keeps_throne { lyrics.entrances_to_keep } else { lyrics.entrances(excuse) }
       solo(who, entrances, world) + solo(greeter, lyrics.greetings(excuse), world)
     }
-    :finale => chorus([lyrics.moral(Singer.all.count(who => world.role(who).condition == :ghost))])
+    :finale => endings.map(ending => farewell(ending, world))
+      + chorus([lyrics.moral(Singer.all.count(who => world.role(who).condition == :ghost))])
   }
 }
 
@@ -194,7 +197,13 @@ fn deed_parts(scheme: Scheme, world: World) -> List<Part> {
   solo(scheme.who, calls, world) + answer
 }
 
-// Every solo is handed out here, and only to a singer who's in the drawer.
+// A borrowed utensil never sings, so the peas take its farewell.
+fn farewell(ending: Ending, world: World) -> Part {
+  voice = if world.is_borrowed(ending.who) { Voice.chorus } else { Voice.solo(ending.who) }
+  Part { voice, couplets: [lyrics.farewell(ending.who, ending.fate)] }
+}
+
+// Every other solo is handed out here, and only to a singer who's in the drawer.
 fn solo(singer: Singer?, couplets: List<Text>, world: World) -> List<Part> {
   who = singer else return []
   if world.is_borrowed(who) { [] } else { [Part { voice: :solo(who), couplets }] }

@@ -59,3 +59,20 @@ test "a prompted singer sings alone, and no such couplet is heard twice in an ev
     expect sung.count(other => other.any(verse => verse.couplet == sung[i][0].couplet)) == 1
   }
 }
+
+test "each ending gets its farewell, from the peas if need be, and then the chorus closes" (
+  night: Night,
+  seed: Int,
+) {
+  set_time_limit(120s)
+  evening = opera.random_opera(night, seed)
+  sung = verses(evening)[evening.scenes.size - 1]
+  absentee = night.errands[3].singer
+  expect sung.map(verse => verse.voice)
+    == Singer.all.map(who => if who == absentee { Voice.chorus } else { Voice.solo(who) })
+      + [Voice.chorus]
+  expect sung[..6].map(verse => verse.couplet)
+    == finale.endings(evening).map(ending => lyrics.farewell(ending.who, ending.fate))
+  expect sung[Int(absentee)].couplet.contains(absentee.title)
+  expect Set.of(sung.map(verse => verse.couplet)).size == 7
+}

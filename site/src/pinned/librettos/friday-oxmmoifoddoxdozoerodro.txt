@@ -107,6 +107,12 @@
   * Meringa has the honey.
 23. Finale
   (The kitchen light goes out. What remains of the company comes forward.)
+  Zuppo: I still desire the throne. It's only right: / the soup comes first at dinner, every night.
+  Dolcina: I've had revenge, Forchetta, by the cup. / I took it with my little finger up.
+  Mestolo: I reign, and I shall ladle out the law / in lumps, lukewarm, and in the middle raw.
+  Chorus of peas: Excuse Coltello, still enchanted, please. / Until the spell has drained, you get the peas.
+  Forchetta: I'm out of tine. I'm dead, and rather pale. / It's dull, when there is nothing to impale.
+  Meringa: I still have hopes to wed young Zuppo. Look: / I've whipped the icing up, and told the cook.
   Chorus of peas: So ends our tale, with one of us laid low. / The rest are laid for breakfast. Off you go.
 Zuppo still wants the throne.
 Dolcina has had her revenge on Forchetta.

@@ -107,6 +107,12 @@
   * Zuppo swears revenge on Forchetta.
 23. Finale
   (The kitchen light goes out. What remains of the company comes forward.)
+  Zuppo: I still want my revenge, Forchetta! Pray / don't go. Like soup, it's better the next day.
+  Dolcina: I've had revenge, Coltello, by the cup. / I took it with my little finger up.
+  Mestolo: Though dented, I'm Forchetta's married man. / I'll dish out bliss as thickly as I can.
+  Coltello: The toast rack is my jail. A bitter joke: / it's where I used to butter better folk.
+  Forchetta: I reign! And forks, long left to bear the slight, / shall from today be always in the right.
+  Chorus of peas: Excuse Meringa, still enchanted, please. / Until the spell has drained, you get the peas.
   Chorus of peas: We promised you a tragedy. Instead, / we're very sorry, nobody is dead.
 Zuppo still wants revenge on Forchetta.
 Dolcina has had her revenge on Coltello.

@@ -109,6 +109,12 @@
   * Meringa has the cocktail sword.
 23. Finale
   (The kitchen light goes out. What remains of the company comes forward.)
+  Zuppo: I still would wed Meringa! Hear me pine! / There's soup for two, and both the bowls are mine.
+  Chorus of peas: We'll take Dolcina's bow: she's exiled still, / and sends her love from somewhere past the grill.
+  Mestolo: I reign, and I shall ladle out the law / in lumps, lukewarm, and in the middle raw.
+  Coltello: I still intend revenge, Mestolo. Quake! / With this dull edge, who knows how long I'll take?
+  Forchetta: Revenge upon Mestolo tempts me still. / I haven't made my point yet, but I will.
+  Meringa: I'm still in quite a froth, Mestolo. Flee! / Revenge is not yet set, but it will be.
   Chorus of peas: We promised you a tragedy. Instead, / we're very sorry, nobody is dead.
 Zuppo still wants to marry Meringa.
 Dolcina is still exiled, and will be out when the cycle ends.

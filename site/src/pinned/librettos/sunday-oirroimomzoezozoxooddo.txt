@@ -103,6 +103,12 @@
   * Dolcina is out of jail.
 23. Finale
   (The kitchen light goes out. What remains of the company comes forward.)
+  Chorus of peas: We'll take young Zuppo's bow: he's exiled still, / and sends his love from somewhere past the grill.
+  Dolcina: I want the throne, and still they tell me no. / I'd only need a cushion, till I grow.
+  Mestolo: I reign, and I shall ladle out the law / in lumps, lukewarm, and in the middle raw.
+  Coltello: A ghost is just a knife too thinly spread. / You see right through me, now that I am dead.
+  Forchetta: I'd sworn revenge, Coltello, but I find / young Zuppo saw to that. How very kind.
+  Meringa: I'm still in quite a froth, Dolcina. Flee! / Revenge is not yet set, but it will be.
   Chorus of peas: So ends our tale, with one of us laid low. / The rest are laid for breakfast. Off you go.
 Zuppo is still exiled, and will be out when the cycle ends.
 Dolcina still wants the throne.

@@ -106,6 +106,12 @@
   * Zuppo wears the crown.
 23. Finale
   (The kitchen light goes out. What remains of the company comes forward.)
+  Zuppo: I reign! And by my first and best decree, / the soup shall henceforth come and visit me.
+  Dolcina: Still hoping that Coltello will propose, / I warmed the pot so long ago, it froze.
+  Chorus of peas: We mourn Mestolo, dead, or so presumed, / and, when the cycle ends, to be exhumed.
+  Coltello: I still intend revenge, Mestolo. Quake! / With this dull edge, who knows how long I'll take?
+  Forchetta: I've nothing left to want, no points to score. / A polish, please, between the tines. All four.
+  Meringa: I'm still in quite a froth, Forchetta. Flee! / Revenge is not yet set, but it will be.
   Chorus of peas: We promised you a tragedy. Instead, / we're very sorry, nobody is dead.
 Zuppo reigns over the drawer.
 Dolcina still wants to marry Coltello.

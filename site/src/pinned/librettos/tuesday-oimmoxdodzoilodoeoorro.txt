@@ -105,6 +105,12 @@
   * Mestolo no longer loves Forchetta.
 23. Finale
   (The kitchen light goes out. What remains of the company comes forward.)
+  Zuppo: I want for nothing but a polish now. / How awkward for a tenor. Shall I bow?
+  Chorus of peas: Excuse Dolcina, still enchanted, please. / Until the spell has drained, you get the peas.
+  Mestolo: I reign, and I shall ladle out the law / in lumps, lukewarm, and in the middle raw.
+  Coltello: A ghost is just a knife too thinly spread. / You see right through me, now that I am dead.
+  Forchetta: I'm out of tine. I'm dead, and rather pale. / It's dull, when there is nothing to impale.
+  Meringa: I've had revenge, and whipped Forchetta well. / One has to break some eggs. Excuse the shell.
   Chorus of peas: Such carnage! Such a clatter! Such a cost! / Go home and count your spoons, for some are lost.
 Zuppo wants nothing but a good polish.
 Dolcina is still enchanted, and will be out when the cycle ends.

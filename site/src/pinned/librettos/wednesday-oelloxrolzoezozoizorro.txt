@@ -107,6 +107,12 @@
   * Dolcina no longer loves Coltello.
 23. Finale
   (The kitchen light goes out. What remains of the company comes forward.)
+  Zuppo: I'm married to Meringa! Bang the pot! / I'm in the soup for life, and like it hot.
+  Dolcina: Revenge is brewing still, Meringa dear. / Do come to tea. You've nothing much to fear.
+  Mestolo: I owed Coltello vengeance by the vat, / but then Meringa served it. That was that.
+  Coltello: A ghost is just a knife too thinly spread. / You see right through me, now that I am dead.
+  Chorus of peas: We mourn Forchetta, dead, or so presumed, / and, when the cycle ends, to be exhumed.
+  Meringa: I've whisked young Zuppo off, and we are wed. / “Fold gently till combined,” the parson said.
   Chorus of peas: So ends our tale, with one of us laid low. / The rest are laid for breakfast. Off you go.
 Zuppo is married to Meringa.
 Dolcina still wants revenge on Meringa.
