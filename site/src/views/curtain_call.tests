@@ -1,5 +1,5 @@
-import test_tabs { css, open_tab }
-import ../playing { give, play, play_code }
+import test_tabs { BrowserTab, css, open_tab, wait }
+import ../playing { drawn_with, give, play, play_code, scene_title }
 
 with test_tabs
 
@@ -94,4 +94,107 @@ test "an unprompted evening has no word of prompts" {
   expect not tab.screen().lower_ascii().contains("prompt")
   tab.click("Season")
   expect tab.texts(css(".reached"))[0] == "★☆☆"
+}
+
+const three_prompts = "monday-oxpdsddoxfozafrfoefomoxvmfmommo"
+
+fn verses_in(place: Str, tab: BrowserTab) -> List<Text> {
+  lines = tab.texts(css("{place} dd"))
+  var verses = List<Text>()
+  for i, singer in tab.texts(css("{place} dt")) {
+    verses.push("{singer}: {lines[2 * i]} / {lines[2 * i + 1]}")
+  }
+
+  verses
+}
+
+// The finale's verses on stage, which a reload, the libretto and its link all have to repeat.
+fn finale_shown(code: Str) -> List<Text> {
+  tab = open_tab("/")
+  play_code(tab, code)
+  shown = verses_in(".stage", tab)
+  expect shown.size == 7
+  tab.reload()
+  expect verses_in(".stage", tab) == shown
+  tab.click("Read the libretto")
+  expect verses_in(".grand", tab) == shown
+  expect verses_in(".grand", open_tab("/?libretto={code}", browser: "friend")) == shown
+  shown
+}
+
+test "everyone has a farewell, and the peas sing it for the one in the dishwasher" {
+  expect finale_shown(three_prompts) == [
+    "Zuppo: I'm married to Dolcina! Bang the pot! / I'm in the soup for life, and like it hot.",
+    "Dolcina: I reign, the smallest spoon in all the drawer! / You all may curtsy. Lower. I shall pour.",
+    "Mestolo: I've served Forchetta my revenge, ice cold. / The portion was as large as I could hold.",
+    "Coltello: I long to wed Mestolo, and I still / go soft, like butter on a windowsill.",
+    "Forchetta: They've stuck a fork in jail. I'm doing tine, / and can't tell which are bars, and which are mine.",
+    "Chorus of peas: We'll take Meringa's bow: she's exiled still, / and sends her love from somewhere past the grill.",
+    "Chorus of peas: We promised you a tragedy. Instead, / we're very sorry, nobody is dead.",
+  ]
+}
+
+test "a farewell takes no credit for another's revenge" {
+  shown = finale_shown("monday-oemfoxfofdoxdofoxzozzo")
+  expect shown[1].starts_with("Dolcina: I've had revenge, Forchetta,")
+  expect shown[2].starts_with("Mestolo: I want the throne. I want it, want it still.")
+  expect shown[3]
+    == "Coltello: I sought revenge, Forchetta, but I'm blunt: / Dolcina did the deed, and cut in front."
+  expect shown[4].starts_with("Forchetta: I'm out of tine. I'm dead,")
+  expect shown[6].starts_with("Chorus of peas: So ends our tale, with one of us laid low.")
+}
+
+test "four ghosts sing four different farewells" {
+  shown = finale_shown("monday-oxvfdffoedoarzzzoiroroeoollo")
+  expect shown[0].starts_with("Zuppo: I'm dead, but I'm a tenor,")
+  expect shown[1].starts_with("Dolcina: I'm dead, my dears,")
+  expect shown[2].starts_with("Mestolo: I'm dead. I hoped for gravy.")
+  expect shown[3].starts_with("Coltello: Revenge is mine, Mestolo!")
+  expect shown[4].starts_with("Forchetta: I'm out of tine. I'm dead,")
+  expect shown[6].starts_with("Chorus of peas: Such carnage!")
+}
+
+test "three suitors each name their beloved, in different words" {
+  shown = finale_shown("saturday-oeldoxdoddoezozoemomzo")
+  expect shown[2].starts_with("Mestolo: ") and shown[2].contains("Coltello")
+  expect shown[3].starts_with("Coltello: I long to wed Mestolo, and I still")
+  expect shown[4].starts_with("Forchetta: I'm pining still to be Mestolo's bride.")
+  expect shown[5].starts_with("Meringa: I still have hopes to wed Mestolo.")
+}
+
+test "one sings of wanting nothing, and another of a revenge that's still to come" {
+  shown = finale_shown("monday-oiddoelorroeroroizozzo")
+  expect shown[1].starts_with("Dolcina: I want for nothing,")
+  expect shown[3].starts_with("Coltello: I still intend revenge, Forchetta.")
+}
+
+test "an old link gains the farewells" {
+  shown = finale_shown("monday-oifdoidoddoxfofoemodfo")
+  expect shown[2].starts_with("Mestolo: Though dented, I'm Forchetta's married man.")
+  expect shown[4].starts_with("Forchetta: I reign!")
+}
+
+test "the farewells come one at a time, and Undo stops them" {
+  tab = open_tab("/")
+  play_code(tab, three_prompts)
+  expect drawn_with(".open-mouth", tab) == [:zuppo] and tab.count(css(".peas.singing")) == 0
+  wait(5s)
+  expect drawn_with(".open-mouth", tab) == [:dolcina] and tab.count(css(".peas.singing")) == 0
+  tab.click("Undo")
+  expect scene_title(tab) == "Mestolo rallies the peas"
+  for second in 0..40 {
+    expect drawn_with(".open-mouth", tab) == (if second < 5 { [:mestolo] } else { [] })
+    expect (tab.count(css(".peas.singing")) == 1) == (5 <= second < 9)
+    wait(1s)
+  }
+}
+
+test "the list, the stars and the buttons don't wait for the farewells" {
+  tab = open_tab("/")
+  play_code(tab, three_prompts)
+  expect drawn_with(".open-mouth", tab) == [:zuppo]
+  expect tab.count(css(".endings li")) == 6 and tab.texts(css(".stars")) == ["★★★"]
+  expect not tab.is_disabled("On to Tuesday")
+  tab.click("Read the libretto")
+  expect tab.count(css(".plate")) == 26
 }
