@@ -12,7 +12,12 @@ pub view Stage() {
     await singing.perform(evening.verses)
   }
 
-  <section id="stage" class="stage" aria-label="The stage">
+  <section
+    id="stage"
+    class="stage"
+    class.ensemble={evening.scene.event == :finale}
+    aria-label="The stage"
+  >
     <Tableau scene={evening.scene} act={evening.act} singing={singing.voices}/>
     <div class="surtitles paper light" aria-live="polite">
       <header>

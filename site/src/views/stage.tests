@@ -57,3 +57,25 @@ test "a prompt's picture has the prompter's box, and the whisper or the prop" {
   expect tab.count(css(".plate:nth-of-type(4) {part}")) == 1
     and tab.count(css(".prompters-box")) == 1
 }
+
+test "the finale's picture, verses, list and stars all fit a window of 1280 by 800" {
+  set_time_limit(120s)
+  tab = open_tab("/")
+  tab.resize(1280, 800)
+  play_code(tab, each("monday-oxpdsddoxfozafrfoefomoxvmfmommo", "tuesday-oimmoxdodzoilodoeoorro"))
+  wait(1s)
+  for part in [css(".masthead"), css(".tableau"), css(".verses"), css(".endings"), css(".stars")] {
+    box = tab.bounding_box(part)
+    expect box.y >= 0.0 and box.y + box.height <= 800.0
+  }
+}
+
+test "on a phone, the finale doesn't scroll sideways, on stage or in the libretto" {
+  set_time_limit(120s)
+  tab = open_tab("/")
+  tab.resize(360, 740)
+  play_code(tab, "sunday-oirroimomzoezozoxooddo")
+  expect tab.count(css(".verses dt")) == 7 and not tab.overflows_horizontally(css("html"))
+  tab.click("Read the libretto")
+  expect not tab.overflows_horizontally(css("html"))
+}
