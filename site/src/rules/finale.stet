@@ -20,6 +20,7 @@ pub data Ending { key who: Singer, fate: Fate }
 pub fn endings(opera: Opera) -> List<Ending> {
   // The finale accounts for every named character exactly once, and says only what's true.
   claim every who: Singer { result.count(ending => ending.who == who) == 1 }
+  claim result.map(ending => ending.who) == Singer.all
   claim every ending in result { is_true(ending.fate, ending.who, opera) }
 
   // Nobody who's free and in the drawer has their crown, or else their marriage, passed over.

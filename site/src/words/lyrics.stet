@@ -1,7 +1,7 @@
 // Every couplet in the opera. A slash divides its two lines. score.stet decides who sings which.
 import ../rules/cast { Desire, Excuse, Singer }
 import ../rules/deeds { Deed }
-import ../rules/finale { Fate }
+import ../rules/finale { Ending, Fate }
 import ../rules/prompts { Prompt }
 
 pub const overture_soprano =
@@ -323,6 +323,15 @@ pub table farewell(who: Singer, fate: Fate) -> Text {
   :coltello  | :untroubled                  => "With nothing left to want, and none to spread, / I'll take a polish, and the rest as bread."
   :forchetta | :untroubled                  => "I've nothing left to want, no points to score. / A polish, please, between the tines. All four."
   :meringa   | :untroubled                  => "I'm wanting nothing. I have ceased to whirl. / A polish is enough for this old girl."
+}
+
+// Whatever their endings, two characters never get the same farewell.
+pub proof fn farewells_differ() {
+  claim every one: Ending {
+    every other: Ending {
+      one.who == other.who or farewell(one.who, one.fate) != farewell(other.who, other.fate)
+    }
+  }
 }
 
 // A couplet leaves three syllables for a name, and Zuppo's is one short.

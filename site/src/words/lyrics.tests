@@ -1,4 +1,3 @@
-import ../rules/finale { Ending }
 import ./phrases
 
 fn all_fates() -> List<Fate> {

@@ -28,7 +28,25 @@ pub fn verses(opera: Opera) -> List<List<Verse>> {
   }
 
   claim every i in 0..result.size {
-    every verse in result[i] { is_true_moral(verse.couplet, opera.scenes[i]) }
+    result[i].last() is some(verse) and is_true_moral(verse.couplet, opera.scenes[i])
+  }
+
+  // The finale has the farewell for each ending, in the list's order, and then just one more verse.
+  claim every i in 0..result.size {
+    if opera.scenes[i].event == :finale {
+      result[i].size == 7 and every place, ending in finale.endings(opera) {
+        result[i][place].couplet == lyrics.farewell(ending.who, ending.fate)
+      }
+    }
+  }
+
+  // No two of them have the same words.
+  claim every i in 0..result.size {
+    if opera.scenes[i].event == :finale {
+      every later in 0..6 {
+        every earlier in 0..later { result[i][earlier].couplet != result[i][later].couplet }
+      }
+    }
   }
 
   // Silence isn't had by leaving verses out. Each scene is sung, by just those whose scene it is.
@@ -39,6 +57,7 @@ pub fn verses(opera: Opera) -> List<List<Verse>> {
   claim never panics
 
   endings = finale.endings(opera)
+  proof lyrics.farewells_differ()
   var sung = List<List<Verse>>()
   for scene in opera.scenes {
     sung.push(parts(scene, endings, sung)
@@ -60,7 +79,12 @@ spec fn voices(scene: Scene) -> [Voice] {
     :prompt(:whisper(who, _) | :slip(who, _)) => [:solo(who)]
     :homecoming(who, some(greeter)) => [:solo(who), :solo(greeter)]
     :homecoming(who, none) => [:solo(who)]
-    :intermezzo | :finale => [:chorus]
+    :intermezzo => [:chorus]
+    :finale => Singer.all.map(who => if scene.after.is_borrowed(who) {
+      Voice.chorus
+    } else {
+      Voice.solo(who)
+    }) + [Voice.chorus]
   }
 }
 
@@ -89,7 +113,7 @@ spec fn is_fitting_vow(voice: Voice, couplet: Text, scene: Scene) -> Bool {
   }
 }
 
-// The finale sings that nobody is dead, or that several are, just when it's so.
+// The finale closes by singing that nobody is dead, or that several are, just when it's so.
 spec fn is_true_moral(couplet: Text, scene: Scene) -> Bool {
   nobody_is_dead = every who: Singer { not is_dead(who, scene.after) }
   several_are_dead = any one: Singer {
@@ -131,13 +155,21 @@ fn freshest(couplets: [Text], sung: [List<Verse>]) -> Text {
 }
 
 fn parts(scene: Scene, endings: [Ending], sung: [List<Verse>]) -> List<Part> {
+  proved require endings.map(ending => ending.who) == Singer.all
+
   claim every part in result { can_sing(part.voice, scene.after) }
   claim every part in result {
     every couplet in part.couplets { is_fitting_vow(part.voice, couplet, scene) }
   }
 
-  claim every part in result {
+  claim if result.last() is some(part) {
     every couplet in part.couplets { is_true_moral(couplet, scene) }
+  }
+
+  claim if scene.event == :finale {
+    result.size == 7 and every place, ending in endings {
+      result[place].couplets == [lyrics.farewell(ending.who, ending.fate)]
+    }
   }
 
   claim every part in result { not part.couplets.is_empty() }
