@@ -1,5 +1,6 @@
-// last_note.py adds this to the page. It has the tenor borrowed in the middle of a note, and watches
-// what the page asks of the browser's oscillators.
+// last_note.py adds this to the page. It has the tenor borrowed in the middle of a note, and then
+// undoes the finale in the middle of a farewell. It watches what the page asks of the browser's
+// oscillators.
 
 // Dolcina's notes start at 440 Hz and Zuppo's at 220. Anything under 20 is a vibrato.
 const isAudible = tone => tone.frequency.value > 20;
@@ -54,5 +55,26 @@ async function borrowTheTenor() {
   expect(notes.length === 20, `Dolcina's couplet has 20 notes, but ${notes.length} were sung.`);
 }
 
-const verdict = await borrowTheTenor().then(() => "ok", error => error.message);
+async function undoAFarewell() {
+  const shown = () => document.querySelector(".auditorium").textContent;
+  while (!button("Read the libretto")) {
+    const before = shown();
+    notes.length = 0;
+    document.querySelector(".choices .cue, .choices .choice").click();
+    await until(() => shown() !== before);
+  }
+
+  await until(() => notes.length > 20);
+  const pitches = notes.map(tone => tone.frequency.value);
+  expect(pitches.slice(0, 20).every(hertz => 220 <= hertz && hertz <= 440), "The first farewell isn't a tenor's.");
+  expect(pitches.slice(20).every(hertz => 440 <= hertz && hertz <= 880), "The second farewell isn't a soprano's.");
+
+  const lastNote = notes.at(-1);
+  expect(isSounding(lastNote), "Dolcina's note stopped before Undo.");
+  button("Undo").click();
+  await until(() => button("Sing the finale"));
+  expect(!isSounding(lastNote), "Dolcina's farewell went on after Undo.");
+}
+
+const verdict = await borrowTheTenor().then(undoAFarewell).then(() => "ok", error => error.message);
 fetch("/verdict", { method: "POST", body: verdict });

@@ -1,6 +1,8 @@
 #!/usr/bin/env python3
 """Checks in Chromium that a borrowed singer doesn't even finish the note that's sounding.
 
+It also checks that the farewells are sung in their singers' voices, and that Undo cuts one off.
+
 A page test can't see Web Audio, so this serves the built site with last_note.js added to it, and
 waits for that to post its verdict.
 """
