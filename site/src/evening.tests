@@ -1,5 +1,6 @@
 import test_tabs { BrowserTab, css, open_blank_tab, open_tab, wait }
 import ./playing { play_monday, scene_title }
+import ./rules/ticket
 
 with test_tabs
 
@@ -146,6 +147,41 @@ test "a night that's cut short gets a notice when it comes on stage" {
   expect scene_title(tab) == "Meringa fetches the honey" and notices(tab).is_empty()
   playing.play_code(tab, "wednesday-")
   expect tab.screen() == wednesday
+}
+
+// Monday is finished and on stage. Friday has something that isn't a move among its moves.
+fn season_with(misprint: Str) -> Text {
+  monday = ticket.decode("monday-oxpdsddoxfozafrfoefomoxvmfmommo") else panic("it can't be played")
+  `{"night":"monday","moves":[["monday",`
+    + json.encode(monday.moves())
+    + "],"
+    + `["friday",["go_on",{"explain":"exile"},`
+    + misprint
+    + `,{"follow":"mestolo"}]]]}`
+}
+
+const friday_notice = "Part of Friday's performance couldn't be replayed. It goes on from here."
+
+test "a move that can't be read cuts its own night short, and no other" {
+  tab = open_with(season_with(each(`{"follow":"nobody"}`, "42")))
+  expect scene_title(tab) == "Finale" and tab.texts(css(".stars")) == ["★★★"]
+  expect notices(tab).is_empty()
+  playing.play_code(tab, "friday-")
+  expect scene_title(tab) == "Zuppo is exiled" and notices(tab) == [friday_notice]
+}
+
+test "the notice of an unreadable move outlasts moves on other nights, and ends with its own" {
+  tab = open_with(season_with(`{"follow":"nobody"}`))
+  tab.click("Undo")
+  tab.reload()
+  expect scene_title(tab) == "Mestolo rallies the peas" and notices(tab).is_empty()
+  playing.play_code(tab, "friday-")
+  expect notices(tab) == [friday_notice]
+  playing.play(tab, "mestolo")
+  tab.reload()
+  expect scene_title(tab) == "Mestolo serenades Forchetta" and notices(tab).is_empty()
+  playing.play_code(tab, "monday-")
+  expect scene_title(tab) == "Mestolo rallies the peas"
 }
 
 // This is in the form that's saved, and has every kind of prompt.
