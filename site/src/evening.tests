@@ -1,6 +1,7 @@
 import test_tabs { BrowserTab, css, open_blank_tab, open_tab, wait }
 import ./playing { play_monday, scene_title }
 import ./rules/ticket
+import ./words/directions
 
 with test_tabs
 
@@ -235,6 +236,53 @@ test "a night gets a notice just when some of its saved moves weren't replayed" 
   } else {
     expect notices(tab) == [monday_notice.replace("Monday", night.day)]
   }
+}
+
+test "whatever is put among one night's moves, all else is kept, and that night's loss is told" (
+  damaged: Night,
+  place: u8,
+  junk: json.Sample,
+) {
+  set_time_limit(120s)
+  misprint = junk.tree().json()
+
+  // Another test adds moves that can be read.
+  if json.try_decode<Move>(misprint) is not none { return }
+  other = Night.all[(Int(damaged) + 1) % Night.all.size]
+  moves = opera.random_opera(damaged, Int(place)).moves()
+  other_moves = opera.random_opera(other, Int(place)).moves()
+  kept = moves[..Int(place) % (moves.size + 1)]
+  var written = moves.map(move => json.encode(move))
+  written.insert(kept.size, misprint)
+  tab = open_with(
+    `{"night":"`
+      + other.name
+      + `","moves":[["`
+      + damaged.name
+      + `",[`
+      + written.join(",")
+      + `]],["`
+      + other.name
+      + `",`
+      + json.encode(other_moves)
+      + "]]}"
+  )
+  expect is_on_stage(other, other_moves, tab) and notices(tab).is_empty()
+
+  // Saving another night mustn't hush the loss up.
+  tab.click("Undo")
+  tab.reload()
+  playing.play_code(tab, "{damaged.name}-")
+  expect notices(tab) == [monday_notice.replace("Monday", damaged.day)]
+  expect is_on_stage(damaged, kept, tab)
+}
+
+fn is_on_stage(night: Night, moves: [Move], tab: BrowserTab) -> Bool {
+  evening = Opera.replay(night, moves)
+  tab.has_text(css(".masthead"), night.title)
+    and tab.texts(css(".stage .direction")) == [directions.direction(evening.latest())]
+    and tab.count(css(".running-order .played"))
+      == evening.scenes.count(it => it.event is not :overture | :explanation(_, _) | :prompt(_))
 }
 
 test "whichever character of a save is lost, its moves are kept or the player is told" {
