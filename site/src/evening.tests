@@ -130,6 +130,13 @@ test "an unreadable save gets a notice, and is set aside at the next move" {
   expect tab.stored(:local, "season.unread") == "rubbish"
 }
 
+test "a save is unreadable if more than a move is amiss" {
+  (sound, damaged) =
+    each((`["wednesday",`, `["someday",`), (`["wednesday",`, `["sunday",42],["wednesday",`))
+  tab = open_with(old_save.replace(sound, damaged))
+  expect scene_title(tab) == "A love duet" and notices(tab) == [unreadable_notice]
+}
+
 test "a first visit or a sound save gets no notice" {
   tab = if each(true, false) { open_tab("/") } else { open_with(old_save) }
   expect notices(tab).is_empty()
@@ -229,7 +236,7 @@ test "a night gets a notice just when some of its saved moves weren't replayed" 
   moves.truncate(Int(played) % (moves.size + 1))
   moves.extend(added)
   var saved = Saved { night }
-  saved.moves[night] = moves
+  saved.moves[night] = moves.map(move => some(move))
   tab = open_with(json.encode(saved))
   if Opera.replay(night, moves).moves() == moves {
     expect notices(tab).is_empty()
@@ -250,7 +257,7 @@ test "whatever is put among one night's moves, all else is kept, and that night'
   if json.try_decode<Move>(misprint) is not none { return }
   other = Night.all[(Int(damaged) + 1) % Night.all.size]
   moves = opera.random_opera(damaged, Int(place)).moves()
-  other_moves = opera.random_opera(other, Int(place)).moves()
+  other_moves: List<Move> = [:go_on, :explain(:death), :follow(:forchetta)]
   kept = moves[..Int(place) % (moves.size + 1)]
   var written = moves.map(move => json.encode(move))
   written.insert(kept.size, misprint)
