@@ -1,7 +1,6 @@
 import test_tabs { BrowserTab, css, open_blank_tab, open_tab, wait }
 import ./playing { play_monday, scene_title }
 import ./rules/ticket
-import ./words/directions
 
 with test_tabs
 
@@ -245,51 +244,56 @@ test "a night gets a notice just when some of its saved moves weren't replayed" 
   }
 }
 
-test "whatever is put among one night's moves, all else is kept, and that night's loss is told" (
-  damaged: Night,
-  place: u8,
-  junk: json.Sample,
-) {
-  set_time_limit(120s)
-  misprint = junk.tree().json()
+// The other night is on stage, and is written after the damaged one.
+fn season_of(damaged: Night, written: [Text], other: Night, moves: List<Move>) -> Text {
+  `{"night":"`
+    + other.name
+    + `","moves":[["`
+    + damaged.name
+    + `",[`
+    + written.join(",")
+    + `]],["`
+    + other.name
+    + `",`
+    + json.encode(moves)
+    + "]]}"
+}
 
-  // Another test adds moves that can be read.
-  if json.try_decode<Move>(misprint) is not none { return }
+test "whatever is put among one night's moves, every move is read, and the gap is saved again" (
+  damaged: Night,
+  before: List<Move>,
+  junk: json.Sample,
+  after: List<Move>,
+  other_moves: List<Move>,
+) {
+  misprint = junk.tree().json()
   other = Night.all[(Int(damaged) + 1) % Night.all.size]
-  moves = opera.random_opera(damaged, Int(place)).moves()
-  other_moves: List<Move> = [:go_on, :explain(:death), :follow(:forchetta)]
-  kept = moves[..Int(place) % (moves.size + 1)]
-  var written = moves.map(move => json.encode(move))
-  written.insert(kept.size, misprint)
-  tab = open_with(
-    `{"night":"`
-      + other.name
-      + `","moves":[["`
-      + damaged.name
-      + `",[`
-      + written.join(",")
-      + `]],["`
-      + other.name
-      + `",`
-      + json.encode(other_moves)
-      + "]]}"
-  )
-  expect is_on_stage(other, other_moves, tab) and notices(tab).is_empty()
+  written = before.map(json.encode<Move>) + [misprint] + after.map(json.encode<Move>)
+  var expected = Saved { night: other }
+  expected.moves[damaged] = before.map(move => some(move))
+    + [json.try_decode<Move>(misprint)]
+    + after.map(move => some(move))
+  expected.moves[other] = other_moves.map(move => some(move))
+  expect read_season(season_of(damaged, written, other, other_moves)) == expected
+  expect read_season(json.encode(expected)) == expected
+}
+
+test "wherever a night has an unreadable move, it goes on from there with a notice" {
+  set_time_limit(120s)
+  evening = opera.random_opera(:friday, 1)
+  var written = evening.moves().map(json.encode<Move>)
+  place = each(0, 1, 12, written.size - 1, written.size)
+  written.insert(place, each("null", `{"prompt":{"slip":["zuppo"]}}`))
+  tab = open_with(season_of(:friday, written, :monday, [:go_on, :explain(:death)]))
+  expect scene_title(tab) == "Zuppo is presumed dead" and notices(tab).is_empty()
 
   // Saving another night mustn't hush the loss up.
   tab.click("Undo")
   tab.reload()
-  playing.play_code(tab, "{damaged.name}-")
-  expect notices(tab) == [monday_notice.replace("Monday", damaged.day)]
-  expect is_on_stage(damaged, kept, tab)
-}
-
-fn is_on_stage(night: Night, moves: [Move], tab: BrowserTab) -> Bool {
-  evening = Opera.replay(night, moves)
-  tab.has_text(css(".masthead"), night.title)
-    and tab.texts(css(".stage .direction")) == [directions.direction(evening.latest())]
-    and tab.count(css(".running-order .played"))
-      == evening.scenes.count(it => it.event is not :overture | :explanation(_, _) | :prompt(_))
+  playing.play_code(tab, "friday-")
+  expect notices(tab) == [friday_notice]
+  tab.click("Libretto")
+  expect tab.count(css(".plate")) == place + 1
 }
 
 test "whichever character of a save is lost, its moves are kept or the player is told" {
