@@ -109,8 +109,8 @@ fn verses_in(place: Str, tab: BrowserTab) -> List<Text> {
 }
 
 // The finale's verses on stage, which a reload, the libretto and its link all have to repeat.
-fn finale_shown(code: Str) -> List<Text> {
-  tab = open_tab("/")
+fn finale_shown(code: Str, browser: Str = "tab") -> List<Text> {
+  tab = open_tab("/", browser: browser)
   play_code(tab, code)
   shown = verses_in(".stage", tab)
   expect shown.size == 7
@@ -172,6 +172,46 @@ test "an old link gains the farewells" {
   shown = finale_shown("monday-oifdoidoddoxfofoemodfo")
   expect shown[2].starts_with("Mestolo: Though dented, I'm Forchetta's married man.")
   expect shown[4].starts_with("Forchetta: I reign!")
+}
+
+test "an absentee who has been killed is dead, in the list and in the peas' farewell" {
+  (code, excused, word) = each(
+    ("friday-oedfoifommoimomoezozzo", "enchanted", "enchanted"),
+    ("friday-oifmoxmozfoidodoxrorro", "exiled", "exiled"),
+    ("friday-oxffoilozzoxdodoipmcroffo", "presumed dead", "presumed"),
+  )
+  expect endings_shown(code)[3]
+    == "Coltello is dead, as well as {excused}, and will be out when the cycle ends."
+  shown = finale_shown(code, browser: "another")
+  expect shown[3].starts_with("Chorus of peas: ")
+  expect ["Coltello", word, "really dead"].all(told => shown[3].contains(told))
+  expect shown[6].starts_with("Chorus of peas: So ends our tale, with one of us laid low.")
+}
+
+test "an absentee whom nobody has killed is only presumed dead" {
+  code = "monday-oiddoelorroeroroizozzo"
+  expect endings_shown(code)[5]
+    == "Meringa is still presumed dead, and will be out when the cycle ends."
+  expect finale_shown(code, browser: "another")[5..] == [
+    "Chorus of peas: We mourn Meringa, dead, or so presumed, / and, when the cycle ends, to be exhumed.",
+    "Chorus of peas: We promised you a tragedy. Instead, / we're very sorry, nobody is dead.",
+  ]
+}
+
+test "an absentee who wears the crown reigns, in the list and in the peas' farewell" {
+  code = "saturday-oeldoxdoddoezozoemomzo"
+  expect endings_shown(code) == [
+    "Zuppo still wants to marry Dolcina.",
+    "Dolcina is still enchanted, reigns regardless, and will be out when the cycle ends.",
+    "Mestolo still wants to marry Coltello.",
+    "Coltello still wants to marry Mestolo.",
+    "Forchetta still wants to marry Mestolo.",
+    "Meringa still wants to marry Mestolo.",
+  ]
+  farewell = finale_shown(code, browser: "another")[1]
+  expect farewell.starts_with("Chorus of peas: ")
+  expect ["Dolcina", "enchanted", "reigns"].all(told => farewell.contains(told))
+  expect open_tab("/").texts(css(".stars")) == ["☆☆☆"]
 }
 
 test "the farewells come one at a time, and Undo stops them" {
