@@ -35,11 +35,23 @@ pub fn endings(opera: Opera) -> List<Ending> {
     }
   }
 
+  // When the curtain falls, the list shows every ghost and whoever reigns, wherever they are.
+  claim if opera.is_over() {
+    every ending in result {
+      tells_of_death(ending.fate) == (world.role(ending.who).condition == :ghost)
+        and tells_of_reign(ending.fate) == (world.monarch == ending.who)
+    }
+  }
+
   // There's always a doer to name for a revenge.
   claim never panics
 
   Singer.all.map(who => Ending { who, fate: fate_of(who, opera.latest().after, opera.scenes) })
 }
+
+spec fn tells_of_death(fate: Fate) -> Bool { fate is :ghost }
+
+spec fn tells_of_reign(fate: Fate) -> Bool { fate is :crowned }
 
 spec fn is_true(fate: Fate, who: Singer, opera: Opera) -> Bool {
   world = opera.latest().after

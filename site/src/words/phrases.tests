@@ -39,3 +39,16 @@ test "an ending tells of a revenge just when it should, and names who took it" (
     }
   }
 }
+
+test "the list says 'is dead' of just the ghosts, and 'reigns' of just the monarch" (
+  night: Night,
+  seed: Int,
+) {
+  set_time_limit(120s)
+  evening = opera.random_opera(night, seed)
+  world = evening.latest().after
+  for ending in finale.endings(evening) {
+    expect fate(ending).contains("is dead") == (world.role(ending.who).condition == :ghost)
+    expect fate(ending).contains("reigns") == (world.monarch == ending.who)
+  }
+}
