@@ -1,10 +1,10 @@
 monday-oedloxlozloefofoxfozlo 9048a6e2 fb83f2c8 ac579f45
 monday-oedmoxfoffoefomoxdofdo 9df56e34 7737decd c16aaef9
 monday-oedmoxlolzoxfomoefoffo 34c94dfa c0af0640 b9b02780
-monday-oedroxrofloxforoifoffo 6c459db9 828b7cf5 0ae0e95d
+monday-oedroxrofloxforoifoffo f302fdf0 2adf8181 1fc76268
 monday-oefdoifodloxdodoxdommo a9ba9b71 e6deb8bc 8a254fc8
 monday-oeffoirorloedoroizozmo d5ab1d47 df048612 c9098d91
-monday-oefroxrordoidodoemommo 4b4d5bf9 719ddba9 846377ef
+monday-oefroxrordoidodoemommo 08c6f814 0b70043e 38311182
 monday-oelloeloffoirozoxzoffo 50d67639 e717e002 448db371
 monday-oemfoedofroeroroimomzo a938b2ce f397c2b4 f4c86433
 monday-oemroelozzoifofoxzollo d9b2a0bc 942650ac 031a24d0
@@ -22,9 +22,9 @@ monday-oifdoidoddoxfofoimodmo 0f0cad2e e322b605 a4143e1e
 monday-oifdoidofzoizofoizozmo add0585b c74d14fb ce23efde
 monday-oifdoidorloefofoidodmo 04f8365f 08116a76 364b3b27
 monday-oiffoerorloiroroeoollo 8466e0d3 883c1bd8 176efba3
-monday-oiffoerozloizozoizolfo 09cd730a 71cf5e85 b9bc27a6
+monday-oiffoerozloizozoizolfo 5e131592 61e9b045 df498297
 monday-oiffoxrorloeromoimommo 68a6b733 a0956fdb 5f4b1e55
-monday-oifloirorloizozoxmommo a7a7e017 fe30ca06 9be243e1
+monday-oifloirorloizozoxmommo ec5a991d 24710b0a a1b3cfbe
 monday-oildoeroffoxzozoxzozdo e1156a53 0c319132 c5adfc88
 monday-oilfoidodloerofoxmommo b6f39d45 8fcb3d08 6ed72f81
 monday-oilloelorloezozoizozzo 6276cb44 fb2fc42d 460294c6
@@ -32,7 +32,7 @@ monday-oimmoifoddoirozoxzolmo 3d9d2351 a95def8e ab9ab114
 monday-oimmoiroddoeroroimommo c153f0d2 1b13667c 4acdf23d
 monday-oirdoxfofdoxzozoezozfo 01804b02 c753c841 d5433ae0
 monday-oirroerolroizozoeoollo 3e599874 98d29fde b7335796
-monday-oirroxdodzoxroroedozzo ba617964 1471f24c b1bc84c7
+monday-oirroxdodzoxroroedozzo 2a49e282 c709b440 7501fa46
 monday-oxddoefofdoiroroidollo b5bcd46e 87352672 e7ed053c
 monday-oxddoifozzoezodoedoddo 8a4a71ca 207d06d5 500ac83e
 monday-oxdfoxfodloidozoemommo ec46da48 0f011cd6 1cee5e04
@@ -59,7 +59,7 @@ tuesday-oelfoimomdoizofoelolfo 88b59218 cefce8fa d7b2ec29
 tuesday-oerdoemozzoezofoefoffo d5f3b016 9128a2f0 ff14d543
 tuesday-oerfoxlolroelomoimomfo ae27e738 1a2b64f1 b2042fee
 tuesday-oermoxrozdoilofoelozzo fcc89919 0c15a0dd 6412fb91
-tuesday-oiddoilomzoizodoimozzo 1cbab68f 20af276f c4b62f37
+tuesday-oiddoilomzoizodoimozzo 1e771f41 ca3f420a 241cbe53
 tuesday-oiddoimomroelozoezofzo 2c9d53fe 0092569e b42e74e0
 tuesday-oiddoimomzoilofoxfofzo 57830658 50f672fc 18a211d0
 tuesday-oidloimomzoizozoizolro fae50e02 801d7ab9 25466154
@@ -68,7 +68,7 @@ tuesday-oidmoedolmoimofoiforro 797204e1 7da137fd c0b423fe
 tuesday-oidmoilorroemofoxmomfo 6882601b bf9a224e 8b34b8b2
 tuesday-oidmoimodmoelofoizozfo 361e5c56 b9b0510a 3065acb2
 tuesday-oifdoidorroxloloelolzo 27771516 f39e527f 694a1605
-tuesday-oifdoidozroizoloelolro 87b07abe ddf77caf e758e678
+tuesday-oifdoidozroizoloelolro 522e5c95 7f304606 95854137
 tuesday-oifdoimomroimomoilollo b2c8ac2f 27d53ca4 9703d12b
 tuesday-oifdoimomroxmodoizozmo 22efc417 9217fcbf e23c72a2
 tuesday-oiffoimomroxzofoefolro 03a20b52 0ffac298 9416a158
@@ -82,7 +82,7 @@ tuesday-oimloedodroxzozoeooooo ddf8e532 7d1147ee d9547d1c
 tuesday-oirdoimomzoxzozoizommo 949a03a7 77d844ae b051eebd
 tuesday-oirloidommoedoloemommo 1c44c2c8 231f9640 000cff63
 tuesday-oxddoedodmoxmomoilorlo 04b558ad ec5d2692 dc71ca19
-tuesday-oxddoidodmoxloloeforfo df6780bb 8e5d50e8 545e2823
+tuesday-oxddoidodmoxloloeforfo fb5cd311 80eabe7b a8c64950
 tuesday-oxdloilolloeloloilozmo 26924cf5 a9aad762 8f95ee8d
 tuesday-oxffoemozdoedodoxzozmo 69c167b2 efd035ed dcd2c2d4
 tuesday-oxffoxdorroxdodoxfoflo 3b5392fa f2409077 1de8aff1
@@ -95,7 +95,7 @@ tuesday-oxlloxdoddoidodoilolzo 15f60221 ebbe4666 05263ef7
 tuesday-oxlmoxdorroezozoezozzo 413664b0 4a6ac2cf 8bf06906
 tuesday-oxmroemozdoxdodoxfoffo 8df8d829 c6819d5d 5b387208
 tuesday-oxrdoidoddoeloloimommo f48860a5 77eef340 193c86ee
-tuesday-oxrmoemoddoxdozoelolzo 718543ea 8faa6ee0 68539a75
+tuesday-oxrmoemoddoxdozoelolzo 5432448a efeda176 b5f86356
 tuesday-oxrroimoldoemomoimollo 11e652a3 7784d740 d0920754
 tuesday-oxrroirorzoxzofoifofmo 1e959fbf 1dd71189 1e91b35b
 wednesday-oefdoxfolroxroroedodmo 9ae860c6 2b658ea8 964e1706
@@ -105,13 +105,13 @@ wednesday-oefroxfozloerodoidoddo c9fcbfd4 077de715 82701957
 wednesday-oeldoilolroelofoxzozro 5012c01e 009e6d45 ab5af7ab
 wednesday-oeldoimolloelofoxlollo 1f63c653 02099ad2 da75d42a
 wednesday-oelloelolzoizozoilommo 7ec24b21 a3e6bf3c 90f004c4
-wednesday-oelmoerolroezozoezoddo c022537e bfe8dfaf 42e2cd0f
+wednesday-oelmoerolroezozoezoddo 01134c68 07662190 dd6e0e9a
 wednesday-oelmoirorloefofoezommo 8019cd32 7addd30e d7794cd5
-wednesday-oelroemomloelofoxlomlo 312d1ce9 42378c08 72947815
+wednesday-oelroemomloelofoxlomlo 72068ac9 dfd65398 de227564
 wednesday-oemdoifolloxlozoizoldo fb769a0d 046b1178 58040032
-wednesday-oemmoelozroifofoezommo 74b0ab9c 5f10c5ca dcffa5c4
-wednesday-oerloelolfoeloloxdoddo b90d67e8 d0b49f24 831a0200
-wednesday-oerloelomloxloloxrolmo 0098db43 70c98a54 84a463d1
+wednesday-oemmoelozroifofoezommo e1356dcf 3e1e641e 17a36a88
+wednesday-oerloelolfoeloloxdoddo 0705bed4 e0d01cb8 20031c3e
+wednesday-oerloelomloxloloxrolmo dbda5d1a 6273ed5c 0ec06220
 wednesday-oermoilolloilodoedodro c521c40b ba175bc9 20c494f1
 wednesday-oermoxlolroefofoizommo 51a49e97 6326978a 5eef2d33
 wednesday-oerroerolloxloroerommo c03154e8 ebfbfc05 ce0ffada
@@ -122,7 +122,7 @@ wednesday-oidfoiforroeroroirordo 32e11d0c bb5e9067 0f720d3d
 wednesday-oidfoilolfoxroroxrorro 9a182a28 5ca5a1dd 67cab906
 wednesday-oidloilolmoefofoezorro 6a97a8a2 36f6c3ae 1d091fba
 wednesday-oidloilozloeloloirorzo 703100d6 ffd7983f cb7c2a88
-wednesday-oiffoemomloifofoedommo 9ed1a15f ced0c3f6 262d0126
+wednesday-oiffoemomloifofoedommo 10464df1 43567385 10b80610
 wednesday-oiffoimomfoioodoxdoddo bc187144 097e6a0c 3d66b4b6
 wednesday-oiffoxmomroxlodoidoddo b3d46836 283fe80f b725ac09
 wednesday-oifloxlolzoefozoizozmo 76c1609f e5828eac 470ae8d0
@@ -132,7 +132,7 @@ wednesday-oilloilolfoxfofoxlomro 2ebae138 f74f1115 25623cf9
 wednesday-oilloilolmoxloroizorzo 10e3b88a 5c0f3a78 5b6f32c8
 wednesday-oilloilolroelozoezozmo 86130f9d b6a3c26e 961f2804
 wednesday-oimloxlozloifofoxrorro 8f54cb77 15a4f510 7ad1d0dc
-wednesday-oimmoerorroiloloxrommo 7742fd71 413ef4f2 215edda9
+wednesday-oimmoerorroiloloxrommo fac10694 eaf0fdb6 7cf7a58d
 wednesday-oimmoifozzoeroroxrorro f4deb979 526604b7 fb81936b
 wednesday-oirdoxlolzoefofoelollo e1ffce3a fc2e1325 f224a947
 wednesday-oirfoelolmoizozoilodro 62904937 34925cf2 bbecf3a0
@@ -144,7 +144,7 @@ wednesday-oxlloimozzoxfofoxlollo d1cb3e18 20b731c1 f25c7e6b
 wednesday-oxlloxmomloifozoxzozzo 9b34c035 121af0a4 0c19276b
 wednesday-oxmmoilorloeroloidoddo 14e56ccd 84ec2e5c 2e630c0c
 wednesday-oxmmoilozzoiloloirorlo bc279a76 61508801 70902330
-wednesday-oxrloelolzoxzozoezorro 20f9092a 0bc83c32 d0348403
+wednesday-oxrloelolzoxzozoezorro 6d333a53 ed8fe79d 9de53c89
 wednesday-oxrloilolmoeroroerormo b6ca9e0e 2257e7cc 2f1bf47a
 wednesday-oxrroirolzoxzoloirorzo 4199cc16 64a30cfc 2dda8a93
 wednesday-oxrroxrozzoizozoxlolzo ab7ad849 c2b4bfb0 1e2fd8f1
@@ -154,34 +154,34 @@ thursday-oedmoxmodroezofoxlofro 5729a339 65bd9371 b2610263
 thursday-oefdoxdodfoeroroifoldo fcbd26a5 59d26179 136e12c5
 thursday-oeffoedodroizozoxloddo 90112efc 3125968c edd2014d
 thursday-oeffoirorroerofoizolzo 8d696f0f 88eb63ac 6dbcefdc
-thursday-oefroidodmoimomoezoddo b2865867 6f1ae467 f6d7436d
-thursday-oefroirorfoxzozoefoflo 21777cfa fad12238 a71970ae
+thursday-oefroidodmoimomoezoddo cdd6dc8d 32bfac14 558c9d98
+thursday-oefroirorfoxzozoefoflo 4b1ab85a ba8f5a6d 46719d2a
 thursday-oelfoefommoimozoxzollo 75c8ef4c 96c17e98 70008116
-thursday-oelfoefozroimomoezoddo dd9b3e5a c5589aed 34573648
+thursday-oelfoefozroimomoezoddo 211117ad 46456ddd 2ee101fb
 thursday-oelloefommoimomoilollo 17d538f9 29b3ea87 b24bb153
 thursday-oelloefommoimomoxlozzo 7bcb4a95 416c1c99 6f13c9d1
-thursday-oelloifofdoxroroelollo 0859b229 1a4c8ff0 9d398ae7
+thursday-oelloifofdoxroroelollo 3da93b0c 46c6e1ac 8bb80953
 thursday-oelloxmomzoxzozoxfoddo 32ac27ee d692529a 1dff2437
 thursday-oemdoxfoddoimomoizodzo f0298bc2 c6c83a1f 68a83b16
-thursday-oemmoirormoxfomoezozzo 709d4ada 23da26da 52afd49f
-thursday-oemmoxrorfoerozoeoodlo 2e386fdf 989495e3 a70851a7
-thursday-oerdoeroffoezozoezoddo ffe91070 7114efe1 5e64211e
-thursday-oerfoefommoxmoroefolzo 827f7788 b77f8459 b74618db
+thursday-oemmoirormoxfomoezozzo 0ccbeaa4 a3020db7 6a3407e0
+thursday-oemmoxrorfoerozoeoodlo 561aaad6 768167a3 6024937e
+thursday-oerdoeroffoezozoezoddo 634fa410 f5fcbb1f e3c0fa64
+thursday-oerfoefommoxmoroefolzo 8611500e 81f18f3b f98491c6
 thursday-oerfoefommoxmoroxfoffo ad37bdcc a0694f0e 0cb2fca8
 thursday-oerfoifozzoemomoxloldo 5102f154 41b0cfe2 49e694da
 thursday-oiddoimomroeroroirodfo 800e048e 8f784800 efb52cd4
 thursday-oiddoirorfoimomoiooooo d13520e5 4e2f9901 3a4408a3
-thursday-oiddoirormoxmoroelollo 1d5cd885 f06dcea9 1225ef0c
-thursday-oiddoirorroeroroelollo 75127852 2d15419d fafdc53d
+thursday-oiddoirormoxmoroelollo be95e600 2dceb745 9b88a512
+thursday-oiddoirorroeroroelollo 174f1317 fb4a58d3 0c041d0b
 thursday-oiddoirozroxroroilofdo bef01c3a c40d6f93 1ca89248
 thursday-oidfoerormoxmomoizozzo 1e0f7fcb 8febcb5e 7d5fd375
-thursday-oidfoimozmoizozoxlolfo 9a221478 7d92a3ee fb5169e7
-thursday-oiffoxmozzoxroroirorzo f930e485 55638fc5 f87003a2
+thursday-oidfoimozmoizozoxlolfo 4bb673b2 9661e137 baab74a9
+thursday-oiffoxmozzoxroroirorzo 18f01365 9520658d 1bac1697
 thursday-oifroirorroifofoxfofro 327a6d9c 19751aba aa5f6a7f
 thursday-oilfoxforfoeroroxzozfo 40b58892 bbd5f246 4cf66bd1
 thursday-oilloxmomzoxzoloilollo 31109d46 1c594bfe 605b2921
-thursday-oimdoemorroxromoilolzo 786df8c4 ea5bce4c 6838db0a
-thursday-oimmoerormoemomoefoffo 510c7a32 3c39abd3 6b5485ed
+thursday-oimdoemorroxromoilolzo 74321812 05f75ea1 4c221592
+thursday-oimmoerormoemomoefoffo 3d2c905a 3b769bd4 d23c4c76
 thursday-oirdoefofroizomoxfofro 4de93948 0b91f633 16572d5e
 thursday-oxddoedoffoxroroxlollo 1aeec696 0e8fe6e9 3f7e5afe
 thursday-oxddoidommoemofoxfoffo b2aff78f 4505601d 8bf0be1b
@@ -189,41 +189,41 @@ thursday-oxdfoxfozfoezozoxzofro 91e1a02e 3bb5d7d4 0927fb9d
 thursday-oxdmoxdodzoxmomoefoddo b8f79b57 5da3e92a 8e1d7232
 thursday-oxffoimomzoezozoifofzo ec013562 ef233aac ce98c642
 thursday-oxffoirozzoxzofoelozro fcae43a4 2b8ef56d 715a19f5
-thursday-oxffoxmozzoizozoxzolfo 41c749c6 19d9d82a 39ae17b1
+thursday-oxffoxmozzoizozoxzolfo 6dcb5777 0e1b7152 053f0d46
 thursday-oxffoxrorzoxzoroxfofzo 6adc95b1 1ab5b77e bbe22a93
-thursday-oxfroiroffoirofoefoffo d91a17d5 bee885e2 e6fbc253
+thursday-oxfroiroffoirofoefoffo 2624093a 9470d2f5 70f2b76b
 thursday-oxlloiroffoxzozoirolzo 96e799a8 27a3f82c 1044354c
-thursday-oxmmoedoddoxmomoeoodoo e8107205 8e91f53c 74898600
-thursday-oxmmoerormoxzomoerorro f6539130 242b078a 9868d527
+thursday-oxmmoedoddoxmomoeoodoo 717dc238 c1272e63 e9127c63
+thursday-oxmmoerormoxzomoerorro 8d0cead3 64a0efb8 e3ede330
 thursday-oxrfoefoffoxrofoxfozlo f3fda1d8 d9361257 5f5b8049
 thursday-oxrfoxdodzoizozoxzofro 9b3384a5 75174529 8aa512e8
 thursday-oxrloedoddoxroroezozzo e59d7d29 45092153 45266db1
-friday-oedloelolmoemozoeooooo 37baf4c7 2dbff999 6af57598
-friday-oefdoefoddoizozoxdoffo 9f644a6f 5c25eb56 100fcc68
-friday-oeffoidozzoxooroerofro be1f5469 b116466d c3cef478
-friday-oeffoxdodloedoroxmommo 63af6c6f 600abb5a 60b92dc4
+friday-oedloelolmoemozoeooooo 696077bf 80f8f9f6 ce894ae8
+friday-oefdoefoddoizozoxdoffo 0ac41b6d 247c91d4 45d28955
+friday-oeffoidozzoxooroerofro 6cd5195f 4c404332 04335295
+friday-oeffoxdodloedoroxmommo 90bd430f ec143d2d 73296f61
 friday-oefloedolloxmomoizozmo 403f782f da237057 946e7f29
 friday-oelloelofzoezomoimomfo a87ddd1c 2100c938 4d750693
-friday-oelloxlommoimomoimomzo 55cb0d2b 01b96d5d 7376c9c1
-friday-oemdoxfoffoedodoidoffo fc420464 98b43e02 efcf8fa0
+friday-oelloxlommoimomoimomzo 22b51ca7 a770f5f2 c2f6d424
+friday-oemdoxfoffoedodoidoffo 1a8d10c2 4980475c 958c6cb2
 friday-oermoimodzoidodoimomzo 201f0efb 16a8f449 75fdd4da
 friday-oerroilolloeloloirordo 5ac21ea8 23b9d6eb e704e519
 friday-oerroimomdoxdodoidorro 040bece9 056b07e4 da8d0f77
-friday-oerroxloffoxooroeooddo 5d2a948e 4b666e59 92209345
-friday-oiddoedomzoxloroirorro 634fea08 c6ef38dd df76a080
-friday-oiddoedozzoezomoimozzo 4e0a44f0 79774829 4805e701
-friday-oiddoidodmoxzoloizomzo 02f4bc89 ca420fe2 b707a2fe
-friday-oiddoidodzoizoroirodmo 28ce8b66 0ba4236a d15c6ad8
-friday-oiddoidoldoimomoedodro 100d97d9 b5c9c21a 9ae2a96b
-friday-oiddoidommoxlozoxzozmo bf3ddae4 4b31254d 755de550
-friday-oiddoidozloxzozoimofzo cc7f86b6 25da60cc 0a20b708
+friday-oerroxloffoxooroeooddo 1fd0db1b 343b858e 0e5625c7
+friday-oiddoedomzoxloroirorro b59c1a1f 98b07a6a 51394ccc
+friday-oiddoedozzoezomoimozzo ccae6e9b 41a735de e21b170a
+friday-oiddoidodmoxzoloizomzo daa9e34e 5c2adc93 dee79e26
+friday-oiddoidodzoizoroirodmo 8d0b862f b1e42c2a 838bfadf
+friday-oiddoidoldoimomoedodro b1ce0d1e ef3a1cfb 96cb9c40
+friday-oiddoidommoxlozoxzozmo 321458fc eb1ddf52 18244c1c
+friday-oiddoidozloxzozoimofzo 4cf11fcc 4d6a56df a160095b
 friday-oidfoefoddoizozoezoffo 835ab078 f29601ac d83b1bea
 friday-oidfoifommoeloloxrorzo 5efc48ea 1d821fba 82e41ce1
 friday-oidmoemoddoidomoizozzo f47e8864 2236c860 6c8b8811
-friday-oidroxdoddoedoloxdorro 86482200 6cc7a47f addb9244
-friday-oifdoedofdoxzozoerorro 5f93306c 462d1b83 1abc109b
-friday-oifdoefomdoxzoroxzomfo 29b0bd47 d1cdb880 1ca55f9c
-friday-oiffoxdodzoidoroirorro 0e9d62b8 048125a3 644d3baf
+friday-oidroxdoddoedoloxdorro 907f2d94 e9ce2728 f1c31863
+friday-oifdoedofdoxzozoerorro 38656fff 2050e578 0df70b78
+friday-oifdoefomdoxzoroxzomfo e786046d a1eb82cf f03d8724
+friday-oiffoxdodzoidoroirorro 1da7aef5 ea37469e 3003671c
 friday-oildoxloddoidodoxzoffo 2a519dd4 914dfad6 a574d5f6
 friday-oilloxdoddoiloloizozro 018d8f95 5c8fafa5 772b64f6
 friday-oilloxlolloemozoizoddo 77301666 4d09c536 e494a2eb
@@ -233,19 +233,19 @@ friday-oirloilomloiloloxrommo 60798679 03b4b734 7c53d0b4
 friday-oirroemozzoxloloxroffo 942f102d 9a1186f3 cf29083f
 friday-oirroidommoxloloerorro 15239556 791e5891 f68cd036
 friday-oirroxdozloelozoirozzo 49d16ed1 e026ba5f 98c40888
-friday-oxddoidoddoxlodoxdoffo 31f76bd5 7d7566b3 c0ce975e
+friday-oxddoidoddoxlodoxdoffo 5053a623 cef80803 31ef289b
 friday-oxddoidoffoidomoemofdo 2a52f775 d505c930 ff34e9e3
 friday-oxddoxdodloiloroxrorro 6522d615 da4c8625 e41e7ece
 friday-oxddoxmomdoidomoemoffo db9ca726 89a8efa5 499df8f6
-friday-oxffoedolzoezozoimomfo 5c515645 0ff5fd8b ef16ec6f
-friday-oxffoidomdoemomoizozzo 2c681c5f 6653c4ff 8324fa83
+friday-oxffoedolzoezozoimomfo 65e848b0 ba1d7f6d 4c7f1367
+friday-oxffoidomdoemomoizozzo 4c96292a 81616ad9 855946f5
 friday-oxfmoidoddoemozoemoffo ff961e51 631b891b 25b8548d
 friday-oxlmoiloddoidoloxrorfo 01fe5d5a 229fcf52 1695cd92
 friday-oxmmoifoddoidomoemozzo 3f3b5d53 94087e08 60f38bc7
 friday-oxmmoxlolloiloloimozzo 2affa816 7e947a13 4a532d13
 friday-oxrdoedodloiloloidoddo 6f74007f a2ffdd3e ec7ce58b
-friday-oxrdoidoddoezodoezozzo b6080f17 7d6ffdb0 33386068
-friday-oxrfoefoddoedodoxdoffo d043719d 85739288 b6f7de99
+friday-oxrdoidoddoezodoezozzo a813ffae c7434cf8 ddba2f0d
+friday-oxrfoefoddoedodoxdoffo 9c47b326 7cf4c88f f5af9998
 friday-oxrroedozzoizozoezoffo ac93e2b7 fa0dd54d f16b79fd
 friday-oxrroxdozzoxdoroxdodro c3f0b002 240d8019 c296c434
 saturday-oedfoefofdoxroloilollo 080949fc 1f53b5fa 6591a447
@@ -323,7 +323,7 @@ sunday-oiffoedolfoezozoxooroo f9b13b87 986ea7fe f5667e4b
 sunday-oiffoemozzoxzozoelommo 33a4cfaa 515d40f2 3b95aa45
 sunday-oiffoxdodloizozoedoffo 3029100f fc92f972 7afdd0bd
 sunday-oiffoxdomloezozoeoommo b48d9fde 821ff0db 57864f05
-sunday-oifloxdodloilozoilofdo 6d4961e2 3bf90c6f 812745fa
+sunday-oifloxdodloilozoilofdo 5b937e17 78e464f9 62264940
 sunday-oilfoidodloxloroirorro 4aa96662 e79316c3 a9271abc
 sunday-oimroedozzoizozoxrordo d62ecf3a 22d1c0ed 51e3509b
 sunday-oirroelolfoxloloelorro ef2d9e52 26b2e203 0c7cb469
@@ -347,4 +347,4 @@ sunday-oxlloelozloxzozoxrormo ba14ee77 f0441522 16d4d90d
 sunday-oxlloifolzoezozoxfolro dd11fa0f 362ba779 b6097c2c
 sunday-oxmdoxdoddoelofoefoflo 9b1ecbc0 f9744cdc abf17c77
 sunday-oxmmoifofzoxzozoxfoflo 4e1d9430 80a9f4e2 ca02a8fc
-sunday-oxrroelofloiloloelolfo 922847f6 1b04c389 f3528b2c
+sunday-oxrroelofloiloloelolfo dae4fb49 42d0ba71 8d5840d7

@@ -6,6 +6,8 @@ import ./world { World }
 
 pub type Fate =
   | missing(Excuse?)
+  | missing_ghost(Excuse)
+  | missing_monarch(Excuse)
   | ghost
   | jailed
   | crowned
@@ -49,15 +51,20 @@ pub fn endings(opera: Opera) -> List<Ending> {
   Singer.all.map(who => Ending { who, fate: fate_of(who, opera.latest().after, opera.scenes) })
 }
 
-spec fn tells_of_death(fate: Fate) -> Bool { fate is :ghost }
+spec fn tells_of_death(fate: Fate) -> Bool { fate is :ghost | :missing_ghost(_) }
 
-spec fn tells_of_reign(fate: Fate) -> Bool { fate is :crowned }
+spec fn tells_of_reign(fate: Fate) -> Bool { fate is :crowned | :missing_monarch(_) }
 
 spec fn is_true(fate: Fate, who: Singer, opera: Opera) -> Bool {
   world = opera.latest().after
   is_free = world.is_here(who, :free)
   match fate {
     :missing(excuse) => world.is_borrowed(who) and world.role(who).excuse == excuse
+    :missing_ghost(excuse) => world.is_borrowed(who)
+      and world.role(who).excuse == excuse
+      and world.role(who).condition == :ghost
+    :missing_monarch(excuse) =>
+      world.is_borrowed(who) and world.role(who).excuse == excuse and world.monarch == who
     :ghost => world.is_here(who, :ghost)
     :jailed => world.is_here(who, :jailed)
     :crowned => is_free and world.monarch == who
@@ -101,7 +108,12 @@ fn fate_of(who: Singer, world: World, scenes: [Scene]) -> Fate {
   claim never panics
 
   role = world.role(who)
-  if world.is_borrowed(who) { return :missing(role.excuse) }
+  if world.is_borrowed(who) {
+    excuse = role.excuse else return :missing(none)
+    if role.condition == :ghost { return :missing_ghost(excuse) }
+    return if world.monarch == who { :missing_monarch(excuse) } else { :missing(excuse) }
+  }
+
   if role.condition == :ghost { return :ghost }
   if role.condition == :jailed { return :jailed }
   if world.monarch == who { return :crowned }

@@ -62,7 +62,15 @@ test "the finale's picture, verses, list and stars all fit a window of 1280 by 8
   set_time_limit(120s)
   tab = open_tab("/")
   tab.resize(1280, 800)
-  play_code(tab, each("monday-oxpdsddoxfozafrfoefomoxvmfmommo", "tuesday-oimmoxdodzoilodoeoorro"))
+  play_code(
+    tab,
+    each(
+      "monday-oxpdsddoxfozafrfoefomoxvmfmommo",
+      "tuesday-oimmoxdodzoilodoeoorro",
+      "friday-oxffoilozzoxdodoipmcroffo",
+      "saturday-oeldoxdoddoezozoemomzo",
+    ),
+  )
   wait(1s)
   for part in [css(".masthead"), css(".tableau"), css(".verses"), css(".endings"), css(".stars")] {
     box = tab.bounding_box(part)

@@ -3,6 +3,7 @@ import ../rules/cast { Desire, Excuse, Singer }
 import ../rules/deeds { Deed }
 import ../rules/finale { Ending, Fate }
 import ../rules/prompts { Prompt }
+import ./phrases
 
 pub const overture_soprano =
   "We two shall lie together, spoon in spoon! / Oh, promise that you won't be leaving soon."
@@ -253,6 +254,10 @@ pub table farewell(who: Singer, fate: Fate) -> Text {
   _          | :missing(some(:enchantment)) => "Excuse {name(who)}, still enchanted, please. / Until the spell has drained, you get the peas."
   _          | :missing(some(:death))       => "We mourn {name(who)}, dead, or so presumed, / and, when the cycle ends, to be exhumed."
   _          | :missing(none)               => "The cook has got {name(who)}, even now, / and so it falls to us to take the bow."
+  _          | :missing_ghost(:exile)       => "Our poor {name(who)}'s exiled, and what's more, / was really dead before {who.they} left the drawer."
+  _          | :missing_ghost(:enchantment) => "It's true {name(who)} is enchanted, but / {who.they}'s really dead as well. The case is shut."
+  _          | :missing_ghost(:death)       => "We had presumed {name(who)} dead, for show. / It turns out that {who.they}'s really dead. Oh, no."
+  _          | :missing_monarch(excuse)     => "Our dear {name(who)}, though {phrases.excused(excuse)}, reigns, / and gurgles {who.their} decrees along the drains."
 
   :zuppo     | :ghost                       => "I'm dead, but I'm a tenor, so I'll stay / and die once more, and hold it on an A."
   :dolcina   | :ghost                       => "I'm dead, my dears, and lighter than before: / a level teaspoonful of ghost, no more."

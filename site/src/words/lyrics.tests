@@ -1,10 +1,11 @@
-import ./phrases
-
 fn all_fates() -> List<Fate> {
   var fates: List<Fate> = [
     :missing(none), :ghost, :jailed, :crowned, :thwarted(:throne), :untroubled,
   ]
-  for excuse in Excuse.all { fates.push(:missing(excuse)) }
+  for excuse in Excuse.all {
+    fates.extend([:missing(excuse), :missing_ghost(excuse), :missing_monarch(excuse)])
+  }
+
   for other in Singer.all {
     fates.extend([:married(other), :avenged(other)])
     fates.extend([:thwarted(:love(other)), :thwarted(:revenge(other))])
@@ -12,6 +13,10 @@ fn all_fates() -> List<Fate> {
   }
 
   fates
+}
+
+fn is_absence(fate: Fate) -> Bool {
+  fate is :missing(_) | :missing_ghost(_) | :missing_monarch(_)
 }
 
 // The characters that some words name, in the order that they're first named.
@@ -31,7 +36,7 @@ test "a farewell is a couplet, and names just those whom its ending names, in th
   for fate in all_fates() {
     couplet = farewell(who, fate)
     expect couplet.split('/').list().size == 2
-    named = if fate is :missing(_) { [who] } else { named_in(phrases.fate(Ending { who, fate })) }
+    named = if is_absence(fate) { [who] } else { named_in(phrases.fate(Ending { who, fate })) }
     expect named_in(couplet) == named
   }
 }
@@ -42,6 +47,8 @@ table telltales(fate: Fate) -> List<Text> {
   :missing(some(:enchantment)) => ["enchanted"]
   :missing(some(:death))       => ["presumed"]
   :missing(none)               => ["cook"]
+  :missing_ghost(excuse)       => telltales(:missing(excuse))
+  :missing_monarch(excuse)     => telltales(:missing(excuse))
   :ghost                       => ["dead"]
   :jailed                      => ["jail"]
   :crowned                     => ["i reign"]
@@ -59,7 +66,15 @@ test "a farewell tells of its ending, and says 'still' just for what's still wan
   for fate in all_fates() {
     couplet = farewell(who, fate).lower_ascii()
     expect telltales(fate).any(word => couplet.contains(word))
-    if fate is not :missing(_) { expect couplet.contains("still") == (fate is :thwarted(_)) }
+    if not is_absence(fate) { expect couplet.contains("still") == (fate is :thwarted(_)) }
+  }
+}
+
+test "the peas sing of a real death, or of a reign, just when the absentee's ending has one" {
+  who = each(Singer.all)
+  for fate in all_fates().filter(is_absence) {
+    expect farewell(who, fate).contains("really dead") == (fate is :missing_ghost(_))
+    expect farewell(who, fate).contains("reigns") == (fate is :missing_monarch(_))
   }
 }
 

@@ -88,6 +88,10 @@ pub fn fate(ending: Ending) -> Text {
   match ending.fate {
     :missing(some(excuse)) => "is still {excused(excuse)}, and will be out when the cycle ends."
     :missing(none) => "is still with the cook."
+    :missing_ghost(excuse) =>
+      "is dead, as well as {excused(excuse)}, and will be out when the cycle ends."
+    :missing_monarch(excuse) =>
+      "is still {excused(excuse)}, reigns regardless, and will be out when the cycle ends."
     :ghost => "is dead, and takes a bow regardless."
     :jailed => "languishes in the toast rack."
     :crowned => "reigns over the drawer."
