@@ -141,6 +141,26 @@ test "a character with no scheme says why" {
     and tab.count(css("[data-singer=coltello] .spectral")) == 1
 }
 
+test "a singer who has only a roundabout way gets a card for it, as the preview says" {
+  tab = open_tab("/")
+  playing.play_code(tab, "tuesday-oemfoe")
+  playing.pick(tab, :slip(:meringa, :honey))
+  expect tab.is_visible("She'd have this scheme, wanting revenge on Forchetta:")
+  foreseen = tab.texts(css(".preview .step"))
+  tab.click("Give this prompt")
+  expect tab.texts(css(".motive")) == [
+    "Dolcina wants to marry Coltello",
+    "Coltello wants the throne",
+    "Meringa wants revenge on Forchetta",
+  ]
+  steps = tab.texts(css("[data-schemer=meringa] .step"))
+  expect steps == foreseen and steps[..2].sorted() == ["Fetch the cocktail sword", "Rally the peas"]
+  expect steps[2..] == ["Overthrow Mestolo", "Bewitch Mestolo", "Marry Mestolo, to spite Forchetta"]
+  expect tab.texts(css("[data-schemer=dolcina] .step, [data-schemer=coltello] .step"))
+    == ["Marry Coltello", "Fetch the cocktail sword", "Rally the peas", "Overthrow Mestolo"]
+  expect tab.is_visible("Mestolo wants to marry Meringa. But he sees no way.")
+}
+
 test "the singers take turns, and the tenor stops the moment that he's borrowed" {
   tab = open_tab("/")
   expect tab.attribute(css(".singing"), "data-singer") == "dolcina"

@@ -145,3 +145,20 @@ test "nobody thinks of overthrowing a married admirer so that the honey can work
   expect coup.is_sound(world)
   expect shortest_plan(:zuppo, :love(:dolcina), world) is none
 }
+
+fn world_after(code: Str) -> World {
+  evening = ticket.decode(code) else panic("the code can't be played")
+  copy evening.latest().after
+}
+
+test "a suitor with nothing else to do overthrows a married admirer, so that the honey can work" {
+  world = world_after("friday-oeldoxdoddoedozoe")
+  expect scheme_for(:zuppo, world)?.desire == :love(:dolcina)
+  plan = plan_of(:zuppo, world)
+  expect plan.size == 5 and plan[2..] == [:usurp(:dolcina), :bewitch(:dolcina), :wed(:dolcina)]
+}
+
+test "a pretender with nothing else to do jails the heir, so that a murder empties the throne" {
+  plan = plan_of(:dolcina, world_after("sunday-oidroxmomloeplcloloxlor"))
+  expect plan is [_, _, :denounce(_), :poison(:mestolo), :crown]
+}
