@@ -3,7 +3,7 @@ import ./cast { Desire, Prop, Singer }
 import ./consequences
 import ./deeds { Deed, Need, has_its_consequences }
 import ./rulebook
-import ./scheme { Scheme }
+import ./scheme { Scheme, is_within }
 import ./world { World }
 
 // Nobody in an opera thinks further ahead than this.
@@ -38,6 +38,13 @@ pub fn scheme_for(who: Singer, world: World) -> Scheme? {
       and world.makes_sense()
       and is_one_deed_away(scheme.desire, who, world) {
     scheme.later.is_empty()
+  }
+
+  // Nobody is idle who could win a desire in five steps.
+  claim every desire in world.role(who).desires {
+    if is_open(desire, who, world) and is_within(max_steps, desire, who, world) {
+      result is not none
+    }
   }
 
   claim never panics

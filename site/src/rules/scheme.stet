@@ -15,6 +15,16 @@ pub spec fn would_win(desire: Desire, who: Singer, deeds: [Deed], world: World) 
   rulebook.allows(deed, who, world) and would_win(desire, who, deeds[1..], deed.outcome(who, world))
 }
 
+// Whether some plan of at most this many steps would win. `outcome` returns unless memory runs out.
+pub spec fn is_within(steps: Int, desire: Desire, who: Singer, world: World) -> Bool {
+  rulebook.is_won(desire, who, world)
+    or (steps > 0 and any deed: Deed {
+      rulebook.allows(deed, who, world)
+        and deed.outcome(who, world) returns _
+        and is_within(steps - 1, desire, who, deed.outcome(who, world))
+    })
+}
+
 // This is a loop, since a recursion can't be proved never to run out of stack.
 fn leads_to(desire: Desire, who: Singer, deeds: [Deed], start: World) -> Bool {
   claim result == would_win(desire, who, deeds, start)
