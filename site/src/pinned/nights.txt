@@ -1,7 +1,7 @@
 monday cebd558b 92253c65
-tuesday ca1c4b18 bdf5b72a
-wednesday 9cc5e573 08753b9b
+tuesday 270ca346 1eea85bc
+wednesday f454d412 33bc1bc5
 thursday 2905490d 85fcddd6
-friday 78b62c2b 27760bcc
-saturday ae9ffd1f 4f2cd871
+friday d187da9b de7f3add
+saturday 41f21e7b 6678cbce
 sunday c7fd6f54 715454a6

@@ -2,8 +2,9 @@
 import ./cast { Desire, Prop, Singer }
 import ./consequences
 import ./deeds { Deed, Need, has_its_consequences }
+import ./reach
 import ./rulebook
-import ./scheme { Scheme, is_within }
+import ./scheme { Scheme, arrives, is_within, one_more_step, would_win }
 import ./world { World }
 
 // Nobody in an opera thinks further ahead than this.
@@ -51,8 +52,29 @@ pub fn scheme_for(who: Singer, world: World) -> Scheme? {
   claim terminates
 
   if world.is_borrowed(who) { return none }
+  first_scheme(who, :direct, world) else try first_scheme(who, :exhaustive, world)
+}
+
+// A direct search tries only the deeds that bear on a desire, so it can miss a roundabout plan. It
+// has the first word all the same, since old links depend on the schemes that it finds.
+type Search = direct | exhaustive
+
+fn first_scheme(who: Singer, search: Search, world: World) -> Scheme? {
+  // An exhaustive search takes a shortest way to the newest desire that five steps would win.
+  claim every age, desire in world.role(who).desires {
+    if search == :exhaustive
+        and is_open(desire, who, world)
+        and is_within(max_steps, desire, who, world) {
+      result is some(scheme) and world.role(who).desires[..age + 1].has(scheme.desire)
+    }
+  }
+
+  claim if search == :exhaustive and world.makes_sense() and result is some(scheme) {
+    scheme.later.size < max_steps and not is_within(scheme.later.size, scheme.desire, who, world)
+  }
+
   for desire in world.role(who).desires {
-    steps = shortest_plan(who, desire, world) else continue
+    steps = shortest_plan(who, desire, search, world) else continue
     deed = steps.first() else continue
     scheme = Scheme { who, desire, deed, later: steps[1..] }
     if scheme.is_sound(world) { return scheme }
@@ -72,56 +94,131 @@ spec fn wins(deed: Deed, desire: Desire, who: Singer, world: World) -> Bool {
     and rulebook.is_won(desire, who, deed.outcome(who, world))
 }
 
-// This is a breadth-first search, which tries only the deeds that bear on the desire.
-fn shortest_plan(who: Singer, desire: Desire, start: World) -> List<Deed>? {
+// This is a breadth-first search. It keeps the first plan that leads to each state of affairs.
+fn shortest_plan(who: Singer, desire: Desire, search: Search, start: World) -> List<Deed>? {
   spec is_near = is_open(desire, who, start) and is_one_deed_away(desire, who, start)
-  claim if is_near { result is some([deed]) and wins(deed, desire, who, start) }
+  spec is_exhaustive = search == :exhaustive and start.makes_sense()
+  claim if is_near and search == :direct {
+    result is some([deed]) and wins(deed, desire, who, start)
+  }
+
+  claim if result is some(plan) {
+    plan.size <= max_steps and would_win(desire, who, plan, start)
+  }
+
+  claim every enough in 0..=max_steps {
+    if is_exhaustive and is_within(enough, desire, who, start) {
+      result is some(plan) and plan.size <= enough
+    }
+  }
 
   if start.has_won(who, desire) { return List<Deed>() }
-  var seen = Set.of([start])
-  var queue = Deque<(World, List<Deed>)>()
-  queue.push_back((start, []))
-  while queue.pop_front() is some((world, steps)) {
-    invariant if is_near {
-      queue.size == 1 and queue[0].0 == start and queue[0].1.is_empty()
+  var plans = Map<World, List<Deed>>()
+  plans[start] = []
+  for length in 1..=max_steps {
+    invariant if is_near and search == :direct {
+      length == 1 and plans.has(start) and every world, _ in plans { world == start }
     }
 
-    invariant every entry in queue { entry.1.size < max_steps }
-    decreases (
-      waiting(queue, 0),
-      waiting(queue, 1),
-      waiting(queue, 2),
-      waiting(queue, 3),
-      waiting(queue, 4),
-    )
-
-    spec rest = queue
-    deeds = useful_deeds(who, desire, world)
-    for at, deed in deeds {
-      invariant every tried in deeds[..at] { not wins(tried, desire, who, world) }
-      invariant every entry in queue { entry.1.size < max_steps }
-      invariant every length in 0..=steps.size { waiting(queue, length) == waiting(rest, length) }
-
-      next = deed.outcome(who, world)
-      if next.has_won(who, desire) { return steps + [deed] }
-      if steps.size + 1 == max_steps or seen.has(next) { continue }
-      seen.add(next)
-      queue.push_back((next, steps + [deed]))
+    invariant every world, steps in plans { is_draft(steps, length - 1, desire, who, start, world) }
+    invariant every enough in 0..=max_steps {
+      if is_exhaustive and is_within(enough, desire, who, start) {
+        enough >= length
+          and any world, _ in plans { is_within(enough - length + 1, desire, who, world) }
+      }
     }
 
-    prove every deed: Deed {
-      if deeds.has(deed) { not wins(deed, desire, who, world) }
+    var longer = Map<World, List<Deed>>()
+    for world, steps in plans {
+      invariant if is_near and search == :direct { _rest.has(start) }
+      invariant every next, more in longer { is_draft(more, length, desire, who, start, next) }
+      invariant every done, _ in plans {
+        if is_exhaustive and not _rest.has(done) {
+          every left in 0..=max_steps - length {
+            if is_within(left + 1, desire, who, done) {
+              any next, _ in longer { is_within(left, desire, who, next) }
+            }
+          }
+        }
+      }
+
+      spec earlier = longer
+      deeds = deeds_to_try(who, desire, search, world)
+      for at, deed in deeds {
+        invariant every tried in deeds[..at] { not wins(tried, desire, who, world) }
+        invariant every next, more in longer { is_draft(more, length, desire, who, start, next) }
+        invariant every next, _ in earlier { longer.has(next) }
+        invariant every tried in deeds[..at] {
+          every left in 0..=max_steps - length {
+            if is_exhaustive and is_within(left, desire, who, tried.outcome(who, world)) {
+              longer.has(tried.outcome(who, world))
+            }
+          }
+        }
+
+        next = deed.outcome(who, world)
+        proof one_more_step(steps, deed, desire, who, start, world)
+        if next.has_won(who, desire) { return steps + [deed] }
+        prove every left in 0..=max_steps - length {
+          if is_exhaustive and is_within(left, desire, who, next) {
+            reach.fewest_steps(who, desire, next) is some(fewest) and fewest <= left
+          }
+        } by {
+          reach.is_never_too_many(who, desire, next, left)
+        }
+
+        to_go = reach.fewest_steps(who, desire, next) else continue
+        if length + to_go <= max_steps and not longer.has(next) { longer[next] = steps + [deed] }
+      }
+
+      prove every tried: Deed {
+        every left in 0..=max_steps - length {
+          if is_exhaustive
+              and rulebook.allows(tried, who, world)
+              and is_within(left, desire, who, tried.outcome(who, world)) {
+            longer.has(tried.outcome(who, world))
+          }
+        }
+      }
+
+      prove every left in 0..=max_steps - length {
+        if is_exhaustive and is_within(left + 1, desire, who, world) {
+          any next, _ in longer { is_within(left, desire, who, next) }
+        }
+      }
     }
 
-    prove not is_near
+    plans = longer
   }
 
   none
 }
 
-// The search ends because it replaces each plan only with longer ones.
-spec fn waiting(queue: Deque<(World, List<Deed>)>, steps: Int) -> Int {
-  queue.count(entry => entry.1.size == steps)
+// These steps lead from the start to this world, where the desire is still to be won.
+spec fn is_draft(
+  steps: [Deed],
+  length: Int,
+  desire: Desire,
+  who: Singer,
+  start: World,
+  world: World,
+) -> Bool {
+  steps.size == length
+    and not rulebook.is_won(desire, who, world)
+    and (if start.makes_sense() { world.makes_sense() })
+    and arrives(steps, who, start, world)
+}
+
+fn deeds_to_try(who: Singer, desire: Desire, search: Search, world: World) -> List<Deed> {
+  claim every deed in result { rulebook.allows(deed, who, world) }
+  claim every deed: Deed {
+    if search == :exhaustive and rulebook.allows(deed, who, world) { result.has(deed) }
+  }
+
+  match search {
+    :direct => useful_deeds(who, desire, world)
+    :exhaustive => all_deeds().filter(deed => deed.is_possible(who, world))
+  }
 }
 
 // Works back from the deeds that could win a desire, through whatever each of them lacks, to those
@@ -158,13 +255,19 @@ fn useful_deeds(who: Singer, desire: Desire, world: World) -> List<Deed> {
   wanted.filter(deed => deed.is_possible(who, world))
 }
 
-spec fn all_deeds() -> [Deed] {
+fn all_deeds() -> List<Deed> {
+  claim every deed: Deed { result.has(deed) }
+
+  prove every deed: Deed {
+    if deed.target() is some(other) { deeds_done_to(other).has(deed) }
+  }
+
   [Deed.escape, Deed.rally, Deed.crown]
     + Prop.all.map(prop => Deed.fetch(prop))
     + Singer.all.flat_map(deeds_done_to)
 }
 
-spec fn deeds_done_to(other: Singer) -> [Deed] {
+fn deeds_done_to(other: Singer) -> List<Deed> {
   [Deed.serenade(other), :bewitch(other), :kneel(other), :wed(other), :insult(other), :duel(other)]
     + [Deed.poison(other), :denounce(other), :haunt(other), :rescue(other), :usurp(other)]
     + Prop.all.map(prop => Deed.steal(prop, other))
@@ -176,7 +279,6 @@ spec fn left_out(deeds: [Deed]) -> Int { all_deeds().count(deed => not deeds.has
 proof fn adding_leaves_fewer_out(deeds: [Deed], added: Deed) {
   claim deeds.has(added) or left_out(deeds + [added]) < left_out(deeds)
 
-  if added.target() is some(other) { prove deeds_done_to(other).has(added) }
   prove all_deeds().has(added)
 }
 

@@ -34,7 +34,7 @@ test "a married lover is freed by bewitching the spouse" {
   world = Deed.fetch(:honey).outcome(:dolcina, world)
 
   // Being jilted turns him against her, so she has to win him back.
-  expect (shortest_plan(:dolcina, :love(:zuppo), world) else [])
+  expect (shortest_plan(:dolcina, :love(:zuppo), :direct, world) else [])
     == [:bewitch(:forchetta), :kneel(:zuppo), :serenade(:zuppo), :wed(:zuppo)]
 }
 
@@ -92,14 +92,16 @@ test "the planner misses no plan of up to three steps" (whims: List<(Singer, u8)
   world = muddle(whims)
   for desire in world.role(who).desires {
     fewest = [0, 1, 2, 3].first_where(steps => can_win(who, desire, world, steps)) else continue
-    expect shortest_plan(who, desire, world)?.size == fewest
+    for search in Search.all {
+      expect shortest_plan(who, desire, search, world)?.size == fewest
+    }
   }
 }
 
 test "every plan that's found is a sound scheme" (whims: List<(Singer, u8)>, who: Singer) {
   world = muddle(whims)
   for desire in world.role(who).desires {
-    steps = shortest_plan(who, desire, world) else continue
+    steps = shortest_plan(who, desire, :direct, world) else continue
     deed = steps.first() else continue
     expect Scheme { who, desire, deed, later: steps[1..] }.is_sound(world)
   }
@@ -131,10 +133,9 @@ test "a character looks five steps ahead" {
   expect plan_of(:meringa, world).size == 5
 }
 
-// This is the one kind of plan that's known to be missed. README.md says why it hasn't been taught.
-test "nobody thinks of overthrowing a married admirer so that the honey can work" {
-  evening = ticket.decode("monday-oxlloxlozdoxzozoe") else panic("the code can't be played")
-  world = evening.latest().after
+// Old links depend on this. README.md has it under Limits.
+test "whoever has a direct scheme keeps it, though a roundabout one would win a newer desire" {
+  world = world_after("monday-oxlloxlozdoxzozoe")
   coup = Scheme {
     who: :zuppo,
     desire: :love(:dolcina),
@@ -143,7 +144,9 @@ test "nobody thinks of overthrowing a married admirer so that the honey can work
   }
 
   expect coup.is_sound(world)
-  expect shortest_plan(:zuppo, :love(:dolcina), world) is none
+  expect shortest_plan(:zuppo, :love(:dolcina), :direct, world) is none
+  expect scheme_for(:zuppo, world)
+    == Scheme { who: :zuppo, desire: :throne, deed: :usurp(:dolcina), later: [] }
 }
 
 fn world_after(code: Str) -> World {

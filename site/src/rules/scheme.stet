@@ -25,14 +25,45 @@ pub spec fn is_within(steps: Int, desire: Desire, who: Singer, world: World) -> 
     })
 }
 
+// Whether each of these deeds is possible in its turn, and they leave things standing like this.
+pub spec fn arrives(deeds: [Deed], who: Singer, start: World, end: World) -> Bool {
+  deed = deeds.first() else return start == end
+  rulebook.allows(deed, who, start) and arrives(deeds[1..], who, deed.outcome(who, start), end)
+}
+
+// A plan can be built up at its end, as the planner does it.
+pub proof fn one_more_step(
+  deeds: [Deed],
+  last: Deed,
+  desire: Desire,
+  who: Singer,
+  start: World,
+  end: World,
+) {
+  require arrives(deeds, who, start, end) and rulebook.allows(last, who, end)
+
+  spec next = last.outcome(who, end)
+  claim arrives(deeds + [last], who, start, next)
+  claim would_win(desire, who, deeds + [last], start) == rulebook.is_won(desire, who, next)
+
+  if deeds.first() is some(deed) {
+    one_more_step(deeds[1..], last, desire, who, deed.outcome(who, start), end)
+    prove (deeds + [last])[1..] == deeds[1..] + [last]
+  }
+}
+
 // This is a loop, since a recursion can't be proved never to run out of stack.
 fn leads_to(desire: Desire, who: Singer, deeds: [Deed], start: World) -> Bool {
   claim result == would_win(desire, who, deeds, start)
+  claim if result { is_within(deeds.size, desire, who, start) }
 
   var world = start
   for at, deed in deeds {
     // What's left of the plan wins from here just if the whole of it wins from the start.
     invariant would_win(desire, who, deeds[at..], world) == would_win(desire, who, deeds, start)
+    invariant if is_within(deeds.size - at, desire, who, world) {
+      is_within(deeds.size, desire, who, start)
+    }
 
     if not deed.is_possible(who, world) { return false }
     world = deed.outcome(who, world)
@@ -50,6 +81,14 @@ pub fn Scheme.is_sound(self, world: World) -> Bool {
       and rulebook.allows(@deed, @who, world)
       and would_win(@desire, @who, @later, @deed.outcome(@who, world))
       and not would_win(@desire, @who, @later, world))
+
+  // A shortest plan always passes.
+  claim if world.wants(@who, @desire)
+      and would_win(@desire, @who, [@deed] + @later, world)
+      and not is_within(@later.size, @desire, @who, world) {
+    result
+  }
+
   claim never panics
   claim terminates
 
