@@ -121,6 +121,8 @@ fn shortest_plan(who: Singer, desire: Desire, search: Search, start: World) -> L
     }
 
     invariant every world, steps in plans { is_draft(steps, length - 1, desire, who, start, world) }
+
+    // If any plan would win, then one of those that are kept can still be finished as soon.
     invariant every enough in 0..=max_steps {
       if is_exhaustive and is_within(enough, desire, who, start) {
         enough >= length
@@ -132,6 +134,8 @@ fn shortest_plan(who: Singer, desire: Desire, search: Search, start: World) -> L
     for world, steps in plans {
       invariant if is_near and search == :direct { _rest.has(start) }
       invariant every next, more in longer { is_draft(more, length, desire, who, start, next) }
+
+      // If a plan that's been extended could win in time, so can one of the longer ones.
       invariant every done, _ in plans {
         if is_exhaustive and not _rest.has(done) {
           every left in 0..=max_steps - length {
@@ -159,6 +163,8 @@ fn shortest_plan(who: Singer, desire: Desire, search: Search, start: World) -> L
         next = deed.outcome(who, world)
         proof one_more_step(steps, deed, desire, who, start, world)
         if next.has_won(who, desire) { return steps + [deed] }
+
+        // A plan is dropped only if it couldn't win in the steps that are left.
         prove every left in 0..=max_steps - length {
           if is_exhaustive and is_within(left, desire, who, next) {
             reach.fewest_steps(who, desire, next) is some(fewest) and fewest <= left
@@ -258,10 +264,6 @@ fn useful_deeds(who: Singer, desire: Desire, world: World) -> List<Deed> {
 fn all_deeds() -> List<Deed> {
   claim every deed: Deed { result.has(deed) }
 
-  prove every deed: Deed {
-    if deed.target() is some(other) { deeds_done_to(other).has(deed) }
-  }
-
   [Deed.escape, Deed.rally, Deed.crown]
     + Prop.all.map(prop => Deed.fetch(prop))
     + Singer.all.flat_map(deeds_done_to)
@@ -278,8 +280,6 @@ spec fn left_out(deeds: [Deed]) -> Int { all_deeds().count(deed => not deeds.has
 
 proof fn adding_leaves_fewer_out(deeds: [Deed], added: Deed) {
   claim deeds.has(added) or left_out(deeds + [added]) < left_out(deeds)
-
-  prove all_deeds().has(added)
 }
 
 fn winning_deeds(who: Singer, desire: Desire, world: World) -> List<Deed> {

@@ -11,6 +11,7 @@ pub fn fewest_steps(who: Singer, desire: Desire, world: World) -> Int? {
   if world.has_won(who, desire) { return 0 }
   match desire {
     :love(beloved) => steps_to_wed(who, beloved, world)
+    // An enemy who's out of reach can only be spited, by a wedding.
     :revenge(enemy) if world.is_borrowed(enemy) =>
       steps_to_wed(who, try world.beloved(enemy), world)
     :throne if world.monarch is some(ruler) and world.is_borrowed(ruler) => none
@@ -25,6 +26,8 @@ fn steps_to_wed(who: Singer, other: Singer, world: World) -> Int? {
   is_married = world.spouse(who) is not none
   is_single = world.spouse(other) is none
   is_ready = is_single and world.wants(other, :love(who))
+
+  // A serenade wins only a heart that's free. Anything more takes a weapon or the honey.
   needs_prop = is_married or not (is_ready or (is_single and world.beloved(other) is none))
   has_prop = [Prop.sword, :vinegar, :honey].any(prop => world.holder(prop) == who)
   1 + [is_married, not is_ready, needs_prop and not has_prop].count(takes_step => takes_step)
@@ -91,6 +94,7 @@ proof fn a_deed_is_one_step_to_wed(
   }
 }
 
+// The deed is allowed, and takes the story from `before` to `after`.
 spec fn is_step(deed: Deed, who: Singer, before: World, after: World) -> Bool {
   before.makes_sense()
     and after.makes_sense()

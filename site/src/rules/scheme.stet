@@ -48,7 +48,6 @@ pub proof fn one_more_step(
 
   if deeds.first() is some(deed) {
     one_more_step(deeds[1..], last, desire, who, deed.outcome(who, start), end)
-    prove (deeds + [last])[1..] == deeds[1..] + [last]
   }
 }
 
