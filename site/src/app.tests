@@ -107,6 +107,37 @@ test "the card for a supposed death says that it costs the absentee the peas" {
   expect tab.texts(css(".news")) == [news]
 }
 
+test "the news says when a haunting ends, on the stage and in the libretto" {
+  (code, news) = each(
+    (
+      "wednesday-oivmdffoifofmoepzvzofoero",
+      "Mestolo is alive again. Mestolo no longer haunts Forchetta. Mestolo falls for Meringa.",
+    ),
+    (
+      "monday-oiffoilorroerofoifo",
+      "Coltello is alive again. Coltello no longer haunts Forchetta. Coltello falls for Forchetta.",
+    ),
+  )
+  tab = open_tab("/")
+  playing.play_code(tab, code)
+  expect tab.texts(css(".news")) == [news]
+  tab.click("Libretto")
+  expect tab.texts(css(".plate:last-of-type .news")) == [news]
+}
+
+test "a haunting keeps its star until the ghost returns, as Help says" {
+  tab = open_tab("/")
+  playing.play_code(tab, "wednesday-oivmdffoifofmoepzvzofoero")
+  expect not tab.texts(css(".granted .wish")).has("Forchetta haunted")
+  tab.click("Undo")
+  expect tab.texts(css(".granted .wish")).has("Forchetta haunted")
+  tab.click("Help")
+  expect tab.has_text(
+    css("[data-deed=haunt]"),
+    "A haunting lasts while its ghost is in the dishwasher, and ends when the ghost returns alive.",
+  )
+}
+
 test "everyone who's left has a scheme, and only a changed one is marked as new" {
   tab = open_tab("/")
   play(tab, "exile")
