@@ -133,12 +133,14 @@ test "the news tells of each love and revenge that a scene brings, and which are
   }
 }
 
-// What someone knows who has seen the overture, and after that has only read the news.
+// What someone knows who has seen the overture, and after that has only read the news. A
+// haunting's start is the exception, since that's the title of its scene.
 data Reader {
   monarch: Singer? = :mestolo,
   favorite: Singer? = none,
   conditions: [Condition; 6] = [:free; 6],
   spouses: [Singer?; 6] = [none; 6],
+  hauntings: [Singer?; 6] = [none; 6],
 }
 
 fn Reader.learn(edit self, line: Str) {
@@ -153,24 +155,54 @@ fn Reader.learn(edit self, line: Str) {
     if line == "{who.title} is out of jail." { @conditions[i] = :free }
     for other in who.neighbors() {
       if not line.contains(who.title) or not line.contains(other.title) { continue }
+      if line == "{who.title} no longer haunts {other.title}." and @hauntings[i] == other {
+        @hauntings[i] = none
+      }
+
       if line.ends_with(" are married.") { @spouses[i] = other }
       if line.ends_with(" are no longer married.") { @spouses[i] = none }
     }
   }
 }
 
-test "the news is enough to know who reigns, has the peas, or is dead, jailed or married" (
+test "the news is enough to know who reigns, has the peas, or is dead, jailed, married or haunted" (
   night: Night,
   seed: Int,
 ) {
   set_time_limit(120s)
   var reader = Reader {}
   for scene in opera.random_opera(night, seed).scenes {
+    if scene.event is :deed(scheme) and scheme.deed is :haunt(victim) {
+      reader.hauntings[Int(scheme.who)] = victim
+    }
+
     for line in of(scene) { reader.learn(line) }
     expect reader.monarch == scene.after.monarch
     expect reader.favorite == scene.after.favorite
     for i, role in scene.after.roles {
       expect (reader.conditions[i], reader.spouses[i]) == (role.condition, role.spouse)
+      expect reader.hauntings[i] == role.haunting
+    }
+  }
+}
+
+test "a haunting ends just when its ghost returns, and that's told straight after the revival" (
+  night: Night,
+  seed: Int,
+) {
+  set_time_limit(120s)
+  for scene in opera.random_opera(night, seed).scenes {
+    told = of(scene).join(" ")
+    for who in Singer.all {
+      victim = scene.before.role(who).haunting else {
+        expect not told.contains("{who.title} no longer haunts")
+        continue
+      }
+
+      expect (scene.after.role(who).haunting != victim) == scene.event.returns(who)
+      expect told.contains(
+        "{who.title} is alive again. {who.title} no longer haunts {victim.title}."
+      ) == scene.event.returns(who)
     }
   }
 }
