@@ -2,8 +2,8 @@ monday-oedloxlozloefofoxfozlo 9048a6e2 fb83f2c8 ac579f45
 monday-oedmoxfoffoefomoxdofdo 9df56e34 7737decd c16aaef9
 monday-oedmoxlolzoxfomoefoffo 34c94dfa c0af0640 b9b02780
 monday-oedroxrofloxforoifoffo f302fdf0 2adf8181 1fc76268
-monday-oefdoifodloxdodoxdommo a9ba9b71 e6deb8bc 8a254fc8
-monday-oeffoirorloedoroizozmo d5ab1d47 df048612 c9098d91
+monday-oefdoifodloxdodoxdommo a9ba9b71 3b52e107 8a254fc8
+monday-oeffoirorloedoroizozmo d5ab1d47 ce7afa9d c9098d91
 monday-oefroxrordoidodoemommo 08c6f814 0b70043e 38311182
 monday-oelloeloffoirozoxzoffo 50d67639 e717e002 448db371
 monday-oemfoedofroeroroimomzo a938b2ce f397c2b4 f4c86433
@@ -15,15 +15,15 @@ monday-oidfoxrorfoxzozoizozlo 0810d9b2 2783ee9f 54f6bb5a
 monday-oidloilofloxfodoedodfo a860fb67 606636a0 e9c705e8
 monday-oidloilorroifofoifozzo b83e208d 0f17c884 a041ddc7
 monday-oidmoelofzoizofoifozzo 890fa39d 4ebd6380 74973dbf
-monday-oidmoidolzoxzozoifodmo 90be3d64 f7a74480 a753f049
+monday-oidmoidolzoxzozoifodmo 90be3d64 e8c62def a753f049
 monday-oifdoedoddoizozoxmomfo b15875f1 6841b7cc 75e048e6
-monday-oifdoefolroxzoroizozzo 13175909 c2f64e6f 91fe1e19
+monday-oifdoefolroxzoroizozzo 13175909 13b34f1e 91fe1e19
 monday-oifdoidoddoxfofoimodmo 0f0cad2e e322b605 a4143e1e
 monday-oifdoidofzoizofoizozmo add0585b c74d14fb ce23efde
 monday-oifdoidorloefofoidodmo 04f8365f 08116a76 364b3b27
-monday-oiffoerorloiroroeoollo 8466e0d3 883c1bd8 176efba3
-monday-oiffoerozloizozoizolfo 5e131592 61e9b045 df498297
-monday-oiffoxrorloeromoimommo 68a6b733 a0956fdb 5f4b1e55
+monday-oiffoerorloiroroeoollo 8466e0d3 9acb0384 176efba3
+monday-oiffoerozloizozoizolfo 5e131592 692becfb df498297
+monday-oiffoxrorloeromoimommo 68a6b733 401e6507 5f4b1e55
 monday-oifloirorloizozoxmommo ec5a991d 24710b0a a1b3cfbe
 monday-oildoeroffoxzozoxzozdo e1156a53 0c319132 c5adfc88
 monday-oilfoidodloerofoxmommo b6f39d45 8fcb3d08 6ed72f81
@@ -35,13 +35,13 @@ monday-oirroerolroizozoeoollo 3e599874 98d29fde b7335796
 monday-oirroxdodzoxroroedozzo 2a49e282 c709b440 7501fa46
 monday-oxddoefofdoiroroidollo b5bcd46e 87352672 e7ed053c
 monday-oxddoifozzoezodoedoddo 8a4a71ca 207d06d5 500ac83e
-monday-oxdfoxfodloidozoemommo ec46da48 0f011cd6 1cee5e04
+monday-oxdfoxfodloidozoemommo ec46da48 74b5089f 1cee5e04
 monday-oxdloidodloifozoizodzo 17d70137 502ad4c2 1e8bb77e
 monday-oxfdoirorroizodoedoddo edd1f5d2 69720665 52362473
 monday-oxfdoxdozzoiroroezozfo fddd6af3 93d58f93 bdf27e13
-monday-oxffoelozroxrozoimomlo 0b0ba60d e03ce565 b74f012b
-monday-oxffoerorloizozoxzozlo f9de9ce5 6f44d1b7 f7133ef1
-monday-oxffoxdodloizomoemommo c1aed3d7 8601d07b dd656e35
+monday-oxffoelozroxrozoimomlo 0b0ba60d c91ecc24 b74f012b
+monday-oxffoerorloizozoxzozlo f9de9ce5 dd163486 f7133ef1
+monday-oxffoxdodloizomoemommo c1aed3d7 830fca2e dd656e35
 monday-oxffoxrorzoizozoemozmo fa636f47 33977306 2c1414c9
 monday-oxfloxdoddoiroroefofmo e4c3aaa4 5d4bb934 04fc9895
 monday-oxlloelozloxfomoemollo e49dbf8c 110b0abc f0990620
@@ -69,8 +69,8 @@ tuesday-oidmoilorroemofoxmomfo 6882601b bf9a224e 8b34b8b2
 tuesday-oidmoimodmoelofoizozfo 361e5c56 b9b0510a 3065acb2
 tuesday-oifdoidorroxloloelolzo 27771516 f39e527f 694a1605
 tuesday-oifdoidozroizoloelolro 522e5c95 7f304606 95854137
-tuesday-oifdoimomroimomoilollo b2c8ac2f 27d53ca4 9703d12b
-tuesday-oifdoimomroxmodoizozmo 22efc417 9217fcbf e23c72a2
+tuesday-oifdoimomroimomoilollo b2c8ac2f ec651ae5 9703d12b
+tuesday-oifdoimomroxmodoizozmo 22efc417 cd6b9f29 e23c72a2
 tuesday-oiffoimomroxzofoefolro 03a20b52 0ffac298 9416a158
 tuesday-oiffoirorroizozoizomzo c3dd1bce 37073754 6c3f21f9
 tuesday-oifmoimozdoidodoemorro 41ab7410 b97be6b5 cf80c0d0
@@ -120,7 +120,7 @@ wednesday-oiddoimomroifofoxloddo c353a548 7b8373f6 2f78d3d3
 wednesday-oidfoerorfoeloloxzozzo 96df4a91 2aab3e60 828ead14
 wednesday-oidfoiforroeroroirordo 32e11d0c bb5e9067 0f720d3d
 wednesday-oidfoilolfoxroroxrorro 9a182a28 5ca5a1dd 67cab906
-wednesday-oidloilolmoefofoezorro 6a97a8a2 36f6c3ae 1d091fba
+wednesday-oidloilolmoefofoezorro 6a97a8a2 a68e890a 1d091fba
 wednesday-oidloilozloeloloirorzo 703100d6 ffd7983f cb7c2a88
 wednesday-oiffoemomloifofoedommo 10464df1 43567385 10b80610
 wednesday-oiffoimomfoioodoxdoddo bc187144 097e6a0c 3d66b4b6
@@ -129,7 +129,7 @@ wednesday-oifloxlolzoefozoizozmo 76c1609f e5828eac 470ae8d0
 wednesday-oifroxrorzoxzodoidodlo 19c06fb7 ad68ad09 25bd2327
 wednesday-oilloelolfoifodoidodlo 1c810004 39f0fd84 dc57fdb4
 wednesday-oilloilolfoxfofoxlomro 2ebae138 f74f1115 25623cf9
-wednesday-oilloilolmoxloroizorzo 10e3b88a 5c0f3a78 5b6f32c8
+wednesday-oilloilolmoxloroizorzo 10e3b88a 291afd54 5b6f32c8
 wednesday-oilloilolroelozoezozmo 86130f9d b6a3c26e 961f2804
 wednesday-oimloxlozloifofoxrorro 8f54cb77 15a4f510 7ad1d0dc
 wednesday-oimmoerorroiloloxrommo fac10694 eaf0fdb6 7cf7a58d
@@ -137,7 +137,7 @@ wednesday-oimmoifozzoeroroxrorro f4deb979 526604b7 fb81936b
 wednesday-oirdoxlolzoefofoelollo e1ffce3a fc2e1325 f224a947
 wednesday-oirfoelolmoizozoilodro 62904937 34925cf2 bbecf3a0
 wednesday-oxdloilorroxroroirordo 7d174238 75a6a8b7 23b3853b
-wednesday-oxfloilolmoezozoxlomlo 581c1b3d 51a6ead4 b61e1dd1
+wednesday-oxfloilolmoezozoxlomlo 581c1b3d aa360faf b61e1dd1
 wednesday-oxfroxrofroelodoeoommo bb372a78 9b1dd2ad 7fa07f18
 wednesday-oxlloilolloerofoidodro 21d2c698 05d24aaa c6718f96
 wednesday-oxlloimozzoxfofoxlollo d1cb3e18 20b731c1 f25c7e6b
@@ -145,7 +145,7 @@ wednesday-oxlloxmomloifozoxzozzo 9b34c035 121af0a4 0c19276b
 wednesday-oxmmoilorloeroloidoddo 14e56ccd 84ec2e5c 2e630c0c
 wednesday-oxmmoilozzoiloloirorlo bc279a76 61508801 70902330
 wednesday-oxrloelolzoxzozoezorro 6d333a53 ed8fe79d 9de53c89
-wednesday-oxrloilolmoeroroerormo b6ca9e0e 2257e7cc 2f1bf47a
+wednesday-oxrloilolmoeroroerormo b6ca9e0e 0334bdde 2f1bf47a
 wednesday-oxrroirolzoxzoloirorzo 4199cc16 64a30cfc 2dda8a93
 wednesday-oxrroxrozzoizozoxlolzo ab7ad849 c2b4bfb0 1e2fd8f1
 thursday-oedfoefoffoimomoxzozlo db4e6170 bb3edccc 391dda3c
@@ -228,7 +228,7 @@ friday-oildoxloddoidodoxzoffo 2a519dd4 914dfad6 a574d5f6
 friday-oilloxdoddoiloloizozro 018d8f95 5c8fafa5 772b64f6
 friday-oilloxlolloemozoizoddo 77301666 4d09c536 e494a2eb
 friday-oimloilolmoxmodoidodro 350c00f2 4969f680 2c754e77
-friday-oimmoidodfoxloloirorro 962dc366 fbfd2dc4 defff6a1
+friday-oimmoidodfoxloloirorro 962dc366 ce9980ab defff6a1
 friday-oirloilomloiloloxrommo 60798679 03b4b734 7c53d0b4
 friday-oirroemozzoxloloxroffo 942f102d 9a1186f3 cf29083f
 friday-oirroidommoxloloerorro 15239556 791e5891 f68cd036
@@ -253,7 +253,7 @@ saturday-oedfoirorfoemoloxlollo 52c47feb 1b4249e4 28fb40ce
 saturday-oedmoemoddoxdodoilorlo 0574ef2b 52d26e93 cfed103a
 saturday-oedmoimodroimomoxzozmo 22aedddc 83d95e52 854a5eab
 saturday-oefdoidodmoemoloelozzo a7e0bfa8 f3bb8b61 97f46181
-saturday-oeffoedodfoemozoxlolfo 22c38f7a f0974aa3 b6dc2a52
+saturday-oeffoedodfoemozoxlolfo 22c38f7a efddc71c b6dc2a52
 saturday-oeffoimomdoirodoemozzo df716a9e d7e740ca 1ac7e847
 saturday-oeffoiroddoeroloizozro 182275dc d2763f8e 52cd42c9
 saturday-oeffoiroddoimomoxrorro be09131c 62673f73 1be03e27
@@ -316,7 +316,7 @@ sunday-oidfoifozmoedofoifoflo fe99591c 122ffb0b ed6e4f21
 sunday-oidfoxfolloidodoedorro 88522509 c3f21d7f 0bd8861a
 sunday-oidfoxfozzoiloloiloddo f4fe2995 6a8e798c 9b8bee9d
 sunday-oidloelozzoezozoioollo 8f96d1b6 75ff6e74 60711827
-sunday-oidloxdodmoezoroxroddo dac6048f c92fcea5 a3cb59bb
+sunday-oidloxdodmoezoroxroddo dac6048f c579fb15 a3cb59bb
 sunday-oidmoemozdoizodoilollo 8f789691 1463966b a062f483
 sunday-oidroxloddoidoroxrorro 7384c7b5 a57ba968 3fc033f9
 sunday-oiffoedolfoezozoxooroo f9b13b87 986ea7fe f5667e4b

@@ -7,7 +7,14 @@ import ../rules/world { World, displaces }
 pub fn of(scene: Scene) -> List<Text> {
   before = scene.before
   after = scene.after
-  var news = Singer.all.filter_map(who => of_condition(who, before, after))
+  var news = List<Text>()
+  for who in Singer.all {
+    if of_condition(who, before, after) is some(change) { news.push(change) }
+    if before.role(who).haunting is some(victim) and after.role(who).haunting != victim {
+      news.push("{who.title} no longer haunts {victim.title}.")
+    }
+  }
+
   news.append(Singer.all.filter_map(who => of_marriage(who, before, after)))
   if after.monarch != before.monarch {
     news.push(after.monarch.map(who => "{who.title} wears the crown.") else "The throne is empty.")

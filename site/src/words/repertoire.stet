@@ -17,7 +17,7 @@ pub table Entry | title: Str       | deed: Deed           | effect: Str {
   duel          | "Duel"           | :duel(them)          | "They're a ghost. They hate you, and so do their admirers."
   poison        | "Poison"         | :poison(them)        | "They're a ghost. They hate you, and so do their admirers."
   denounce      | "Denounce"       | :denounce(them)      | "They're jailed in the toast rack, and hate you."
-  haunt         | "Haunt"          | :haunt(them)         | "You're avenged, and they lose any crown."
+  haunt         | "Haunt"          | :haunt(them)         | "You're avenged, and they lose any crown. A haunting lasts while its ghost is in the dishwasher, and ends when the ghost returns alive."
   rescue        | "Rescue"         | :rescue(them)        | "They're free."
   escape        | "Escape"         | :escape              | "You're free."
   rally         | "Rally the peas" | :rally               | "They back you until the next speech, or your death, real or supposed."
