@@ -1,0 +1,143 @@
+#!/usr/bin/env python3
+"""Prints librettos in Chromium, and checks that each act's heading is with what it heads.
+
+A page test can't see where the pages break, so this prints to PDF and reads the words back.
+"""
+import base64
+import json
+import os
+import re
+import signal
+import subprocess
+import sys
+import tempfile
+import threading
+import unicodedata
+import zlib
+from functools import partial
+from http.server import SimpleHTTPRequestHandler, ThreadingHTTPServer
+
+CODES = ["monday-oxpdsddoxfozafrfoefomoxvmfmommo", "monday-oifdoidoddoxfofoemodfo"]
+
+# Each has its width and height, in inches.
+PAPERS = {"A4": (8.27, 11.69), "Letter": (8.5, 11), "A4 sideways": (11.69, 8.27)}
+
+# For each act, the pieces of text that belong on one page.
+GROUPS = """(async () => {
+  while (!document.querySelector(".libretto")) await new Promise(resolve => setTimeout(resolve, 10));
+  return [...document.querySelectorAll(".act")].map(act =>
+    [act, ...act.nextElementSibling.querySelectorAll("h4, p, dd")].map(part => part.textContent));
+})()"""
+
+
+class Handler(SimpleHTTPRequestHandler):
+    def log_message(self, *_):
+        pass
+
+
+class Chromium:
+    """Speaks the DevTools protocol, which Chromium reads from file 3 and writes to file 4."""
+
+    def __init__(self, profile):
+        chromium = os.environ.get("CHROME") or os.environ.get("CHROME_PATH") or "chromium"
+        flags = ["--headless", "--disable-background-networking", f"--user-data-dir={profile}"]
+        if os.geteuid() == 0:
+            flags.append("--no-sandbox")  # Chromium's own sandbox doesn't support root.
+        command = ["sh", "-c", 'exec "$@" --remote-debugging-pipe 3<&0 4>&1 >&2', "sh", chromium]
+        self.process = subprocess.Popen(
+            command + flags, stdin=subprocess.PIPE, stdout=subprocess.PIPE, start_new_session=True
+        )
+        self.unread = b""
+        self.session = {}
+        target = self.call("Target.createTarget", url="about:blank")
+        self.session = self.call("Target.attachToTarget", flatten=True, **target)
+        self.call("Page.enable")
+
+    def message_with(self, key, value):
+        while True:
+            while b"\0" not in self.unread:
+                self.unread += self.process.stdout.read1() or sys.exit("Chromium has stopped.")
+            text, self.unread = self.unread.split(b"\0", 1)
+            if (message := json.loads(text)).get(key) == value:
+                return message
+
+    def send(self, method, **params):
+        request = {"id": 1, "method": method, "params": params, **self.session}
+        self.process.stdin.write(json.dumps(request).encode() + b"\0")
+        self.process.stdin.flush()
+
+    def call(self, method, **params):
+        self.send(method, **params)
+        return self.message_with("id", 1)["result"]
+
+    def visit(self, address):
+        self.send("Page.navigate", url=address)
+        self.message_with("method", "Page.loadEventFired")
+
+    def value_of(self, script):
+        reply = self.call("Runtime.evaluate", expression=script, awaitPromise=True, returnByValue=True)
+        return reply["result"]["value"]
+
+    def pdf(self, width, height):
+        reply = self.call("Page.printToPDF", paperWidth=width, paperHeight=height)
+        return base64.b64decode(reply["data"])
+
+
+def letters(text):
+    """Print adds line breaks, ligatures and capitals, so only this much is compared."""
+    return re.sub(r"\W", "", unicodedata.normalize("NFKC", text)).lower()
+
+
+def pages_of(pdf):
+    """The letters on each page. This reads just the kind of PDF that Chromium writes."""
+    objects = dict(re.findall(rb"\n(\d+) 0 obj\n(.*?)\nendobj(?=\n)", pdf, re.S))
+
+    def stream(name, holder):
+        number = re.search(name + rb" (\d+) 0 R", holder)[1]
+        return zlib.decompress(objects[number].split(b"stream\n", 1)[1]).decode()
+
+    def alphabet(font):
+        table = stream(b"/ToUnicode", font).split("endcodespacerange")[1]
+        glyphs = {}
+        for first, last, code in re.findall(r"^<(\w+)> (?:<(\w+)> )?<(\w+)>$", table, re.M):
+            text = bytes.fromhex(code).decode("utf-16-be")
+            for step, glyph in enumerate(range(int(first, 16), int(last or first, 16) + 1)):
+                glyphs[glyph] = text[:-1] + chr(ord(text[-1]) + step)
+        return glyphs
+
+    def words_on(page):
+        fonts = {name.decode(): objects[at] for name, at in re.findall(rb"/(F\d+) (\d+) 0 R", page)}
+        words = ""
+        for font, run in re.findall(r"/(F\d+) \S+ Tf|<(\w+)> Tj", stream(b"/Contents", page)):
+            if font:
+                glyphs = alphabet(fonts[font])
+                digits = "..?" if b"/Type3" in fonts[font] else "...."
+            words += "".join(glyphs.get(int(glyph, 16), "") for glyph in re.findall(digits, run))
+        return letters(words)
+
+    return [words_on(body) for body in objects.values() if body.startswith(b"<</Type /Page\n")]
+
+
+def complaints(browser, site):
+    for code in CODES:
+        browser.visit(f"{site}/?libretto={code}")
+        groups = browser.value_of(GROUPS)
+        assert len(groups) == 3, groups
+        for paper, size in PAPERS.items():
+            pages = pages_of(browser.pdf(*size))
+            for group in groups:
+                if not any(all(letters(part) in page for part in group) for page in pages):
+                    yield f"{code} on {paper}: {group[0]!r} is split across pages."
+            if not all(pages):
+                yield f"{code} on {paper}: a page is blank."
+
+
+server = ThreadingHTTPServer(("127.0.0.1", 0), partial(Handler, directory=os.environ["SITE"]))
+threading.Thread(target=server.serve_forever, daemon=True).start()
+with tempfile.TemporaryDirectory(ignore_cleanup_errors=True) as profile:
+    browser = Chromium(profile)
+    try:
+        found = list(complaints(browser, f"http://127.0.0.1:{server.server_port}"))
+    finally:
+        os.killpg(browser.process.pid, signal.SIGKILL)
+sys.exit("\n".join(found) or 0)
