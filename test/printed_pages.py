@@ -1,5 +1,5 @@
 #!/usr/bin/env python3
-"""Prints librettos in Chromium, and checks that each act's heading is with what it heads.
+"""Prints librettos in Chromium, and checks that each heading is with what it heads.
 
 A page test can't see where the pages break, so this prints to PDF and reads the words back.
 """
@@ -16,17 +16,27 @@ import unicodedata
 import zlib
 from functools import partial
 from http.server import SimpleHTTPRequestHandler, ThreadingHTTPServer
+from pathlib import Path
 
 CODES = ["monday-oxpdsddoxfozafrfoefomoxvmfmommo", "monday-oifdoidoddoxfofoemodfo"]
+CODES += sorted(file.stem for file in Path("site/src/pinned/librettos").iterdir())
 
-# Each has its width and height, in inches.
-PAPERS = {"A4": (8.27, 11.69), "Letter": (8.5, 11), "A4 sideways": (11.69, 8.27)}
+# Each is a width and a height, in inches: A4 and Letter, upright and sideways.
+PAPERS = [(8.27, 11.69), (8.5, 11), (11.69, 8.27), (11, 8.5)]
 
-# For each act, the pieces of text that belong on one page.
+# These bring each heading to the foot of a page, wherever the scenes before it happen to end.
+ODD_PAPERS = [(8.5, 8 + step / 8) for step in range(32)]
+
+# For each heading, the pieces of text that belong on one page with it. The pictures keep their
+# places, but aren't drawn, since that takes ten times as long.
 GROUPS = """(async () => {
   while (!document.querySelector(".libretto")) await new Promise(resolve => setTimeout(resolve, 10));
-  return [...document.querySelectorAll(".act")].map(act =>
-    [act, ...act.nextElementSibling.querySelectorAll("h4, p, dd")].map(part => part.textContent));
+  for (const picture of document.querySelectorAll("svg")) picture.style.visibility = "hidden";
+  return [...document.querySelectorAll(".libretto h3")].map(heading => {
+    const block = heading.closest(".act") ?? heading;
+    const parts = block.nextElementSibling.querySelectorAll("h4, p, dd");
+    return [block, ...parts].map(part => part.textContent);
+  });
 })()"""
 
 
@@ -122,12 +132,12 @@ def complaints(browser, site):
     for code in CODES:
         browser.visit(f"{site}/?libretto={code}")
         groups = browser.value_of(GROUPS)
-        assert len(groups) == 3, groups
-        for paper, size in PAPERS.items():
-            pages = pages_of(browser.pdf(*size))
+        assert len(groups) == 4, groups
+        for paper in PAPERS + (ODD_PAPERS if code == CODES[0] else []):
+            pages = pages_of(browser.pdf(*paper))
             for group in groups:
                 if not any(all(letters(part) in page for part in group) for page in pages):
-                    yield f"{code} on {paper}: {group[0]!r} is split across pages."
+                    yield f"{code} on {paper}: {group[0]!r} is parted from what it heads."
             if not all(pages):
                 yield f"{code} on {paper}: a page is blank."
 
