@@ -15,7 +15,7 @@ ul { --portrait-width: 4.6rem; display: grid; grid-template-columns: repeat(3, 1
 li { display: grid; place-content: start center; justify-items: center; margin: 0 }
 small { color: var(--faded-ink) }
 
-.act, footer { margin-top: 2.2rem; padding-top: 1.6rem; border-top: 3px double var(--rule) }
+.act, footer { margin-top: 2.2rem; padding-top: 1.6rem; border-top: 3px double var(--rule); break-inside: avoid }
 .act { break-after: avoid }
 footer { display: grid; gap: 1.5rem }
 .plate { display: grid; align-items: center; gap: 0.7rem 1.6rem; margin-top: 2rem; break-inside: avoid }
