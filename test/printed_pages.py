@@ -24,8 +24,11 @@ CODES += sorted(file.stem for file in Path("site/src/pinned/librettos").iterdir(
 # Each is a width and a height, in inches: A4 and Letter, upright and sideways.
 PAPERS = [(8.27, 11.69), (8.5, 11), (11.69, 8.27), (11, 8.5)]
 
-# These bring each heading to the foot of a page, wherever the scenes before it happen to end.
+# These bring each of one libretto's headings to the foot of a page.
 ODD_PAPERS = [(8.5, 8 + step / 8) for step in range(32)]
+
+# This has the room of an A4 page with no margins, which that libretto's last words just fill.
+ODD_PAPERS.append((9.06, 12.48))
 
 # For each heading, the pieces of text that belong on one page with it. The pictures keep their
 # places, but aren't drawn, since that takes ten times as long.
@@ -104,7 +107,8 @@ def pages_of(pdf):
 
     def stream(name, holder):
         number = re.search(name + rb" (\d+) 0 R", holder)[1]
-        return zlib.decompress(objects[number].split(b"stream\n", 1)[1]).decode()
+        head, contents = objects[number].split(b"stream\n", 1)
+        return (zlib.decompress(contents) if b"/FlateDecode" in head else contents).decode()
 
     def alphabet(font):
         table = stream(b"/ToUnicode", font).split("endcodespacerange")[1]
