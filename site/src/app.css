@@ -18,4 +18,7 @@ h1 { margin: 0; font-size: 1.65rem; font-style: italic; color: var(--gold) }
 
 @media print {
   .masthead { display: none }
+
+  /* Padding alone could spill onto a page of its own. */
+  .house { padding-bottom: 0 }
 }
