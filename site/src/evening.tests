@@ -158,7 +158,7 @@ test "a night that's cut short gets a notice when it comes on stage" {
 
 // Monday is finished and on stage. Friday has something that isn't a move among its moves.
 fn season_with(misprint: Str) -> Text {
-  monday = ticket.decode("monday-oxpdsddoxfozafrfoefomoxvmfmommo") else panic("it can't be played")
+  monday = ticket.opera_of("monday-oxpdsddoxfozafrfoefomoxvmfmommo")
   `{"night":"monday","moves":[["monday",`
     + json.encode(monday.moves())
     + "],"

@@ -17,7 +17,7 @@ pub fn play(tab: BrowserTab, choices: Str) {
 
 // Plays on stage the evening that a shared link's code describes.
 pub fn play_code(tab: BrowserTab, code: Str) {
-  evening = ticket.decode(code) else panic("the code can't be played")
+  evening = ticket.opera_of(code)
   tab.click("Season")
   tab.click(css("[data-night={evening.night.name}]"))
   for move in evening.moves() { play_move(tab, move) }

@@ -11,7 +11,7 @@ import ../rules/opera { Opera }
 import ../rules/planner
 import ../rules/scene { Scene }
 import ../rules/season { Night }
-import ../rules/ticket
+import ../rules/ticket { opera_of }
 import ../words/directions
 import ../words/news
 import ../words/phrases
@@ -27,8 +27,6 @@ const links: Str = embed "links.txt"
 
 // Each line has a night, a fingerprint of the plots of many more evenings, and one of their news.
 const nights: Str = embed "nights.txt"
-
-fn opera_of(code: Str) -> Opera { ticket.decode(code) else panic("an old link is refused") }
 
 fn curtain_call(evening: Opera) -> List<Text> {
   finale.endings(evening).map(ending => "{ending.who.title} {phrases.fate(ending)}")
@@ -87,7 +85,7 @@ fn drawn_evening(night: Night, number: Int) -> Opera {
   var evening = Opera(night)
   for byte in sha256.sha256("{night.name} {number}") {
     if evening.is_over() { break }
-    moves = opera.allowed_moves(evening)
+    moves = opera.moves_but_prompts(evening)
     expect evening.play(moves[Int(byte) % moves.size])
   }
 

@@ -1,5 +1,5 @@
 // Does each deed in turn, from the opening of the opera.
-pub fn after(deeds: [(Singer, Deed)]) -> World {
+fn after_deeds(deeds: [(Singer, Deed)]) -> World {
   var world = World.opening()
   for (doer, deed) in deeds {
     expect deed.is_possible(doer, world)
@@ -11,7 +11,7 @@ pub fn after(deeds: [(Singer, Deed)]) -> World {
 
 test "poison needs the vinegar, and a victim who suspects nothing" {
   expect not Deed.poison(:mestolo).is_possible(:coltello, World.opening())
-  world = after([(:coltello, :fetch(:vinegar))])
+  world = after_deeds([(:coltello, :fetch(:vinegar))])
   victims = Singer.all.filter(other => Deed.poison(other).is_possible(:coltello, world))
 
   // He loves Dolcina, and Forchetta hates him.
@@ -19,7 +19,7 @@ test "poison needs the vinegar, and a victim who suspects nothing" {
 }
 
 test "a murder leaves a ghost, an avenger and an empty throne" {
-  world = after([(:coltello, :fetch(:vinegar)), (:coltello, :poison(:mestolo))])
+  world = after_deeds([(:coltello, :fetch(:vinegar)), (:coltello, :poison(:mestolo))])
   expect world.is_here(:mestolo, :ghost) and world.monarch is none
   expect world.role(:mestolo).desires == [:revenge(:coltello)]
   expect world.role(:meringa).desires == [:revenge(:coltello)]
@@ -28,7 +28,7 @@ test "a murder leaves a ghost, an avenger and an empty throne" {
 }
 
 test "a ghost frightens its murderer off the throne" {
-  world = after([
+  world = after_deeds([
     (:coltello, :fetch(:vinegar)),
     (:coltello, :poison(:mestolo)),
     (:coltello, :rally),
@@ -42,15 +42,15 @@ test "a wedding makes an enemy of a rival, and the honey undoes it" {
   var deeds: List<(Singer, Deed)> = [
     (:mestolo, :serenade(:forchetta)), (:mestolo, :wed(:forchetta)),
   ]
-  expect after(deeds).role(:meringa).desires == [:revenge(:forchetta), :love(:mestolo)]
+  expect after_deeds(deeds).role(:meringa).desires == [:revenge(:forchetta), :love(:mestolo)]
   deeds.extend([(:meringa, :fetch(:honey)), (:meringa, :bewitch(:mestolo))])
-  world = after(deeds)
+  world = after_deeds(deeds)
   expect world.spouse(:mestolo) is none and world.beloved(:mestolo) == :meringa
   expect world.wants(:forchetta, :revenge(:meringa))
 }
 
 test "a prisoner can sing to the chorus, and gets out only with its help" {
-  world = after([(:forchetta, :fetch(:letter)), (:forchetta, :denounce(:coltello))])
+  world = after_deeds([(:forchetta, :fetch(:letter)), (:forchetta, :denounce(:coltello))])
   expect not Deed.fetch(:sword).is_possible(:coltello, world)
   expect not Deed.escape.is_possible(:coltello, world)
   expect Deed.rally.is_possible(:coltello, world)
@@ -58,7 +58,7 @@ test "a prisoner can sing to the chorus, and gets out only with its help" {
 }
 
 test "the king can't be denounced to himself" {
-  world = after([(:forchetta, :fetch(:letter))])
+  world = after_deeds([(:forchetta, :fetch(:letter))])
   expect not Deed.denounce(:mestolo).is_possible(:forchetta, world)
 }
 
@@ -67,7 +67,7 @@ test "the king can't be denounced to himself" {
 test "a theft moves the prop, and uses up the napkin" {
   var expected = World.opening()
   expected.holders[Int(Prop.honey)] = :meringa
-  expect after([
+  expect after_deeds([
     (:zuppo, :fetch(:honey)), (:meringa, :fetch(:cloak)), (:meringa, :steal(:honey, :zuppo)),
   ]) == expected
 }
@@ -75,14 +75,14 @@ test "a theft moves the prop, and uses up the napkin" {
 test "an insult makes a grudge, and kneeling takes away only that" {
   var insulted = World.opening()
   insulted.role(:coltello).desires = [:revenge(:zuppo), :throne, :love(:dolcina)]
-  expect after([(:zuppo, :insult(:coltello))]) == insulted
-  expect after([(:zuppo, :insult(:coltello)), (:zuppo, :kneel(:coltello))]) == World.opening()
+  expect after_deeds([(:zuppo, :insult(:coltello))]) == insulted
+  expect after_deeds([(:zuppo, :insult(:coltello)), (:zuppo, :kneel(:coltello))]) == World.opening()
 }
 
 test "an insult turns an admirer's love to hate" {
   var expected = World.opening()
   expected.role(:meringa).desires = [:revenge(:mestolo)]
-  expect after([(:mestolo, :insult(:meringa))]) == expected
+  expect after_deeds([(:mestolo, :insult(:meringa))]) == expected
 }
 
 test "a duel leaves a ghost with empty hands, and turns each admirer against the victor" {
@@ -91,7 +91,7 @@ test "a duel leaves a ghost with empty hands, and turns each admirer against the
   expected.role(:dolcina).desires = [:revenge(:forchetta)]
   expected.role(:zuppo).desires = [:revenge(:forchetta)]
   expected.role(:coltello).desires = [:revenge(:forchetta), :throne]
-  expect after([
+  expect after_deeds([
     (:dolcina, :fetch(:honey)),
     (:dolcina, :rally),
     (:forchetta, :insult(:dolcina)),
@@ -107,20 +107,20 @@ test "a prisoner loses their props, and keeps the grudge after a rescue or an es
   var expected = World.opening()
   expected.role(:coltello).condition = :jailed
   expected.role(:coltello).desires = [:revenge(:forchetta), :throne, :love(:dolcina)]
-  expect after(jailing) == expected
+  expect after_deeds(jailing) == expected
   expected.role(:coltello).condition = :free
-  expect after(jailing + [(:zuppo, :fetch(:cloak)), (:zuppo, :rescue(:coltello))]) == expected
+  expect after_deeds(jailing + [(:zuppo, :fetch(:cloak)), (:zuppo, :rescue(:coltello))]) == expected
   expected.favorite = :coltello
-  expect after(jailing + [(:coltello, :rally), (:coltello, :escape)]) == expected
+  expect after_deeds(jailing + [(:coltello, :rally), (:coltello, :escape)]) == expected
 }
 
 test "a coup takes the throne from both the king and his consort, and leaves him free to hate" {
   wedding: List<(Singer, Deed)> = [(:mestolo, :wed(:meringa))]
-  var expected = after(wedding)
+  var expected = after_deeds(wedding)
   expected.monarch = :coltello
   expected.favorite = :coltello
   expected.role(:mestolo).desires = [:revenge(:coltello), :love(:forchetta), :throne]
-  expect after(
+  expect after_deeds(
     wedding + [(:coltello, :fetch(:sword)), (:coltello, :rally), (:coltello, :usurp(:mestolo))]
   ) == expected
   expect Singer.all.filter(who => expected.has_won(who, :throne)) == [:coltello]
@@ -128,7 +128,8 @@ test "a coup takes the throne from both the king and his consort, and leaves him
 
 test "the honey doesn't end a marriage to the one who uses it" {
   wedding: List<(Singer, Deed)> = [(:mestolo, :wed(:meringa))]
-  var expected = after(wedding)
+  var expected = after_deeds(wedding)
   expected.role(:mestolo).desires = [:love(:meringa), :throne]
-  expect after(wedding + [(:meringa, :fetch(:honey)), (:meringa, :bewitch(:mestolo))]) == expected
+  expect after_deeds(wedding + [(:meringa, :fetch(:honey)), (:meringa, :bewitch(:mestolo))])
+    == expected
 }

@@ -1,8 +1,9 @@
 import random
-import ./ticket
+import ./ticket { opera_of }
 
-// This leaves out the prompts, since the pinned evenings are drawn from it.
-pub fn allowed_moves(opera: Opera) -> List<Move> {
+// The moves that are allowed now, apart from any prompts. The pinned evenings are drawn from this
+// list, so they depend on its order.
+pub fn moves_but_prompts(opera: Opera) -> List<Move> {
   all_moves.filter(move => move is not :prompt(_) and opera.event_for(move) is not none)
 }
 
@@ -16,7 +17,7 @@ pub fn random_opera(night: Night, seed: Int) -> Opera {
       expect opera.play(:prompt(prompt))
     }
 
-    moves = allowed_moves(opera)
+    moves = moves_but_prompts(opera)
     var move = rng.choice(moves) else panic("the plot has stopped")
     if opera.last_schemer() is some(who) and moves.has(:follow(who)) and rng.chance(0.6) {
       move = :follow(who)
@@ -51,9 +52,9 @@ test "every night begins with the tenor being taken to stir the soup" (night: Ni
 
 test "an absence has to be explained, and the absentee gets no scene" {
   var opera = Opera.replay(:monday, [:go_on])
-  expect allowed_moves(opera) == [:explain(:exile), :explain(:enchantment), :explain(:death)]
+  expect moves_but_prompts(opera) == [:explain(:exile), :explain(:enchantment), :explain(:death)]
   expect opera.play(:explain(:exile))
-  expect allowed_moves(opera) == Singer.zuppo.neighbors().map(who => Move.follow(who))
+  expect moves_but_prompts(opera) == Singer.zuppo.neighbors().map(who => Move.follow(who))
 }
 
 test "a replay stops at the first move that isn't allowed" {
@@ -63,7 +64,7 @@ test "a replay stops at the first move that isn't allowed" {
 test "any evening reaches its finale, and replays the same" (night: Night, seed: Int) {
   set_time_limit(120s)
   opera = random_opera(night, seed)
-  expect opera.latest().event == :finale and allowed_moves(opera).is_empty()
+  expect opera.latest().event == :finale and moves_but_prompts(opera).is_empty()
   expect Opera.replay(night, opera.moves()) == opera
 }
 
@@ -83,11 +84,9 @@ test "the story always makes sense" (night: Night, seed: Int) {
   }
 }
 
-fn after(code: Str) -> Opera { ticket.decode(code) else panic("the code can't be played") }
-
 test "a prompt is offered just when a scheme is to be chosen" {
   var opera = Opera(:monday)
-  for move in after("monday-oifdoidoddoxfofoemodfo").moves() {
+  for move in opera_of("monday-oifdoidoddoxfofoemodfo").moves() {
     expect opera.offered_prompts().is_empty() == (opera.next_cue() != :scheme)
     expect opera.play(move)
   }
@@ -96,7 +95,7 @@ test "a prompt is offered just when a scheme is to be chosen" {
 }
 
 test "a prompt leaves the running order where it is, and uses up only its own act's" {
-  var opera = after("monday-ox")
+  var opera = opera_of("monday-ox")
   expect opera.play(:prompt(:slip(:forchetta, :vinegar)))
   expect opera.scenes.size == 4 and opera.cues_played() == 3 and opera.act() == :first
   for move in [
@@ -111,7 +110,7 @@ test "a prompt leaves the running order where it is, and uses up only its own ac
 }
 
 test "an unused prompt doesn't carry over" {
-  var opera = after("friday-oidfoifo")
+  var opera = opera_of("friday-oidfoifo")
   expect opera.play(:prompt(:whisper(:dolcina, :love(:coltello))))
   expect opera.offered_prompts().is_empty() and not opera.play(:prompt(:slip(:dolcina, :cloak)))
 }
@@ -119,7 +118,7 @@ test "an unused prompt doesn't carry over" {
 test "after a prompt, only a plan that it has changed is new" {
   (code, changed) =
     each(("monday-oxvrm", "meringa"), ("monday-oxpfv", ""), ("monday-oxpds", "coltello"))
-  opera = after(code)
+  opera = opera_of(code)
   fresh = planner.schemes(opera.latest().after).filter(scheme => opera.is_new_plan(scheme))
   expect fresh.map(scheme => scheme.who.name).join(" ") == changed
 }

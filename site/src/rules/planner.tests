@@ -1,6 +1,6 @@
 import ./opera
 import ./season { Night }
-import ./ticket
+import ./ticket { world_after }
 
 fn plan_of(who: Singer, world: World) -> List<Deed> {
   scheme_for(who, world).map(scheme => scheme.steps()) else []
@@ -147,11 +147,6 @@ test "whoever has a direct scheme keeps it, though a roundabout one would win a 
   expect shortest_plan(:zuppo, :love(:dolcina), :direct, world) is none
   expect scheme_for(:zuppo, world)
     == Scheme { who: :zuppo, desire: :throne, deed: :usurp(:dolcina), later: [] }
-}
-
-fn world_after(code: Str) -> World {
-  evening = ticket.decode(code) else panic("the code can't be played")
-  copy evening.latest().after
 }
 
 test "a suitor with nothing else to do overthrows a married admirer, so that the honey can work" {

@@ -1,9 +1,5 @@
 import ./deeds { Deed }
-import ./ticket
-
-fn world_after(code: Str) -> World {
-  (ticket.decode(code) else panic("the code can't be played")).latest().after
-}
+import ./ticket { world_after }
 
 fn possible(world: World) -> List<Prompt> { all().filter(prompt => prompt.is_possible(world)) }
 

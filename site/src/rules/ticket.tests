@@ -1,3 +1,11 @@
+import ./world { World }
+
+// For any test: the evening that a link's code describes.
+pub fn opera_of(code: Str) -> Opera { decode(code) else panic("the code can't be played") }
+
+// For any test: how things stand after the last of a code's moves.
+pub fn world_after(code: Str) -> World { copy opera_of(code).latest().after }
+
 test "a code gives back the opera that it was made from" (night: Night, seed: Int) {
   set_time_limit(120s)
   performance = opera.random_opera(night, seed)

@@ -21,7 +21,7 @@ test "an excuse that's used twice gets new words" {
 }
 
 test "a vow to keep the throne uses up the turn of the lament that it replaces" {
-  sung = verses(ticket.decode("monday-oxmfoxfolfox") else panic("the code can't be played"))
+  sung = verses(ticket.opera_of("monday-oxmfoxfolfox"))
   laments = lyrics.laments(:exile)
   expect [2, 6, 12].map(i => sung[i][1].couplet) == [laments[0], lyrics.vows_to_keep[0], laments[0]]
 }
@@ -47,7 +47,7 @@ test "a prompted singer sings alone, and no such couplet is heard twice in an ev
       }
     )
     expect evening.play(
-      wanted.map(prompt => Move.prompt(prompt)) else opera.allowed_moves(evening).reversed()[0]
+      wanted.map(prompt => Move.prompt(prompt)) else opera.moves_but_prompts(evening).reversed()[0]
     )
   }
 
