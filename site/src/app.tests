@@ -1,5 +1,5 @@
 import test_tabs { css, open_tab, wait }
-import ./playing { drawn_with, play, scene_title }
+import ./playing { attend, drawn_with, open_after, play, scene_title }
 import ./rules/critic
 import ./rules/season { Night }
 
@@ -30,8 +30,7 @@ test "the hand takes the tenor, and each excuse does what its card says" {
 
 test "the Exile card has a king vow to keep his throne, and so does the scene" {
   tab = open_tab("/")
-  tab.click("Season")
-  tab.click(css("[data-night=friday]"))
+  attend(tab, :friday)
   play(tab, "death meringa meringa")
   tab.click("Sing on regardless")
   expect tab.texts(css("[data-excuse=exile] .effects")) == ["Mestolo vows to keep the throne."]
@@ -41,8 +40,7 @@ test "the Exile card has a king vow to keep his throne, and so does the scene" {
 }
 
 test "an exile whose wife reigns comes home to keep the throne, and an unmarried one to claim it" {
-  tab = open_tab("/")
-  playing.play_code(tab, "monday-oxmmoxfo")
+  tab = open_after("monday-oxmmoxfo")
   expect tab.has_text(css(".verses"), "And who should rule this drawer, I ask, but I?")
   expect tab.texts(css(".news")) == ["Zuppo sets his heart on the throne."]
   play(tab, "coltello coltello enchantment dolcina")
@@ -62,14 +60,12 @@ test "the news says when a love or a revenge is an old one" {
         + "Forchetta no longer loves Mestolo. Meringa no longer loves Mestolo.",
     ),
   )
-  tab = open_tab("/")
-  playing.play_code(tab, code)
+  tab = open_after(code)
   expect tab.texts(css(".news")) == [news]
 }
 
 test "the Enchantment card names the beloved, even one who's loved and won already" {
-  tab = open_tab("/")
-  playing.play_code(tab, "friday-oedro")
+  tab = open_after("friday-oedro")
   news = "Dolcina falls for Coltello all over again."
   expect tab.texts(css("[data-excuse=enchantment] .effects")) == [news]
   expect tab.texts(css("[data-excuse=death] .effects")) == ["Dolcina swears revenge on Coltello."]
@@ -91,16 +87,14 @@ test "a singer in the dishwasher swears revenge silently, on the stage and in th
         + "Meringa swears revenge on Coltello.",
     ),
   )
-  tab = open_tab("/")
-  playing.play_code(tab, code)
+  tab = open_after(code)
   expect tab.texts(css(".news")) == [news]
   tab.click("Libretto")
   expect tab.texts(css(".plate:last-of-type .news")) == [news]
 }
 
 test "the card for a supposed death says that it costs the absentee the peas" {
-  tab = open_tab("/")
-  playing.play_code(tab, "monday-oirfoilorro")
+  tab = open_after("monday-oirfoilorro")
   news = "The peas no longer back Coltello. Zuppo swears revenge on Meringa all over again."
   expect tab.texts(css("[data-excuse=death] .effects")) == [news]
   play(tab, "death")
@@ -118,16 +112,14 @@ test "the news says when a haunting ends, on the stage and in the libretto" {
       "Coltello is alive again. Coltello no longer haunts Forchetta. Coltello falls for Forchetta.",
     ),
   )
-  tab = open_tab("/")
-  playing.play_code(tab, code)
+  tab = open_after(code)
   expect tab.texts(css(".news")) == [news]
   tab.click("Libretto")
   expect tab.texts(css(".plate:last-of-type .news")) == [news]
 }
 
 test "a haunting keeps its star until the ghost returns, as Help says" {
-  tab = open_tab("/")
-  playing.play_code(tab, "wednesday-oivmdffoifofmoepzvzofoero")
+  tab = open_after("wednesday-oivmdffoifofmoepzvzofoero")
   expect not tab.texts(css(".granted .wish")).has("Forchetta haunted")
   tab.click("Undo")
   expect tab.texts(css(".granted .wish")).has("Forchetta haunted")
@@ -173,8 +165,7 @@ test "a character with no scheme says why" {
 }
 
 test "a singer who has only a roundabout way gets a card for it, as the preview says" {
-  tab = open_tab("/")
-  playing.play_code(tab, "tuesday-oemfoe")
+  tab = open_after("tuesday-oemfoe")
   playing.pick(tab, :slip(:meringa, :honey))
   expect tab.is_visible("She'd have this scheme, wanting revenge on Forchetta:")
   foreseen = tab.texts(css(".preview .step"))
@@ -307,8 +298,7 @@ test "each return is what the excuse's card foretold" {
 
 test "the last borrowing's cards say that the singer won't be back, even one who was before" {
   (code, name) = each(("monday-oifdoidoddoxfofo", "Meringa"), ("sunday-oirroimomzoezozo", "Zuppo"))
-  tab = open_tab("/")
-  playing.play_code(tab, code)
+  tab = open_after(code)
   promise = "{name} won't be back before the finale."
   expect tab.texts(css("[data-excuse] em")) == [promise, promise, promise]
   expect not tab.has_text(css(".choices"), "If {name} returns")
@@ -320,15 +310,13 @@ test "the earlier borrowings' cards say what a return would bring" {
     ("monday-oifdo", "If Mestolo returns, he'll want the throne."),
     ("monday-oifdoidoddo", "If Coltello returns, he'll want the throne."),
   )
-  tab = open_tab("/")
-  playing.play_code(tab, code)
+  tab = open_after(code)
   expect tab.texts(css("[data-excuse=exile] em")) == [foretold]
 }
 
 test "the picture shows who is married, who is crowned and who is in jail" {
   tab = open_tab("/")
-  tab.click("Season")
-  tab.click(css("[data-night=friday]"))
+  attend(tab, :friday)
   play(tab, critic.winning_choices(:friday))
   expect drawn_with(".ring", tab) == [:mestolo, :meringa]
   expect drawn_with(".crown", tab) == [:mestolo]
@@ -337,8 +325,7 @@ test "the picture shows who is married, who is crowned and who is in jail" {
 
 test "the crown changes heads in the scene of the coup" {
   tab = open_tab("/")
-  tab.click("Season")
-  tab.click(css("[data-night=friday]"))
+  attend(tab, :friday)
   play(tab, "exile dolcina dolcina exile dolcina")
   expect scene_title(tab) == "Dolcina overthrows Mestolo"
   expect drawn_with(".crown", tab) == [:dolcina] and drawn_with(".sword", tab) == [:dolcina]
@@ -348,8 +335,7 @@ test "every night can be played to a finale that names each singer once" {
   set_time_limit(120s)
   tab = open_tab("/")
   for night in Night.all {
-    tab.click("Season")
-    tab.click(css("[data-night={night.name}]"))
+    attend(tab, night)
     play(tab, critic.winning_choices(night))
     tab.click("Sing the finale")
     expect tab.texts(css(".endings b")).join(" ")

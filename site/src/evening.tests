@@ -40,8 +40,7 @@ test "starting over clears the night that was asked about, even if another tab h
   playing.play(tab, "exile")
   tab.click("Start over")
   other = open_tab("/")
-  other.click("Season")
-  other.click(css("[data-night=friday]"))
+  playing.attend(other, :friday)
   playing.play(other, "death")
   tab.click("Tear it up")
   tab.click("Season")
@@ -86,8 +85,7 @@ test "an old save holds the evenings that it did" {
 
   // pinned/ has the stories that these links tell.
   for code in ["friday-oxmmoifoddoxdozoerodro", "wednesday-oel"] {
-    tab.click("Season")
-    tab.click(css("[data-night={code.cut('-').0}]"))
+    playing.attend(tab, ticket.opera_of(code).night)
     tab.click("Libretto")
     tab.click("Copy a link")
     expect tab.copied() is some(link) and link.ends_with("/?libretto={code}")
@@ -145,14 +143,14 @@ test "a night that's cut short gets a notice when it comes on stage" {
   tab = open_with(spoiled_monday)
   wednesday = tab.screen()
   expect tab.is_visible("The Magic Whisk") and notices(tab).is_empty()
-  playing.play_code(tab, "monday-")
+  playing.attend(tab, :monday)
   expect scene_title(tab) == "Zuppo is exiled"
   expect notices(tab) == [monday_notice]
   playing.play(tab, "meringa")
   expect notices(tab).is_empty()
   tab.reload()
   expect scene_title(tab) == "Meringa fetches the honey" and notices(tab).is_empty()
-  playing.play_code(tab, "wednesday-")
+  playing.attend(tab, :wednesday)
   expect tab.screen() == wednesday
 }
 
@@ -173,7 +171,7 @@ test "a move that can't be read cuts its own night short, and no other" {
   tab = open_with(season_with(each(`{"follow":"nobody"}`, "42")))
   expect scene_title(tab) == "Finale" and tab.texts(css(".stars")) == ["★★★"]
   expect notices(tab).is_empty()
-  playing.play_code(tab, "friday-")
+  playing.attend(tab, :friday)
   expect scene_title(tab) == "Zuppo is exiled" and notices(tab) == [friday_notice]
 }
 
@@ -182,12 +180,12 @@ test "the notice of an unreadable move outlasts moves on other nights, and ends 
   tab.click("Undo")
   tab.reload()
   expect scene_title(tab) == "Mestolo rallies the peas" and notices(tab).is_empty()
-  playing.play_code(tab, "friday-")
+  playing.attend(tab, :friday)
   expect notices(tab) == [friday_notice]
   playing.play(tab, "mestolo")
   tab.reload()
   expect scene_title(tab) == "Mestolo serenades Forchetta" and notices(tab).is_empty()
-  playing.play_code(tab, "monday-")
+  playing.attend(tab, :monday)
   expect scene_title(tab) == "Mestolo rallies the peas"
 }
 
@@ -201,12 +199,12 @@ const prompted_save = `{"night":"monday","moves":[`
 test "a saved prompt is replayed" {
   tab = open_with(prompted_save)
   for (night, news) in [
-    ("monday", "Forchetta has the vinegar."),
-    ("tuesday", "Meringa sets her heart on the throne."),
-    ("friday", "Meringa falls for Dolcina."),
-    ("sunday", "Meringa swears revenge on Dolcina."),
+    (Night.monday, "Forchetta has the vinegar."),
+    (:tuesday, "Meringa sets her heart on the throne."),
+    (:friday, "Meringa falls for Dolcina."),
+    (:sunday, "Meringa swears revenge on Dolcina."),
   ] {
-    playing.play_code(tab, "{night}-")
+    playing.attend(tab, night)
     expect tab.texts(css(".news")) == [news] and notices(tab).is_empty()
   }
 }
@@ -290,7 +288,7 @@ test "wherever a night has an unreadable move, it goes on from there with a noti
   // Saving another night mustn't hush the loss up.
   tab.click("Undo")
   tab.reload()
-  playing.play_code(tab, "friday-")
+  playing.attend(tab, :friday)
   expect notices(tab) == [friday_notice]
   tab.click("Libretto")
   expect tab.count(css(".plate")) == place + 1
@@ -311,13 +309,13 @@ test "whichever character of a save is lost, its moves are kept or the player is
 test "a notice stays until it's dismissed, whatever else the player looks at" {
   (season, notice) = each(("rubbish", unreadable_notice), (spoiled_monday, monday_notice))
   tab = open_with(season)
-  for code in ["monday-", "friday-", "monday-"] { playing.play_code(tab, code) }
+  for night in [Night.monday, :friday, :monday] { playing.attend(tab, night) }
   wait(10m)
   tab.click("Libretto")
   expect notices(tab) == [notice]
   tab.click("Dismiss")
-  for code in ["monday-", "friday-", "monday-"] {
-    playing.play_code(tab, code)
+  for night in [Night.monday, :friday, :monday] {
+    playing.attend(tab, night)
     expect notices(tab).is_empty()
   }
 }
@@ -327,7 +325,7 @@ test "a move ends a notice in every tab, or in its own if it can't be saved" {
   is_full = each(false, true)
   tab = open_with(season)
   other = open_tab("/")
-  playing.play_code(other, "monday-")
+  playing.attend(other, :monday)
   expect notices(tab) == [notice] and notices(other) == [notice]
   tab.set_storage_full(is_full)
   tab.click(css(".cue, [data-schemer=meringa]"))
@@ -342,7 +340,7 @@ test "dismissing one notice doesn't hide the next" {
     tab.store(:local, "season", spoiled_monday.replace(`{"follow":"coltello"}`, wrong_move))
     expect notices(tab) == [monday_notice.replace("Monday", "Wednesday")]
     tab.click("Dismiss")
-    playing.play_code(tab, "monday-")
+    playing.attend(tab, :monday)
     expect notices(tab) == [monday_notice]
     tab.click("Dismiss")
     playing.play(tab, "meringa")

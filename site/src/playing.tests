@@ -1,9 +1,10 @@
 // Helpers for the page tests.
-import test_tabs { BrowserTab, css }
+import test_tabs { BrowserTab, css, open_tab }
 import ./rules/cast { Singer }
 import ./rules/critic
 import ./rules/opera { Move }
 import ./rules/prompts { Prompt }
+import ./rules/season { Night }
 import ./rules/ticket
 import ./words/phrases
 
@@ -15,12 +16,24 @@ pub fn play(tab: BrowserTab, choices: Str) {
   }
 }
 
+// Chooses a night from the Season.
+pub fn attend(tab: BrowserTab, night: Night) {
+  tab.click("Season")
+  tab.click(css("[data-night={night.name}]"))
+}
+
 // Plays on stage the evening that a shared link's code describes.
 pub fn play_code(tab: BrowserTab, code: Str) {
   evening = ticket.opera_of(code)
-  tab.click("Season")
-  tab.click(css("[data-night={evening.night.name}]"))
+  attend(tab, evening.night)
   for move in evening.moves() { play_move(tab, move) }
+}
+
+// Opens the page, and plays that evening.
+pub fn open_after(code: Str) -> BrowserTab {
+  tab = open_tab("/")
+  play_code(tab, code)
+  tab
 }
 
 pub fn play_move(tab: BrowserTab, move: Move) {

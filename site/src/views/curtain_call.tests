@@ -1,12 +1,11 @@
 import test_tabs { BrowserTab, css, open_tab, wait }
-import ../playing { drawn_with, give, play, play_code, scene_title }
+import ../playing { drawn_with, give, open_after, play, play_code, scene_title }
 
 with test_tabs
 
 // The endings at the curtain call, which the shared libretto has to repeat.
 fn endings_shown(code: Str) -> List<Text> {
-  tab = open_tab("/")
-  play_code(tab, code)
+  tab = open_after(code)
   shown = tab.texts(css(".endings li"))
   expect shown.size == 6
   tab.visit("/?libretto={code}")
@@ -215,8 +214,7 @@ test "an absentee who wears the crown reigns, in the list and in the peas' farew
 }
 
 test "the farewells come one at a time, and Undo stops them" {
-  tab = open_tab("/")
-  play_code(tab, three_prompts)
+  tab = open_after(three_prompts)
   expect drawn_with(".open-mouth", tab) == [:zuppo] and tab.count(css(".peas.singing")) == 0
   wait(5s)
   expect drawn_with(".open-mouth", tab) == [:dolcina] and tab.count(css(".peas.singing")) == 0
@@ -230,8 +228,7 @@ test "the farewells come one at a time, and Undo stops them" {
 }
 
 test "the list, the stars and the buttons don't wait for the farewells" {
-  tab = open_tab("/")
-  play_code(tab, three_prompts)
+  tab = open_after(three_prompts)
   expect drawn_with(".open-mouth", tab) == [:zuppo]
   expect tab.count(css(".endings li")) == 6 and tab.texts(css(".stars")) == ["★★★"]
   expect not tab.is_disabled("On to Tuesday")

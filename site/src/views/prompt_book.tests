@@ -1,5 +1,5 @@
 import test_tabs { BrowserTab, css, open_tab, role, wait }
-import ../playing { play, scene_title }
+import ../playing { open_after, play, scene_title }
 
 with test_tabs
 
@@ -27,8 +27,7 @@ test "the page says whether this act's prompt is still to be had" {
     ("friday-oidfoifoadl", "Act II's prompt has been given."),
     ("monday-oifdoidoddoxfofoemodf", "Act III's prompt went unused."),
   )
-  tab = open_tab("/")
-  playing.play_code(tab, code)
+  tab = open_after(code)
   expect tab.texts(css(".prompt-left")) == [words]
 }
 
@@ -59,8 +58,7 @@ test "the keyboard can find out whom the cook takes later on, and what for" {
 
 test "every tooltip on the page can be had from the keyboard" {
   set_time_limit(120s)
-  tab = open_tab("/")
-  playing.play_code(tab, each("monday-o", "monday-ox", "friday-oxmmoifoddoxdozoerodro"))
+  tab = open_after(each("monday-o", "monday-ox", "friday-oxmmoifoddoxdozoerodro"))
   tips = Set.of(tips_by_keyboard(tab))
   var reached = 0
   for tip in tips { reached += tab.count(css("[data-tip=\"{tip}\"]")) }

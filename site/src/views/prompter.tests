@@ -1,14 +1,8 @@
 import test_tabs { BrowserTab, css, open_tab }
-import ../playing { drawn_with, give, pick, play, play_code, scene_title }
+import ../playing { attend, drawn_with, give, open_after, pick, play, scene_title }
 import ../rules/season { Night }
 
 with test_tabs
-
-fn open_after(code: Str) -> BrowserTab {
-  tab = open_tab("/")
-  play_code(tab, code)
-  tab
-}
 
 fn can_prompt(tab: BrowserTab) -> Bool { tab.is_visible("Give a prompt") }
 
@@ -154,7 +148,8 @@ test "a singer who'd see no way to a whisper is shown with the scheme that they'
 test "in random evenings, the dialog offers every allowed prompt, and its preview comes true" {
   set_time_limit(120s)
   night = each(Night.all)
-  tab = open_after("{night.name}-")
+  tab = open_tab("/")
+  attend(tab, night)
   var so_far = Opera(night)
   for move in opera.random_opera(night, Int(night)).moves() {
     allowed = so_far.offered_prompts()

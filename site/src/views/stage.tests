@@ -1,11 +1,10 @@
 import test_tabs { css, open_tab, wait }
-import ../playing { play_code, scene_title }
+import ../playing { attend, open_after, play_code, scene_title }
 
 with test_tabs
 
 test "the peas sing a second intermezzo in a row" {
-  tab = open_tab("/")
-  play_code(tab, "tuesday-oirfoemoddoxzoloefoo")
+  tab = open_after("tuesday-oirfoemoddoxzoloefoo")
   wait(20s)
   expect scene_title(tab) == "Intermezzo" and tab.count(css(".singing")) == 0
   tab.click("Send on the peas")
@@ -34,7 +33,7 @@ test "the stage sings whenever it shows another scene, and only then" {
     match each(Step.all) {
       :play_on => tab.click(css(".cue, .choice:first-of-type"))
       :undo => if not tab.is_disabled("Undo") { tab.click("Undo") }
-      :attend_friday => play_code(tab, "friday-")
+      :attend_friday => attend(tab, :friday)
     }
 
     expect (tab.count(css(".singing")) > 0) == (tab.texts(place) != before)
@@ -48,8 +47,7 @@ test "a prompt's picture has the prompter's box, and the whisper or the prop" {
     ("monday-oxtr", ".prompters-box .whisper .throne"),
     ("monday-oxprh", ".prompters-box .arm"),
   )
-  tab = open_tab("/")
-  play_code(tab, code)
+  tab = open_after(code)
   expect tab.count(css(part)) == 1 and tab.count(css(".whisper, .arm")) == 1
   playing.play(tab, "dolcina")
   expect tab.count(css(".prompters-box")) == 0
