@@ -7,16 +7,12 @@ import base64
 import json
 import os
 import re
-import signal
-import subprocess
 import sys
-import tempfile
-import threading
 import unicodedata
 import zlib
-from functools import partial
-from http.server import SimpleHTTPRequestHandler, ThreadingHTTPServer
 from pathlib import Path
+
+import harness
 
 CODES = ["monday-oxpdsddoxfozafrfoefomoxvmfmommo", "monday-oifdoidoddoxfofoemodfo"]
 CODES += sorted(file.stem for file in Path("site/src/pinned/librettos").iterdir())
@@ -43,23 +39,11 @@ GROUPS = """(async () => {
 })()"""
 
 
-class Handler(SimpleHTTPRequestHandler):
-    def log_message(self, *_):
-        pass
+class Tab:
+    """Opens a tab in Chromium, and drives it by the DevTools protocol."""
 
-
-class Chromium:
-    """Speaks the DevTools protocol, which Chromium reads from file 3 and writes to file 4."""
-
-    def __init__(self, profile):
-        chromium = os.environ.get("CHROME") or os.environ.get("CHROME_PATH") or "chromium"
-        flags = ["--headless", "--disable-background-networking", f"--user-data-dir={profile}"]
-        if os.geteuid() == 0:
-            flags.append("--no-sandbox")  # Chromium's own sandbox doesn't support root.
-        command = ["sh", "-c", 'exec "$@" --remote-debugging-pipe 3<&0 4>&1 >&2', "sh", chromium]
-        self.process = subprocess.Popen(
-            command + flags, stdin=subprocess.PIPE, stdout=subprocess.PIPE, start_new_session=True
-        )
+    def __init__(self, process):
+        self.process = process
         self.unread = b""
         self.session = {}
         target = self.call("Target.createTarget", url="about:blank")
@@ -132,13 +116,13 @@ def pages_of(pdf):
     return [words_on(body) for body in objects.values() if body.startswith(b"<</Type /Page\n")]
 
 
-def complaints(browser, site):
+def complaints(tab, site):
     for code in CODES:
-        browser.visit(f"{site}/?libretto={code}")
-        groups = browser.value_of(GROUPS)
+        tab.visit(f"{site}?libretto={code}")
+        groups = tab.value_of(GROUPS)
         assert len(groups) == 4, groups
         for paper in PAPERS + (ODD_PAPERS if code == CODES[0] else []):
-            pages = pages_of(browser.pdf(*paper))
+            pages = pages_of(tab.pdf(*paper))
             for group in groups:
                 if not any(all(letters(part) in page for part in group) for page in pages):
                     yield f"{code} on {paper}: {group[0]!r} is parted from what it heads."
@@ -146,12 +130,6 @@ def complaints(browser, site):
                 yield f"{code} on {paper}: a page is blank."
 
 
-server = ThreadingHTTPServer(("127.0.0.1", 0), partial(Handler, directory=os.environ["SITE"]))
-threading.Thread(target=server.serve_forever, daemon=True).start()
-with tempfile.TemporaryDirectory(ignore_cleanup_errors=True) as profile:
-    browser = Chromium(profile)
-    try:
-        found = list(complaints(browser, f"http://127.0.0.1:{server.server_port}"))
-    finally:
-        os.killpg(browser.process.pid, signal.SIGKILL)
+with harness.chromium("--remote-debugging-pipe") as browser:
+    found = list(complaints(Tab(browser), harness.serve(os.environ["SITE"])))
 sys.exit("\n".join(found) or 0)
