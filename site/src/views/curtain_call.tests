@@ -3,37 +3,55 @@ import ../playing { drawn_with, give, open_after, play, play_code, scene_title }
 
 with test_tabs
 
-// The endings at the curtain call, which the shared libretto has to repeat.
-fn endings_shown(code: Str) -> List<Text> {
+data Finale { endings: List<Text>, verses: List<Text> }
+
+// Plays a whole evening, and returns the list and the verses that the stage then shows. A reload,
+// the libretto and a friend's copy of its link all have to repeat them.
+fn finale_of(code: Str) -> Finale {
   tab = open_after(code)
-  shown = tab.texts(css(".endings li"))
-  expect shown.size == 6
-  tab.visit("/?libretto={code}")
-  expect tab.texts(css(".endings li")) == shown
+  shown = finale_in(".stage", tab)
+  expect shown.endings.size == 6 and shown.verses.size == 7
+  tab.reload()
+  expect finale_in(".stage", tab) == shown
+  tab.click("Read the libretto")
+  expect finale_in(".grand", tab) == shown
+
+  // A friend's browser has none of this one's saved evenings.
+  expect finale_in(".grand", open_tab("/?libretto={code}", browser: "friend")) == shown
   shown
 }
 
+fn finale_in(place: Str, tab: BrowserTab) -> Finale {
+  lines = tab.texts(css("{place} dd"))
+  var verses = List<Text>()
+  for i, singer in tab.texts(css("{place} dt")) {
+    verses.push("{singer}: {lines[2 * i]} / {lines[2 * i + 1]}")
+  }
+
+  Finale { endings: tab.texts(css(".endings li")), verses }
+}
+
 test "of two who wanted the same revenge, only the poisoner has had it" {
-  expect endings_shown("monday-oelmoxlolfoefofoedoddo")[..2] == [
+  expect finale_of("monday-oelmoxlolfoefofoedoddo").endings[..2] == [
     "Zuppo wanted revenge on Mestolo, and Dolcina has seen to it.",
     "Dolcina has had her revenge on Mestolo.",
   ]
 }
 
 test "a jailing is credited to the accuser" {
-  expect endings_shown("friday-oeffoidodmoxmoroerozzo")[4]
+  expect finale_of("friday-oeffoidodmoxmoroerozzo").endings[4]
     == "Forchetta wanted revenge on Dolcina, and Mestolo has seen to it."
 }
 
 test "an enemy who's killed twice is credited to the second killer" {
-  expect endings_shown("monday-oirfoidoddoeforoemomfo")[..2] == [
+  expect finale_of("monday-oirfoidoddoeforoemomfo").endings[..2] == [
     "Zuppo wanted revenge on Coltello, and Forchetta has seen to it.",
     "Dolcina wanted revenge on Coltello, and Forchetta has seen to it.",
   ]
 }
 
 test "the killer is named even if the ghost is in the dishwasher" {
-  expect endings_shown("friday-oedfoifommoxzozoemozzo")[..2] == [
+  expect finale_of("friday-oedfoifommoxzozoemozzo").endings[..2] == [
     "Zuppo has had his revenge on Mestolo.",
     "Dolcina wanted revenge on Coltello, and Forchetta has seen to it.",
   ]
@@ -97,32 +115,8 @@ test "an unprompted evening has no word of prompts" {
 
 const three_prompts = "monday-oxpdsddoxfozafrfoefomoxvmfmommo"
 
-fn verses_in(place: Str, tab: BrowserTab) -> List<Text> {
-  lines = tab.texts(css("{place} dd"))
-  var verses = List<Text>()
-  for i, singer in tab.texts(css("{place} dt")) {
-    verses.push("{singer}: {lines[2 * i]} / {lines[2 * i + 1]}")
-  }
-
-  verses
-}
-
-// The finale's verses on stage, which a reload, the libretto and its link all have to repeat.
-fn finale_shown(code: Str, browser: Str = "tab") -> List<Text> {
-  tab = open_tab("/", browser: browser)
-  play_code(tab, code)
-  shown = verses_in(".stage", tab)
-  expect shown.size == 7
-  tab.reload()
-  expect verses_in(".stage", tab) == shown
-  tab.click("Read the libretto")
-  expect verses_in(".grand", tab) == shown
-  expect verses_in(".grand", open_tab("/?libretto={code}", browser: "friend")) == shown
-  shown
-}
-
 test "everyone has a farewell, and the peas sing it for the one in the dishwasher" {
-  expect finale_shown(three_prompts) == [
+  expect finale_of(three_prompts).verses == [
     "Zuppo: I'm married to Dolcina! Bang the pot! / I'm in the soup for life, and like it hot.",
     "Dolcina: I reign, the smallest spoon in all the drawer! / You all may curtsy. Lower. I shall pour.",
     "Mestolo: I've served Forchetta my revenge, ice cold. / The portion was as large as I could hold.",
@@ -134,7 +128,7 @@ test "everyone has a farewell, and the peas sing it for the one in the dishwashe
 }
 
 test "a farewell takes no credit for another's revenge" {
-  shown = finale_shown("monday-oemfoxfofdoxdofoxzozzo")
+  shown = finale_of("monday-oemfoxfofdoxdofoxzozzo").verses
   expect shown[1].starts_with("Dolcina: I've had revenge, Forchetta,")
   expect shown[2].starts_with("Mestolo: I want the throne. I want it, want it still.")
   expect shown[3]
@@ -144,7 +138,7 @@ test "a farewell takes no credit for another's revenge" {
 }
 
 test "four ghosts sing four different farewells" {
-  shown = finale_shown("monday-oxvfdffoedoarzzzoiroroeoollo")
+  shown = finale_of("monday-oxvfdffoedoarzzzoiroroeoollo").verses
   expect shown[0].starts_with("Zuppo: I'm dead, but I'm a tenor,")
   expect shown[1].starts_with("Dolcina: I'm dead, my dears,")
   expect shown[2].starts_with("Mestolo: I'm dead. I hoped for gravy.")
@@ -154,7 +148,7 @@ test "four ghosts sing four different farewells" {
 }
 
 test "three suitors each name their beloved, in different words" {
-  shown = finale_shown("saturday-oeldoxdoddoezozoemomzo")
+  shown = finale_of("saturday-oeldoxdoddoezozoemomzo").verses
   expect shown[2].starts_with("Mestolo: ") and shown[2].contains("Coltello")
   expect shown[3].starts_with("Coltello: I long to wed Mestolo, and I still")
   expect shown[4].starts_with("Forchetta: I'm pining still to be Mestolo's bride.")
@@ -162,13 +156,13 @@ test "three suitors each name their beloved, in different words" {
 }
 
 test "one sings of wanting nothing, and another of a revenge that's still to come" {
-  shown = finale_shown("monday-oiddoelorroeroroizozzo")
+  shown = finale_of("monday-oiddoelorroeroroizozzo").verses
   expect shown[1].starts_with("Dolcina: I want for nothing,")
   expect shown[3].starts_with("Coltello: I still intend revenge, Forchetta.")
 }
 
-test "an old link gains the farewells" {
-  shown = finale_shown("monday-oifdoidoddoxfofoemodfo")
+test "a queen sings of her reign, and her consort of his marriage" {
+  shown = finale_of("monday-oifdoidoddoxfofoemodfo").verses
   expect shown[2].starts_with("Mestolo: Though dented, I'm Forchetta's married man.")
   expect shown[4].starts_with("Forchetta: I reign!")
 }
@@ -179,27 +173,26 @@ test "an absentee who has been killed is dead, in the list and in the peas' fare
     ("friday-oifmoxmozfoidodoxrorro", "exiled", "exiled"),
     ("friday-oxffoilozzoxdodoipmcroffo", "presumed dead", "presumed"),
   )
-  expect endings_shown(code)[3]
+  shown = finale_of(code)
+  expect shown.endings[3]
     == "Coltello is dead, as well as {excused}, and will be out when the cycle ends."
-  shown = finale_shown(code, browser: "another")
-  expect shown[3].starts_with("Chorus of peas: ")
-  expect ["Coltello", word, "really dead"].all(told => shown[3].contains(told))
-  expect shown[6].starts_with("Chorus of peas: So ends our tale, with one of us laid low.")
+  expect shown.verses[3].starts_with("Chorus of peas: ")
+  expect ["Coltello", word, "really dead"].all(told => shown.verses[3].contains(told))
+  expect shown.verses[6].starts_with("Chorus of peas: So ends our tale, with one of us laid low.")
 }
 
 test "an absentee whom nobody has killed is only presumed dead" {
-  code = "monday-oiddoelorroeroroizozzo"
-  expect endings_shown(code)[5]
-    == "Meringa is still presumed dead, and will be out when the cycle ends."
-  expect finale_shown(code, browser: "another")[5..] == [
+  shown = finale_of("monday-oiddoelorroeroroizozzo")
+  expect shown.endings[5] == "Meringa is still presumed dead, and will be out when the cycle ends."
+  expect shown.verses[5..] == [
     "Chorus of peas: We mourn Meringa, dead, or so presumed, / and, when the cycle ends, to be exhumed.",
     "Chorus of peas: We promised you a tragedy. Instead, / we're very sorry, nobody is dead.",
   ]
 }
 
 test "an absentee who wears the crown reigns, in the list and in the peas' farewell" {
-  code = "saturday-oeldoxdoddoezozoemomzo"
-  expect endings_shown(code) == [
+  shown = finale_of("saturday-oeldoxdoddoezozoemomzo")
+  expect shown.endings == [
     "Zuppo still wants to marry Dolcina.",
     "Dolcina is still enchanted, reigns regardless, and will be out when the cycle ends.",
     "Mestolo still wants to marry Coltello.",
@@ -207,7 +200,7 @@ test "an absentee who wears the crown reigns, in the list and in the peas' farew
     "Forchetta still wants to marry Mestolo.",
     "Meringa still wants to marry Mestolo.",
   ]
-  farewell = finale_shown(code, browser: "another")[1]
+  farewell = shown.verses[1]
   expect farewell.starts_with("Chorus of peas: ")
   expect ["Dolcina", "enchanted", "reigns"].all(told => farewell.contains(told))
   expect open_tab("/").texts(css(".stars")) == ["☆☆☆"]
