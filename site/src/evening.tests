@@ -139,6 +139,20 @@ test "a first visit or a sound save gets no notice" {
   expect notices(tab).is_empty()
 }
 
+test "a save with no moves, or an unreadable first one, opens at its night's overture" {
+  (moves, is_cut_short) = each(("[]", false), (`[["friday",[42]]]`, true))
+  tab = open_with(`{"night":"friday","moves":` + moves + "}")
+  expect tab.is_visible("Così Fan Tutti-Frutti") and scene_title(tab) == "A love duet"
+  expect tab.is_disabled("Undo")
+  expect notices(tab) == if is_cut_short { [friday_notice] } else { [] }
+}
+
+test "a save whose moves are under a damaged name is unreadable, and not just empty" {
+  tab = open_with(`{"night":"friday","mves":[["friday",["go_on",{"explain":"exile"}]]]}`)
+  expect tab.is_visible("La Zuppa del Destino") and scene_title(tab) == "A love duet"
+  expect notices(tab) == [unreadable_notice]
+}
+
 test "a night that's cut short gets a notice when it comes on stage" {
   tab = open_with(spoiled_monday)
   wednesday = tab.screen()

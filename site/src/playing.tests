@@ -59,6 +59,11 @@ pub fn give(tab: BrowserTab, prompt: Prompt) {
 
 pub fn scene_title(tab: BrowserTab) -> Text { tab.texts(css(".surtitles h2")).join("") }
 
+// The steps on this singer's card.
+pub fn steps_of(who: Singer, tab: BrowserTab) -> List<Text> {
+  tab.texts(css("[data-schemer={who.name}] .step"))
+}
+
 // Plays Monday to its finale, in a way that pleases the critic.
 pub fn play_monday(tab: BrowserTab) {
   play(tab, critic.winning_choices(:monday))

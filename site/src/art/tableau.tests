@@ -1,5 +1,5 @@
 import test_tabs { css, open_tab }
-import ../playing { attend, drawn_with, play, scene_title }
+import ../playing { attend, drawn_with, open_after, play, scene_title, steps_of }
 import ../rules/critic
 
 with test_tabs
@@ -25,4 +25,15 @@ test "the crown changes heads in the scene of the coup" {
   play(tab, "exile dolcina dolcina exile dolcina")
   expect scene_title(tab) == "Dolcina overthrows Mestolo"
   expect drawn_with(".crown", tab) == [:dolcina] and drawn_with(".sword", tab) == [:dolcina]
+}
+
+test "a prisoner is drawn in the toast rack until he escapes" {
+  tab = open_after("monday-oxvmlmmoelo")
+  expect drawn_with(".toast-rack", tab) == [:coltello]
+  expect steps_of(:coltello, tab)[0] == "Escape from jail"
+  play(tab, "coltello")
+  expect scene_title(tab) == "Coltello escapes"
+  expect tab.texts(css(".verses dt")) == ["Coltello", "Chorus of peas"]
+  expect tab.texts(css(".news")) == ["Coltello is out of jail."]
+  expect drawn_with(".toast-rack", tab).is_empty()
 }

@@ -1,5 +1,5 @@
 import test_tabs { css, open_tab }
-import ../playing { attend, open_after, scene_title }
+import ../playing { attend, open_after, scene_title, steps_of }
 
 with test_tabs
 
@@ -101,11 +101,11 @@ test "everyone who's left has a scheme, and only a changed one is marked as new"
 test "a scene plays the first step of a scheme, and rivals plan round it" {
   tab = open_tab("/")
   playing.play(tab, "exile")
-  steps = css("[data-schemer=dolcina] .step")
-  expect tab.texts(steps) == ["Fetch the cocktail sword", "Rally the peas", "Overthrow Mestolo"]
+  expect steps_of(:dolcina, tab)
+    == ["Fetch the cocktail sword", "Rally the peas", "Overthrow Mestolo"]
   playing.play(tab, "dolcina")
   expect tab.count(css("[data-singer=dolcina] .prop.sword")) == 1
-  expect tab.texts(steps) == ["Rally the peas", "Overthrow Mestolo"]
+  expect steps_of(:dolcina, tab) == ["Rally the peas", "Overthrow Mestolo"]
   expect tab.count(css(".afresh")) == 1 and tab.count(css("[data-schemer=coltello] .afresh")) == 1
 }
 
@@ -118,7 +118,7 @@ test "a card lists the desires that a character isn't pursuing" {
 test "a marriage that's made for revenge says so" {
   tab = open_tab("/")
   playing.play(tab, "death forchetta dolcina enchantment dolcina zuppo")
-  expect tab.texts(css("[data-schemer=zuppo] .step")) == ["Marry Dolcina, to spite Coltello"]
+  expect steps_of(:zuppo, tab) == ["Marry Dolcina, to spite Coltello"]
 }
 
 test "a character with no scheme says why" {
@@ -141,7 +141,7 @@ test "a singer who has only a roundabout way gets a card for it, as the preview 
     "Coltello wants the throne",
     "Meringa wants revenge on Forchetta",
   ]
-  steps = tab.texts(css("[data-schemer=meringa] .step"))
+  steps = steps_of(:meringa, tab)
   expect steps == foreseen and steps[..2].sorted() == ["Fetch the cocktail sword", "Rally the peas"]
   expect steps[2..] == ["Overthrow Mestolo", "Bewitch Mestolo", "Marry Mestolo, to spite Forchetta"]
   expect tab.texts(css("[data-schemer=dolcina] .step, [data-schemer=coltello] .step"))
@@ -164,4 +164,41 @@ test "a double click plays one scene" {
   playing.play(tab, "exile")
   tab.double_click(css("[data-schemer=forchetta]"))
   expect scene_title(tab) == "Forchetta fetches the vinegar"
+}
+
+test "a roundabout plan is carried on across a return, and isn't marked as new" {
+  tab = open_after("tuesday-oemfoeprhr")
+  expect scene_title(tab) == "Meringa rallies the peas"
+  tab.click("Make room")
+  expect steps_of(:meringa, tab) == [
+    "Fetch the cocktail sword",
+    "Overthrow Mestolo",
+    "Bewitch Mestolo",
+    "Marry Mestolo, to spite Forchetta",
+  ]
+  expect tab.count(css("[data-schemer=meringa] .afresh")) == 0
+  playing.play(tab, "meringa meringa")
+  expect scene_title(tab) == "Meringa overthrows Mestolo"
+  expect tab.texts(css(".news")) == ["Meringa wears the crown. Mestolo swears revenge on Meringa."]
+}
+
+test "a card has all five steps of a plan to jail the heir and murder the king" {
+  tab = open_after("sunday-oidroxmomloeplcloloxlor")
+  expect tab.texts(css("[data-schemer=dolcina] .motive")) == ["Dolcina wants the throne"]
+  expect tab.texts(css("[data-schemer=dolcina] .afresh")) == ["New plan"]
+  expect steps_of(:dolcina, tab) == [
+    "Rally the peas",
+    "Fetch the shopping list",
+    "Denounce Forchetta",
+    "Poison Mestolo",
+    "Take the crown",
+  ]
+}
+
+// This is what's offered once the curtain has fallen.
+
+test "after Sunday's finale, there's no next night to go on to, and no cook or prompt to come" {
+  tab = open_after("sunday-oirroimomzoezozoxooddo")
+  expect tab.texts(css(".choices button")) == ["Read the libretto"]
+  expect tab.texts(css(".forecast, .prompt-left")) == ["The cook has gone to bed."]
 }

@@ -1,5 +1,6 @@
 import test_tabs { BrowserTab, css, open_tab, wait }
 import ../playing { drawn_with, give, open_after, play, play_code, scene_title }
+import ../rules/ticket
 
 with test_tabs
 
@@ -204,6 +205,15 @@ test "an absentee who wears the crown reigns, in the list and in the peas' farew
   expect farewell.starts_with("Chorus of peas: ")
   expect ["Dolcina", "enchanted", "reigns"].all(told => farewell.contains(told))
   expect open_tab("/").texts(css(".stars")) == ["☆☆☆"]
+}
+
+test "an absentee who was jailed is only missing, in the list and in the peas' farewell" {
+  code = "saturday-oerfoedodmoimodoezomzo"
+  expect ticket.world_after(code).role(:dolcina).condition == :jailed
+  shown = finale_of(code)
+  expect shown.endings[1] == "Dolcina is still enchanted, and will be out when the cycle ends."
+  expect shown.verses[1]
+    == "Chorus of peas: Excuse Dolcina, still enchanted, please. / Until the spell has drained, you get the peas."
 }
 
 test "the farewells come one at a time, and Undo stops them" {

@@ -97,3 +97,18 @@ test "the closing chorus counts a murdered singer who's still in the dishwasher"
   expect not news.any(line => line.contains("is alive again."))
   expect tab.texts(css(".grand .verses > :last-child dd"))[0] == moral
 }
+
+test "with four exiles, the vows to win the throne and to keep it each get new words" {
+  tab = open_tab("/?libretto=tuesday-oxmdoxdoddoxmomoxmoazfmmo")
+  expect tab.texts(css(".plate h4")).count(title => title.ends_with(" is exiled")) == 4
+  for (scene, dearest, opening) in [
+    (3, "Dolcina", "If crowns can banish"),
+    (7, "Mestolo", "Get up, it seems"),
+    (13, "Zuppo", "Let others roam!"),
+    (18, "Coltello", "What law is this"),
+  ] {
+    vow = ".plate:nth-of-type({scene}) .verses > :last-child"
+    expect tab.texts(css("{vow} dt")) == [dearest]
+    expect tab.texts(css("{vow} dd"))[0].starts_with(opening)
+  }
+}

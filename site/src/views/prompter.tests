@@ -1,5 +1,5 @@
 import test_tabs { BrowserTab, css, open_tab }
-import ../playing { attend, drawn_with, give, open_after, pick, play, scene_title }
+import ../playing { attend, drawn_with, give, open_after, pick, play, scene_title, steps_of }
 import ../rules/season { Night }
 
 with test_tabs
@@ -7,10 +7,6 @@ with test_tabs
 fn can_prompt(tab: BrowserTab) -> Bool { tab.is_visible("Give a prompt") }
 
 fn preview(tab: BrowserTab) -> List<Text> { tab.texts(css(".preview p, .preview .step")) }
-
-fn steps_of(name: Str, tab: BrowserTab) -> List<Text> {
-  tab.texts(css("[data-schemer={name}] .step"))
-}
 
 // What the open dialog offers for one singer.
 fn options_for(name: Str, tab: BrowserTab) -> List<Text> {
@@ -36,7 +32,7 @@ test "a whisper can be looked at, backed out of, given, reloaded and undone" {
   expect tab.texts(css(".news")) == ["Meringa swears revenge on Mestolo."]
   expect tab.texts(css(".verses dt")) == ["Meringa"]
     and drawn_with(".open-mouth", tab) == [:meringa]
-  expect steps_of("meringa", tab) == ["Fetch the vinegar", "Poison Mestolo"]
+  expect steps_of(:meringa, tab) == ["Fetch the vinegar", "Poison Mestolo"]
   expect not tab.has_text(css("[data-schemer=meringa]"), "marry")
   expect tab.is_visible("After 2 more scenes: the cook takes Mestolo to serve the gravy.")
   expect tab.count(css(".played .dot")) == 0 and not can_prompt(tab)
@@ -51,7 +47,7 @@ test "a slipped prop shortens a scheme, and the next act has a prompt of its own
   give(tab, :slip(:forchetta, :vinegar))
   expect tab.texts(css(".news")) == ["Forchetta has the vinegar."]
   expect drawn_with(".vinegar", tab) == [:forchetta]
-  expect steps_of("forchetta", tab) == ["Poison Coltello"]
+  expect steps_of(:forchetta, tab) == ["Poison Coltello"]
   play(tab, "forchetta")
   expect drawn_with(".spectral", tab) == [:coltello] and not can_prompt(tab)
   expect tab.is_visible("After 1 more scene: the cook takes Mestolo to serve the gravy.")
@@ -114,7 +110,7 @@ test "a prisoner can be whispered to, and a whisper can bring about his rescue" 
   tab.press("escape")
   give(tab, :whisper(:dolcina, :love(:coltello)))
   expect tab.texts(css(".news")) == ["Dolcina falls for Coltello."]
-  expect steps_of("dolcina", tab) == ["Fetch the napkin", "Rescue Coltello", "Marry Coltello"]
+  expect steps_of(:dolcina, tab) == ["Fetch the napkin", "Rescue Coltello", "Marry Coltello"]
   expect not can_prompt(tab)
 }
 
@@ -131,7 +127,7 @@ test "when nobody has a scheme, a whisper may give someone one, or leave it to t
   tab.click("Undo")
   give(tab, :whisper(:meringa, :love(:forchetta)))
   expect not tab.is_visible("Send on the peas")
-  expect steps_of("meringa", tab) == ["Fetch the honey", "Bewitch Forchetta", "Marry Forchetta"]
+  expect steps_of(:meringa, tab) == ["Fetch the honey", "Bewitch Forchetta", "Marry Forchetta"]
 }
 
 test "a singer who'd see no way to a whisper is shown with the scheme that they'd fall back on" {
@@ -160,7 +156,7 @@ test "in random evenings, the dialog offers every allowed prompt, and its previe
       expect tab.texts(css(".options label")) == theirs.map(phrases.offer)
       foreseen = tab.texts(css(".tidings, .preview .step"))
       tab.click("Give this prompt")
-      expect tab.texts(css(".news")) + steps_of(prompt.singer().name, tab) == foreseen
+      expect tab.texts(css(".news")) + steps_of(prompt.singer(), tab) == foreseen
     } else {
       playing.play_move(tab, move)
     }
