@@ -22,6 +22,23 @@ pub type Deed =
   | crown
   | usurp(Singer)
 
+// Don't reorder this list. Of two plans that are equally short, an exhaustive search takes the one
+// whose deeds come first in it, so old links and saves depend on its order.
+pub fn all_deeds() -> List<Deed> {
+  claim every deed: Deed { result.has(deed) }
+
+  [Deed.escape, Deed.rally, Deed.crown]
+    + Prop.all.map(prop => Deed.fetch(prop))
+    + Singer.all.flat_map(deeds_done_to)
+}
+
+// This is part of `all_deeds`, so old links and saves depend on its order too.
+fn deeds_done_to(other: Singer) -> List<Deed> {
+  [Deed.serenade(other), :bewitch(other), :kneel(other), :wed(other), :insult(other), :duel(other)]
+    + [Deed.poison(other), :denounce(other), :haunt(other), :rescue(other), :usurp(other)]
+    + Prop.all.map(prop => Deed.steal(prop, other))
+}
+
 // The character that a deed is done to, if there is one.
 pub fn Deed.target(self) -> Singer? {
   match self {

@@ -133,3 +133,18 @@ test "the honey doesn't end a marriage to the one who uses it" {
   expect after_deeds(wedding + [(:meringa, :fetch(:honey)), (:meringa, :bewitch(:mestolo))])
     == expected
 }
+
+// An exhaustive search is rarely needed, so the pinned links might not notice a new order.
+test "the list of every deed keeps the order that old links depend on" {
+  untargeted: List<Deed> = [
+    :escape, :rally, :crown, :fetch(:sword), :fetch(:vinegar), :fetch(:honey), :fetch(:letter),
+    :fetch(:cloak),
+  ]
+  expect all_deeds() == untargeted + Singer.all.flat_map(deeds_done_to)
+  expect deeds_done_to(:zuppo) == [
+    :serenade(:zuppo), :bewitch(:zuppo), :kneel(:zuppo), :wed(:zuppo), :insult(:zuppo),
+    :duel(:zuppo), :poison(:zuppo), :denounce(:zuppo), :haunt(:zuppo), :rescue(:zuppo),
+    :usurp(:zuppo), :steal(:sword, :zuppo), :steal(:vinegar, :zuppo), :steal(:honey, :zuppo),
+    :steal(:letter, :zuppo), :steal(:cloak, :zuppo),
+  ]
+}

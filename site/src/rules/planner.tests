@@ -1,3 +1,5 @@
+import ./cast { Prop }
+import ./deeds { Deed }
 import ./opera
 import ./season { Night }
 import ./ticket { world_after }
@@ -28,16 +30,6 @@ test "a prop that can't be stolen is had by jailing its owner" {
   expect plan_of(:meringa, world)[..3] == [:fetch(:letter), :denounce(:zuppo), :fetch(:honey)]
 }
 
-test "a married lover is freed by bewitching the spouse" {
-  var world = Deed.wed(:zuppo).outcome(:forchetta, World.opening())
-  world.holders.fill(some(Singer.forchetta))
-  world = Deed.fetch(:honey).outcome(:dolcina, world)
-
-  // Being jilted turns him against her, so she has to win him back.
-  expect (shortest_plan(:dolcina, :love(:zuppo), :direct, world) else [])
-    == [:bewitch(:forchetta), :kneel(:zuppo), :serenade(:zuppo), :wed(:zuppo)]
-}
-
 test "an admirer is insulted, so that the honey can work" {
   var world = Deed.wed(:dolcina).outcome(:zuppo, World.opening())
   world.kindle(:dolcina, :love(:forchetta))
@@ -53,61 +45,7 @@ test "a character falls back on an older desire while the newest is out of reach
   expect scheme_for(:meringa, world) is none
 }
 
-fn whole_repertoire() -> List<Deed> {
-  var deeds: List<Deed> = [:escape, :rally, :crown]
-  for prop in Prop.all { deeds.push(:fetch(prop)) }
-  for other in Singer.all {
-    deeds.extend([:serenade(other), :bewitch(other), :kneel(other), :wed(other), :insult(other)])
-    deeds.extend([:duel(other), :poison(other), :denounce(other), :haunt(other)])
-    deeds.extend([:rescue(other), :usurp(other)])
-    for prop in Prop.all { deeds.push(:steal(prop, other)) }
-  }
-
-  deeds
-}
-
-// A slow model of the planner, which tries every deed at every step.
-fn can_win(who: Singer, desire: Desire, world: World, steps: Int) -> Bool {
-  if world.has_won(who, desire) { return true }
-  steps > 0 and whole_repertoire().any(deed => {
-    deed.is_possible(who, world) and can_win(who, desire, deed.outcome(who, world), steps - 1)
-  })
-}
-
-// A tangled plot, made by deeds that are possible but have no purpose.
-fn muddle(whims: [(Singer, u8)]) -> World {
-  var world = World.opening()
-  for (who, pick) in whims {
-    possible = whole_repertoire().filter(deed => deed.is_possible(who, world))
-    if not possible.is_empty() {
-      world = possible[Int(pick) % possible.size].outcome(who, world)
-    }
-  }
-
-  world
-}
-
-test "the planner misses no plan of up to three steps" (whims: List<(Singer, u8)>, who: Singer) {
-  set_time_limit(120s)
-  world = muddle(whims)
-  for desire in world.role(who).desires {
-    fewest = [0, 1, 2, 3].first_where(steps => can_win(who, desire, world, steps)) else continue
-    for search in Search.all {
-      expect shortest_plan(who, desire, search, world)?.size == fewest
-    }
-  }
-}
-
-test "every plan that's found is a sound scheme" (whims: List<(Singer, u8)>, who: Singer) {
-  world = muddle(whims)
-  for desire in world.role(who).desires {
-    steps = shortest_plan(who, desire, :direct, world) else continue
-    deed = steps.first() else continue
-    expect Scheme { who, desire, deed, later: steps[1..] }.is_sound(world)
-  }
-}
-
-// A muddle has nobody in the dishwasher, and these evenings do.
+// The muddles of search.tests have nobody in the dishwasher, and these evenings do.
 test "in real evenings, a character takes a shortest way to the newest desire that's within reach" {
   set_time_limit(120s)
   for scene in opera.random_opera(each(Night.all), each(0..3)).scenes {
@@ -117,11 +55,11 @@ test "in real evenings, a character takes a shortest way to the newest desire th
       for desire in scene.before.unmet_desires(who) {
         if offer is some(scheme) and scheme.desire == desire {
           expect scheme.steps().size <= 5
-          expect not can_win(who, desire, scene.before, min(scheme.later.size, 3))
+          expect not search.can_win(who, desire, scene.before, min(scheme.later.size, 3))
           break
         }
 
-        expect not can_win(who, desire, scene.before, 3)
+        expect not search.can_win(who, desire, scene.before, 3)
       }
     }
   }

@@ -6,8 +6,9 @@ import ./rulebook
 import ./scheme { is_within }
 import ./world { World }
 
-// This is none if no number of steps would do.
-pub fn fewest_steps(who: Singer, desire: Desire, world: World) -> Int? {
+// No plan wins the desire in fewer steps than this, though the shortest may take more. It's none
+// only if no plan would win at all.
+pub fn lower_bound(who: Singer, desire: Desire, world: World) -> Int? {
   if world.has_won(who, desire) { return 0 }
   match desire {
     :love(beloved) => steps_to_wed(who, beloved, world)
@@ -36,7 +37,7 @@ fn steps_to_wed(who: Singer, other: Singer, world: World) -> Int? {
 // No plan is shorter than that.
 pub proof fn is_never_too_many(who: Singer, desire: Desire, world: World, steps: Int) {
   require world.makes_sense() and steps >= 0 and is_within(steps, desire, who, world)
-  claim fewest_steps(who, desire, world) is some(fewest) and fewest <= steps
+  claim lower_bound(who, desire, world) is some(bound) and bound <= steps
   decreases steps
 
   if not rulebook.is_won(desire, who, world) {
@@ -44,7 +45,7 @@ pub proof fn is_never_too_many(who: Singer, desire: Desire, world: World, steps:
       if rulebook.allows(deed, who, world)
           and deed.outcome(who, world) returns _
           and is_within(steps - 1, desire, who, deed.outcome(who, world)) {
-        fewest_steps(who, desire, world) is some(fewest) and fewest <= steps
+        lower_bound(who, desire, world) is some(bound) and bound <= steps
       }
     } by {
       has_its_consequences(deed, who, world)
@@ -56,8 +57,8 @@ pub proof fn is_never_too_many(who: Singer, desire: Desire, world: World, steps:
 
 proof fn a_deed_is_one_step(deed: Deed, who: Singer, desire: Desire, before: World, after: World) {
   require is_step(deed, who, before, after)
-  claim if fewest_steps(who, desire, after) is some(later) {
-    fewest_steps(who, desire, before) is some(now) and now <= later + 1
+  claim if lower_bound(who, desire, after) is some(later) {
+    lower_bound(who, desire, before) is some(now) and now <= later + 1
   }
 
   match desire {
