@@ -2,7 +2,7 @@
 // `Scheme.is_sound` decides.
 import ./cast { Singer }
 import ./scheme { Scheme, is_open, is_within }
-import ./search { Search, max_steps, shortest_plan }
+import ./search { Search, max_steps, shortest_plan, sure_steps }
 import ./world { World }
 
 // A scheme for each character who has one, in the order of the cast.
@@ -54,17 +54,18 @@ pub fn scheme_for(who: Singer, world: World) -> Scheme? {
 
 // The scheme for the newest desire that this search finds a plan for.
 fn first_scheme(who: Singer, search: Search, world: World) -> Scheme? {
-  // An exhaustive search takes a shortest way to the newest desire that five steps would win.
+  // It passes over no desire that the search is sure to find a plan for.
   claim every age, desire in world.role(who).desires {
-    if search == :exhaustive
-        and is_open(desire, who, world)
-        and is_within(max_steps, desire, who, world) {
+    if is_open(desire, who, world)
+        and is_within(sure_steps(who, desire, search, world), desire, who, world) {
       result is some(scheme) and world.role(who).desires[..age + 1].has(scheme.desire)
     }
   }
 
-  claim if search == :exhaustive and world.makes_sense() and result is some(scheme) {
-    scheme.later.size < max_steps and not is_within(scheme.later.size, scheme.desire, who, world)
+  // Nor does it miss a shorter way that the search is sure to find.
+  claim if result is some(scheme) {
+    shorter = min(scheme.later.size, sure_steps(who, scheme.desire, search, world))
+    scheme.later.size < max_steps and not is_within(shorter, scheme.desire, who, world)
   }
 
   for desire in world.role(who).desires {

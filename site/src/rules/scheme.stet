@@ -11,7 +11,9 @@ pub fn Scheme.steps(self) -> List<Deed> { [@deed] + @later }
 
 // The desire is the character's own, and is still to be won.
 pub spec fn is_open(desire: Desire, who: Singer, world: World) -> Bool {
-  world.makes_sense() and world.wants(who, desire) and not rulebook.is_won(desire, who, world)
+  world.makes_sense()
+    and world.roles[Int(who)].desires.has(desire)
+    and not rulebook.is_won(desire, who, world)
 }
 
 // Whether each of these deeds is possible in its turn, and the desire is won after the last.
