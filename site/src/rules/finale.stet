@@ -5,9 +5,7 @@ import ./scene { Scene }
 import ./world { World }
 
 pub type Fate =
-  | missing(Excuse?)
-  | missing_ghost(Excuse)
-  | missing_monarch(Excuse)
+  | missing(Excuse, Besides)
   | ghost
   | jailed
   | crowned
@@ -17,9 +15,15 @@ pub type Fate =
   | thwarted(Desire)
   | untroubled
 
+// What an absentee is, besides being away. A prison sentence goes unmentioned.
+pub type Besides = nothing | ghost | monarch
+
 pub data Ending { key who: Singer, fate: Fate }
 
+// Only an evening that's over has endings. Until then, an absence may be waiting for its excuse.
 pub fn endings(opera: Opera) -> List<Ending> {
+  require opera.is_over()
+
   // The finale accounts for every named character exactly once, and says only what's true.
   claim every who: Singer { result.count(ending => ending.who == who) == 1 }
   claim result.map(ending => ending.who) == Singer.all
@@ -37,34 +41,30 @@ pub fn endings(opera: Opera) -> List<Ending> {
     }
   }
 
-  // When the curtain falls, the list shows every ghost and whoever reigns, wherever they are.
-  claim if opera.is_over() {
-    every ending in result {
-      tells_of_death(ending.fate) == (world.role(ending.who).condition == :ghost)
-        and tells_of_reign(ending.fate) == (world.monarch == ending.who)
-    }
+  // The list shows every ghost and whoever reigns, wherever they are.
+  claim every ending in result {
+    tells_of_death(ending.fate) == (world.role(ending.who).condition == :ghost)
+      and tells_of_reign(ending.fate) == (world.monarch == ending.who)
   }
 
-  // There's always a doer to name for a revenge.
+  // There's always an excuse for an absence, and a doer to name for a revenge.
   claim never panics
 
   Singer.all.map(who => Ending { who, fate: fate_of(who, opera.latest().after, opera.scenes) })
 }
 
-spec fn tells_of_death(fate: Fate) -> Bool { fate is :ghost | :missing_ghost(_) }
+spec fn tells_of_death(fate: Fate) -> Bool { fate is :ghost | :missing(_, :ghost) }
 
-spec fn tells_of_reign(fate: Fate) -> Bool { fate is :crowned | :missing_monarch(_) }
+spec fn tells_of_reign(fate: Fate) -> Bool { fate is :crowned | :missing(_, :monarch) }
 
 spec fn is_true(fate: Fate, who: Singer, opera: Opera) -> Bool {
   world = opera.latest().after
   is_free = world.is_here(who, :free)
   match fate {
-    :missing(excuse) => world.is_borrowed(who) and world.role(who).excuse == excuse
-    :missing_ghost(excuse) => world.is_borrowed(who)
+    :missing(excuse, besides) => world.is_borrowed(who)
       and world.role(who).excuse == excuse
-      and world.role(who).condition == :ghost
-    :missing_monarch(excuse) =>
-      world.is_borrowed(who) and world.role(who).excuse == excuse and world.monarch == who
+      and (if besides == :ghost { world.role(who).condition == :ghost })
+      and (if besides == :monarch { world.monarch == who })
     :ghost => world.is_here(who, :ghost)
     :jailed => world.is_here(who, :jailed)
     :crowned => is_free and world.monarch == who
@@ -101,6 +101,7 @@ spec fn falls_in(victim: Singer, scene: Scene) -> Bool {
 // Where several things are true of a character, this is the most dramatic.
 fn fate_of(who: Singer, world: World, scenes: [Scene]) -> Fate {
   proved require world.only_ghosts_haunt()
+  proved require if world.is_borrowed(who) { world.role(who).excuse is not none }
   proved require every other: Singer {
     world.role(other).condition == :free or any scene in scenes { falls_in(other, scene) }
   }
@@ -109,9 +110,7 @@ fn fate_of(who: Singer, world: World, scenes: [Scene]) -> Fate {
 
   role = world.role(who)
   if world.is_borrowed(who) {
-    excuse = role.excuse else return :missing(none)
-    if role.condition == :ghost { return :missing_ghost(excuse) }
-    return if world.monarch == who { :missing_monarch(excuse) } else { :missing(excuse) }
+    return :missing(role.excuse else panic("an absence wasn't explained"), besides_of(who, world))
   }
 
   if role.condition == :ghost { return :ghost }
@@ -130,6 +129,11 @@ fn fate_of(who: Singer, world: World, scenes: [Scene]) -> Fate {
   :thwarted(
     role.desires.first_where(desire => not world.has_won(who, desire)) else return :untroubled
   )
+}
+
+fn besides_of(absentee: Singer, world: World) -> Besides {
+  if world.role(absentee).condition == :ghost { return :ghost }
+  if world.monarch == absentee { :monarch } else { :nothing }
 }
 
 // The character whose own deed most recently killed or jailed the victim.
@@ -154,7 +158,7 @@ test "each character gets the most dramatic fate that's true" {
   poisoning =
     Opera.replay(:monday, [:go_on, :explain(:exile), :follow(:forchetta), :follow(:forchetta)])
   expect Singer.all.map(who => fate_of(who, world, poisoning.scenes)) == [
-    :missing(:exile),
+    :missing(:exile, :nothing),
     :thwarted(:love(:zuppo)),
     :crowned,
     :ghost,

@@ -250,84 +250,83 @@ pub table greetings(excuse: Excuse) -> List<Text> {
 // Those for an absentee are the chorus's. A couplet mustn't say more than its ending does: a
 // revenge may have been a jailing, and a spouse may be in the dishwasher.
 pub table farewell(who: Singer, fate: Fate) -> Text {
-  _          | :missing(some(:exile))       => "We'll take {name(who)}'s bow: {who.they}'s exiled still, / and sends {who.their} love from somewhere past the grill."
-  _          | :missing(some(:enchantment)) => "Excuse {name(who)}, still enchanted, please. / Until the spell has drained, you get the peas."
-  _          | :missing(some(:death))       => "We mourn {name(who)}, dead, or so presumed, / and, when the cycle ends, to be exhumed."
-  _          | :missing(none)               => "The cook has got {name(who)}, even now, / and so it falls to us to take the bow."
-  _          | :missing_ghost(:exile)       => "Our poor {name(who)}'s exiled, and what's more, / was really dead before {who.they} left the drawer."
-  _          | :missing_ghost(:enchantment) => "It's true {name(who)} is enchanted, but / {who.they}'s really dead as well. The case is shut."
-  _          | :missing_ghost(:death)       => "We had presumed {name(who)} dead, for show. / It turns out that {who.they}'s really dead. Oh, no."
-  _          | :missing_monarch(excuse)     => "Our dear {name(who)}, though {phrases.excused(excuse)}, reigns, / and gurgles {who.their} decrees along the drains."
+  _          | :missing(:exile, :nothing)       => "We'll take {name(who)}'s bow: {who.they}'s exiled still, / and sends {who.their} love from somewhere past the grill."
+  _          | :missing(:enchantment, :nothing) => "Excuse {name(who)}, still enchanted, please. / Until the spell has drained, you get the peas."
+  _          | :missing(:death, :nothing)       => "We mourn {name(who)}, dead, or so presumed, / and, when the cycle ends, to be exhumed."
+  _          | :missing(:exile, :ghost)         => "Our poor {name(who)}'s exiled, and what's more, / was really dead before {who.they} left the drawer."
+  _          | :missing(:enchantment, :ghost)   => "It's true {name(who)} is enchanted, but / {who.they}'s really dead as well. The case is shut."
+  _          | :missing(:death, :ghost)         => "We had presumed {name(who)} dead, for show. / It turns out that {who.they}'s really dead. Oh, no."
+  _          | :missing(excuse, :monarch)       => "Our dear {name(who)}, though {phrases.excused(excuse)}, reigns, / and gurgles {who.their} decrees along the drains."
 
-  :zuppo     | :ghost                       => "I'm dead, but I'm a tenor, so I'll stay / and die once more, and hold it on an A."
-  :dolcina   | :ghost                       => "I'm dead, my dears, and lighter than before: / a level teaspoonful of ghost, no more."
-  :mestolo   | :ghost                       => "I'm dead. I hoped for gravy. It's a grave. / It's all that I can do to float and wave."
-  :coltello  | :ghost                       => "A ghost is just a knife too thinly spread. / You see right through me, now that I am dead."
-  :forchetta | :ghost                       => "I'm out of tine. I'm dead, and rather pale. / It's dull, when there is nothing to impale."
-  :meringa   | :ghost                       => "All white, all air, and dead without a pang, / I have become, at last, my own meringue."
+  :zuppo     | :ghost                           => "I'm dead, but I'm a tenor, so I'll stay / and die once more, and hold it on an A."
+  :dolcina   | :ghost                           => "I'm dead, my dears, and lighter than before: / a level teaspoonful of ghost, no more."
+  :mestolo   | :ghost                           => "I'm dead. I hoped for gravy. It's a grave. / It's all that I can do to float and wave."
+  :coltello  | :ghost                           => "A ghost is just a knife too thinly spread. / You see right through me, now that I am dead."
+  :forchetta | :ghost                           => "I'm out of tine. I'm dead, and rather pale. / It's dull, when there is nothing to impale."
+  :meringa   | :ghost                           => "All white, all air, and dead without a pang, / I have become, at last, my own meringue."
 
-  :zuppo     | :jailed                      => "In jail! A soup spoon, filed away like toast! / Of all the bars I've sung, these hurt the most."
-  :dolcina   | :jailed                      => "I'm left to steep in jail, and far too long. / I warn you, I'll be bitter, and quite strong."
-  :mestolo   | :jailed                      => "In jail I droop, a ladle past his prime. / I once served punch, and now I'm serving time."
-  :coltello  | :jailed                      => "The toast rack is my jail. A bitter joke: / it's where I used to butter better folk."
-  :forchetta | :jailed                      => "They've stuck a fork in jail. I'm doing tine, / and can't tell which are bars, and which are mine."
-  :meringa   | :jailed                      => "They've whisked me off to jail, and I'm enraged. / A cage is what I am! And now I'm caged!"
+  :zuppo     | :jailed                          => "In jail! A soup spoon, filed away like toast! / Of all the bars I've sung, these hurt the most."
+  :dolcina   | :jailed                          => "I'm left to steep in jail, and far too long. / I warn you, I'll be bitter, and quite strong."
+  :mestolo   | :jailed                          => "In jail I droop, a ladle past his prime. / I once served punch, and now I'm serving time."
+  :coltello  | :jailed                          => "The toast rack is my jail. A bitter joke: / it's where I used to butter better folk."
+  :forchetta | :jailed                          => "They've stuck a fork in jail. I'm doing tine, / and can't tell which are bars, and which are mine."
+  :meringa   | :jailed                          => "They've whisked me off to jail, and I'm enraged. / A cage is what I am! And now I'm caged!"
 
-  :zuppo     | :crowned                     => "I reign! And by my first and best decree, / the soup shall henceforth come and visit me."
-  :dolcina   | :crowned                     => "I reign, the smallest spoon in all the drawer! / You all may curtsy. Lower. I shall pour."
-  :mestolo   | :crowned                     => "I reign, and I shall ladle out the law / in lumps, lukewarm, and in the middle raw."
-  :coltello  | :crowned                     => "I reign! Now you shall butter me, and quick. / Go right out to the crusts, and lay it thick."
-  :forchetta | :crowned                     => "I reign! And forks, long left to bear the slight, / shall from today be always in the right."
-  :meringa   | :crowned                     => "I reign! I've risen, and I shall not fall, / provided no one slams the drawer at all."
+  :zuppo     | :crowned                         => "I reign! And by my first and best decree, / the soup shall henceforth come and visit me."
+  :dolcina   | :crowned                         => "I reign, the smallest spoon in all the drawer! / You all may curtsy. Lower. I shall pour."
+  :mestolo   | :crowned                         => "I reign, and I shall ladle out the law / in lumps, lukewarm, and in the middle raw."
+  :coltello  | :crowned                         => "I reign! Now you shall butter me, and quick. / Go right out to the crusts, and lay it thick."
+  :forchetta | :crowned                         => "I reign! And forks, long left to bear the slight, / shall from today be always in the right."
+  :meringa   | :crowned                         => "I reign! I've risen, and I shall not fall, / provided no one slams the drawer at all."
 
-  :zuppo     | :married(spouse)             => "I'm married to {name(spouse)}! Bang the pot! / I'm in the soup for life, and like it hot."
-  :dolcina   | :married(spouse)             => "I've gone and wed {name(spouse)}! Tea for two! / I only came to stir, and said, “I do.”"
-  :mestolo   | :married(spouse)             => "Though dented, I'm {name(spouse)}'s married man. / I'll dish out bliss as thickly as I can."
-  :coltello  | :married(spouse)             => "I've wed {name(spouse)}! Raise the loving cup! / For once, I've landed with the butter up."
-  :forchetta | :married(spouse)             => "I took a stab at marriage, and it stuck: / I've wed {name(spouse)}. Wish the poor thing luck."
-  :meringa   | :married(spouse)             => "I've whisked {name(spouse)} off, and we are wed. / “Fold gently till combined,” the parson said."
+  :zuppo     | :married(spouse)                 => "I'm married to {name(spouse)}! Bang the pot! / I'm in the soup for life, and like it hot."
+  :dolcina   | :married(spouse)                 => "I've gone and wed {name(spouse)}! Tea for two! / I only came to stir, and said, “I do.”"
+  :mestolo   | :married(spouse)                 => "Though dented, I'm {name(spouse)}'s married man. / I'll dish out bliss as thickly as I can."
+  :coltello  | :married(spouse)                 => "I've wed {name(spouse)}! Raise the loving cup! / For once, I've landed with the butter up."
+  :forchetta | :married(spouse)                 => "I took a stab at marriage, and it stuck: / I've wed {name(spouse)}. Wish the poor thing luck."
+  :meringa   | :married(spouse)                 => "I've whisked {name(spouse)} off, and we are wed. / “Fold gently till combined,” the parson said."
 
-  :zuppo     | :avenged(enemy)              => "I've had revenge, {name(enemy)}! It was sweet, / with just a hint of leek, and lots of heat."
-  :dolcina   | :avenged(enemy)              => "I've had revenge, {name(enemy)}, by the cup. / I took it with my little finger up."
-  :mestolo   | :avenged(enemy)              => "I've served {name(enemy)} my revenge, ice cold. / The portion was as large as I could hold."
-  :coltello  | :avenged(enemy)              => "Revenge is mine, {name(enemy)}! I can boast / that I, a butter knife, have made you toast."
-  :forchetta | :avenged(enemy)              => "I took revenge, {name(enemy)}, and I won. / I've prodded you to check, and you are done."
-  :meringa   | :avenged(enemy)              => "I've had revenge, and whipped {name(enemy)} well. / One has to break some eggs. Excuse the shell."
+  :zuppo     | :avenged(enemy)                  => "I've had revenge, {name(enemy)}! It was sweet, / with just a hint of leek, and lots of heat."
+  :dolcina   | :avenged(enemy)                  => "I've had revenge, {name(enemy)}, by the cup. / I took it with my little finger up."
+  :mestolo   | :avenged(enemy)                  => "I've served {name(enemy)} my revenge, ice cold. / The portion was as large as I could hold."
+  :coltello  | :avenged(enemy)                  => "Revenge is mine, {name(enemy)}! I can boast / that I, a butter knife, have made you toast."
+  :forchetta | :avenged(enemy)                  => "I took revenge, {name(enemy)}, and I won. / I've prodded you to check, and you are done."
+  :meringa   | :avenged(enemy)                  => "I've had revenge, and whipped {name(enemy)} well. / One has to break some eggs. Excuse the shell."
 
-  :zuppo     | :forestalled(enemy, doer)    => "I meant to cook {name(enemy)}'s goose, but no: / {name(doer)} did it. I was on too low."
-  :dolcina   | :forestalled(enemy, doer)    => "I'd planned revenge, {name(enemy)}, after tea, / but then {name(doer)} did it. Don't thank me."
-  :mestolo   | :forestalled(enemy, doer)    => "I owed {name(enemy)} vengeance by the vat, / but then {name(doer)} served it. That was that."
-  :coltello  | :forestalled(enemy, doer)    => "I sought revenge, {name(enemy)}, but I'm blunt: / {name(doer)} did the deed, and cut in front."
-  :forchetta | :forestalled(enemy, doer)    => "I'd sworn revenge, {name(enemy)}, but I find / {name(doer)} saw to that. How very kind."
-  :meringa   | :forestalled(enemy, doer)    => "I swore to beat {name(enemy)} by and by; / {name(doer)} beat me to it. I could cry."
+  :zuppo     | :forestalled(enemy, doer)        => "I meant to cook {name(enemy)}'s goose, but no: / {name(doer)} did it. I was on too low."
+  :dolcina   | :forestalled(enemy, doer)        => "I'd planned revenge, {name(enemy)}, after tea, / but then {name(doer)} did it. Don't thank me."
+  :mestolo   | :forestalled(enemy, doer)        => "I owed {name(enemy)} vengeance by the vat, / but then {name(doer)} served it. That was that."
+  :coltello  | :forestalled(enemy, doer)        => "I sought revenge, {name(enemy)}, but I'm blunt: / {name(doer)} did the deed, and cut in front."
+  :forchetta | :forestalled(enemy, doer)        => "I'd sworn revenge, {name(enemy)}, but I find / {name(doer)} saw to that. How very kind."
+  :meringa   | :forestalled(enemy, doer)        => "I swore to beat {name(enemy)} by and by; / {name(doer)} beat me to it. I could cry."
 
-  :zuppo     | :thwarted(:love(beloved))    => "I still would wed {name(beloved)}! Hear me pine! / There's soup for two, and both the bowls are mine."
-  :dolcina   | :thwarted(:love(beloved))    => "Still hoping that {name(beloved)} will propose, / I warmed the pot so long ago, it froze."
-  :mestolo   | :thwarted(:love(beloved))    => "To wed {name(beloved)} still is all my wish. / I hang here, full of love, without a dish."
-  :coltello  | :thwarted(:love(beloved))    => "I long to wed {name(beloved)}, and I still / go soft, like butter on a windowsill."
-  :forchetta | :thwarted(:love(beloved))    => "I'm pining still to be {name(beloved)}'s bride. / I'm really very smooth, the other side."
-  :meringa   | :thwarted(:love(beloved))    => "I still have hopes to wed {name(beloved)}. Look: / I've whipped the icing up, and told the cook."
+  :zuppo     | :thwarted(:love(beloved))        => "I still would wed {name(beloved)}! Hear me pine! / There's soup for two, and both the bowls are mine."
+  :dolcina   | :thwarted(:love(beloved))        => "Still hoping that {name(beloved)} will propose, / I warmed the pot so long ago, it froze."
+  :mestolo   | :thwarted(:love(beloved))        => "To wed {name(beloved)} still is all my wish. / I hang here, full of love, without a dish."
+  :coltello  | :thwarted(:love(beloved))        => "I long to wed {name(beloved)}, and I still / go soft, like butter on a windowsill."
+  :forchetta | :thwarted(:love(beloved))        => "I'm pining still to be {name(beloved)}'s bride. / I'm really very smooth, the other side."
+  :meringa   | :thwarted(:love(beloved))        => "I still have hopes to wed {name(beloved)}. Look: / I've whipped the icing up, and told the cook."
 
-  :zuppo     | :thwarted(:revenge(enemy))   => "I still want my revenge, {name(enemy)}! Pray / don't go. Like soup, it's better the next day."
-  :dolcina   | :thwarted(:revenge(enemy))   => "Revenge is brewing still, {name(enemy)} dear. / Do come to tea. You've nothing much to fear."
-  :mestolo   | :thwarted(:revenge(enemy))   => "I owe {name(enemy)} vengeance, still unserved. / It's at the back, in aspic, well preserved."
-  :coltello  | :thwarted(:revenge(enemy))   => "I still intend revenge, {name(enemy)}. Quake! / With this dull edge, who knows how long I'll take?"
-  :forchetta | :thwarted(:revenge(enemy))   => "Revenge upon {name(enemy)} tempts me still. / I haven't made my point yet, but I will."
-  :meringa   | :thwarted(:revenge(enemy))   => "I'm still in quite a froth, {name(enemy)}. Flee! / Revenge is not yet set, but it will be."
+  :zuppo     | :thwarted(:revenge(enemy))       => "I still want my revenge, {name(enemy)}! Pray / don't go. Like soup, it's better the next day."
+  :dolcina   | :thwarted(:revenge(enemy))       => "Revenge is brewing still, {name(enemy)} dear. / Do come to tea. You've nothing much to fear."
+  :mestolo   | :thwarted(:revenge(enemy))       => "I owe {name(enemy)} vengeance, still unserved. / It's at the back, in aspic, well preserved."
+  :coltello  | :thwarted(:revenge(enemy))       => "I still intend revenge, {name(enemy)}. Quake! / With this dull edge, who knows how long I'll take?"
+  :forchetta | :thwarted(:revenge(enemy))       => "Revenge upon {name(enemy)} tempts me still. / I haven't made my point yet, but I will."
+  :meringa   | :thwarted(:revenge(enemy))       => "I'm still in quite a froth, {name(enemy)}. Flee! / Revenge is not yet set, but it will be."
 
-  :zuppo     | :thwarted(:throne)           => "I still desire the throne. It's only right: / the soup comes first at dinner, every night."
-  :dolcina   | :thwarted(:throne)           => "I want the throne, and still they tell me no. / I'd only need a cushion, till I grow."
-  :mestolo   | :thwarted(:throne)           => "I want the throne. I want it, want it still. / It has a dent that only I can fill."
-  :coltello  | :thwarted(:throne)           => "The throne is still the slice for which I wait. / You'll find me lurking on the butter plate."
-  :forchetta | :thwarted(:throne)           => "I still demand the throne, and I'm not shy. / Now fork it over, or I'll prick the pie."
-  :meringa   | :thwarted(:throne)           => "I covet still the throne, and shall not stop. / I've worked with cream. I know what goes on top."
+  :zuppo     | :thwarted(:throne)               => "I still desire the throne. It's only right: / the soup comes first at dinner, every night."
+  :dolcina   | :thwarted(:throne)               => "I want the throne, and still they tell me no. / I'd only need a cushion, till I grow."
+  :mestolo   | :thwarted(:throne)               => "I want the throne. I want it, want it still. / It has a dent that only I can fill."
+  :coltello  | :thwarted(:throne)               => "The throne is still the slice for which I wait. / You'll find me lurking on the butter plate."
+  :forchetta | :thwarted(:throne)               => "I still demand the throne, and I'm not shy. / Now fork it over, or I'll prick the pie."
+  :meringa   | :thwarted(:throne)               => "I covet still the throne, and shall not stop. / I've worked with cream. I know what goes on top."
 
-  :zuppo     | :untroubled                  => "I want for nothing but a polish now. / How awkward for a tenor. Shall I bow?"
-  :dolcina   | :untroubled                  => "I want for nothing, thank you. I'm replete. / Though just a little polish would be sweet."
-  :mestolo   | :untroubled                  => "There's nothing that I want. Let others stew. / A polish and a quiet hook will do."
-  :coltello  | :untroubled                  => "With nothing left to want, and none to spread, / I'll take a polish, and the rest as bread."
-  :forchetta | :untroubled                  => "I've nothing left to want, no points to score. / A polish, please, between the tines. All four."
-  :meringa   | :untroubled                  => "I'm wanting nothing. I have ceased to whirl. / A polish is enough for this old girl."
+  :zuppo     | :untroubled                      => "I want for nothing but a polish now. / How awkward for a tenor. Shall I bow?"
+  :dolcina   | :untroubled                      => "I want for nothing, thank you. I'm replete. / Though just a little polish would be sweet."
+  :mestolo   | :untroubled                      => "There's nothing that I want. Let others stew. / A polish and a quiet hook will do."
+  :coltello  | :untroubled                      => "With nothing left to want, and none to spread, / I'll take a polish, and the rest as bread."
+  :forchetta | :untroubled                      => "I've nothing left to want, no points to score. / A polish, please, between the tines. All four."
+  :meringa   | :untroubled                      => "I'm wanting nothing. I have ceased to whirl. / A polish is enough for this old girl."
 }
 
 // Whatever their endings, two characters never get the same farewell.

@@ -1,9 +1,9 @@
+import ../rules/finale { Besides }
+
 fn all_fates() -> List<Fate> {
-  var fates: List<Fate> = [
-    :missing(none), :ghost, :jailed, :crowned, :thwarted(:throne), :untroubled,
-  ]
+  var fates: List<Fate> = [:ghost, :jailed, :crowned, :thwarted(:throne), :untroubled]
   for excuse in Excuse.all {
-    fates.extend([:missing(excuse), :missing_ghost(excuse), :missing_monarch(excuse)])
+    for besides in Besides.all { fates.push(:missing(excuse, besides)) }
   }
 
   for other in Singer.all {
@@ -13,10 +13,6 @@ fn all_fates() -> List<Fate> {
   }
 
   fates
-}
-
-fn is_absence(fate: Fate) -> Bool {
-  fate is :missing(_) | :missing_ghost(_) | :missing_monarch(_)
 }
 
 // The characters that some words name, in the order that they're first named.
@@ -36,29 +32,31 @@ test "a farewell is a couplet, and names just those whom its ending names, in th
   for fate in all_fates() {
     couplet = farewell(who, fate)
     expect couplet.split('/').list().size == 2
-    named = if is_absence(fate) { [who] } else { named_in(phrases.fate(Ending { who, fate })) }
+    named = if fate is :missing(_, _) {
+      [who]
+    } else {
+      named_in(phrases.fate(Ending { who, fate }))
+    }
+
     expect named_in(couplet) == named
   }
 }
 
 // A farewell has to have one of these.
 table telltales(fate: Fate) -> List<Text> {
-  :missing(some(:exile))       => ["exiled"]
-  :missing(some(:enchantment)) => ["enchanted"]
-  :missing(some(:death))       => ["presumed"]
-  :missing(none)               => ["cook"]
-  :missing_ghost(excuse)       => telltales(:missing(excuse))
-  :missing_monarch(excuse)     => telltales(:missing(excuse))
-  :ghost                       => ["dead"]
-  :jailed                      => ["jail"]
-  :crowned                     => ["i reign"]
-  :married(_)                  => ["married", "wed"]
-  :avenged(_)                  => ["revenge"]
-  :forestalled(_, _)           => ["meant to", "planned", "owed", "sought", "sworn", "swore"]
-  :thwarted(:love(_))          => ["wed", "bride", "propose"]
-  :thwarted(:revenge(_))       => ["venge"]
-  :thwarted(:throne)           => ["throne"]
-  :untroubled                  => ["polish"]
+  :missing(:exile, _)       => ["exiled"]
+  :missing(:enchantment, _) => ["enchanted"]
+  :missing(:death, _)       => ["presumed"]
+  :ghost                    => ["dead"]
+  :jailed                   => ["jail"]
+  :crowned                  => ["i reign"]
+  :married(_)               => ["married", "wed"]
+  :avenged(_)               => ["revenge"]
+  :forestalled(_, _)        => ["meant to", "planned", "owed", "sought", "sworn", "swore"]
+  :thwarted(:love(_))       => ["wed", "bride", "propose"]
+  :thwarted(:revenge(_))    => ["venge"]
+  :thwarted(:throne)        => ["throne"]
+  :untroubled               => ["polish"]
 }
 
 test "a farewell tells of its ending, and says 'still' just for what's still wanted" {
@@ -66,15 +64,16 @@ test "a farewell tells of its ending, and says 'still' just for what's still wan
   for fate in all_fates() {
     couplet = farewell(who, fate).lower_ascii()
     expect telltales(fate).any(word => couplet.contains(word))
-    if not is_absence(fate) { expect couplet.contains("still") == (fate is :thwarted(_)) }
+    if fate is not :missing(_, _) { expect couplet.contains("still") == (fate is :thwarted(_)) }
   }
 }
 
 test "the peas sing of a real death, or of a reign, just when the absentee's ending has one" {
   who = each(Singer.all)
-  for fate in all_fates().filter(is_absence) {
-    expect farewell(who, fate).contains("really dead") == (fate is :missing_ghost(_))
-    expect farewell(who, fate).contains("reigns") == (fate is :missing_monarch(_))
+  for fate in all_fates() {
+    :missing(_, besides) = fate else continue
+    expect farewell(who, fate).contains("really dead") == (besides == :ghost)
+    expect farewell(who, fate).contains("reigns") == (besides == :monarch)
   }
 }
 

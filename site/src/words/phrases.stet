@@ -2,7 +2,7 @@
 import ../rules/cast { Desire, Excuse, Singer }
 import ../rules/critic { Wish }
 import ../rules/deeds { Deed }
-import ../rules/finale { Ending }
+import ../rules/finale { Besides, Ending }
 import ../rules/prompts { Prompt }
 import ../rules/world { World }
 
@@ -86,12 +86,8 @@ pub fn idleness(who: Singer, world: World) -> Text {
 // This follows the character's name.
 pub fn fate(ending: Ending) -> Text {
   match ending.fate {
-    :missing(some(excuse)) => "is still {excused(excuse)}, and will be out when the cycle ends."
-    :missing(none) => "is still with the cook."
-    :missing_ghost(excuse) =>
-      "is dead, as well as {excused(excuse)}, and will be out when the cycle ends."
-    :missing_monarch(excuse) =>
-      "is still {excused(excuse)}, reigns regardless, and will be out when the cycle ends."
+    :missing(excuse, besides) =>
+      "is {absence(excuse, besides)}, and will be out when the cycle ends."
     :ghost => "is dead, and takes a bow regardless."
     :jailed => "languishes in the toast rack."
     :crowned => "reigns over the drawer."
@@ -101,6 +97,12 @@ pub fn fate(ending: Ending) -> Text {
     :thwarted(wanted) => "still wants {desire(wanted)}."
     :untroubled => "wants nothing but a good polish."
   }
+}
+
+table absence(excuse: Excuse, besides: Besides) -> Text {
+  _ | :nothing => "still {excused(excuse)}"
+  _ | :ghost   => "dead, as well as {excused(excuse)}"
+  _ | :monarch => "still {excused(excuse)}, reigns regardless"
 }
 
 pub table wish(wished: Wish) -> Text {

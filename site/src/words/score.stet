@@ -56,7 +56,7 @@ pub fn verses(opera: Opera) -> List<List<Verse>> {
 
   claim never panics
 
-  endings = finale.endings(opera)
+  endings = if opera.is_over() { finale.endings(opera) } else { [] }
   proof lyrics.farewells_differ()
   var sung = List<List<Verse>>()
   for scene in opera.scenes {
@@ -155,7 +155,7 @@ fn freshest(couplets: [Text], sung: [List<Verse>]) -> Text {
 }
 
 fn parts(scene: Scene, endings: [Ending], sung: [List<Verse>]) -> List<Part> {
-  proved require endings.map(ending => ending.who) == Singer.all
+  proved require if scene.event == :finale { endings.map(ending => ending.who) == Singer.all }
 
   claim every part in result { can_sing(part.voice, scene.after) }
   claim every part in result {
