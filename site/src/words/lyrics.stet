@@ -343,9 +343,12 @@ fn name(who: Singer) -> Str {
   if who == :zuppo { "young Zuppo" } else { who.title }
 }
 
-// The closing chorus depends on how many are dead, whether in the drawer or in the dishwasher.
-pub table moral(ghosts: Int) -> Str {
-  0    => "We promised you a tragedy. Instead, / we're very sorry, nobody is dead."
-  1    => "So ends our tale, with one of us laid low. / The rest are laid for breakfast. Off you go."
-  else => "Such carnage! Such a clatter! Such a cost! / Go home and count your spoons, for some are lost."
+// How many are dead when the curtain falls.
+pub type Toll = nobody | one | several
+
+// The chorus closes the finale with this.
+pub table moral(dead: Toll) -> Str {
+  :nobody  => "We promised you a tragedy. Instead, / we're very sorry, nobody is dead."
+  :one     => "So ends our tale, with one of us laid low. / The rest are laid for breakfast. Off you go."
+  :several => "Such carnage! Such a clatter! Such a cost! / Go home and count your spoons, for some are lost."
 }

@@ -7,14 +7,15 @@ import ../rules/opera { Opera }
 import ../rules/scene { Scene }
 import ../rules/scheme { Scheme }
 import ../rules/world { World }
-import ./lyrics
+import ./lyrics { Toll }
 
 pub type Voice = solo(Singer) | chorus
 
 pub data Verse { voice: Voice, couplet: Text }
 
-// A turn to sing, with the couplets that would suit it.
-data Part { voice: Voice, couplets: List<Text> }
+// A turn to sing, with the couplets that would suit it. If they stand in for others, then one of
+// those is spent too, as if it had been sung.
+data Part { voice: Voice, couplets: List<Text>, stands_in_for: List<Text> = [] }
 
 // The verses of each scene of the opera.
 pub fn verses(opera: Opera) -> List<List<Verse>> {
@@ -58,11 +59,8 @@ pub fn verses(opera: Opera) -> List<List<Verse>> {
 
   endings = if opera.is_over() { finale.endings(opera) } else { [] }
   proof lyrics.farewells_differ()
-  var sung = List<List<Verse>>()
-  for scene in opera.scenes {
-    sung.push(parts(scene, endings, sung)
-      .map(part => Verse { voice: part.voice, couplet: freshest(part.couplets, sung) }))
-  }
+  var sung = List<List<Verse>>(), spent = List<Text>()
+  for scene in opera.scenes { sung.push(sing(parts(scene, endings), edit spent)) }
 
   sung
 }
@@ -123,8 +121,8 @@ spec fn is_true_moral(couplet: Text, scene: Scene) -> Bool {
   }
 
   scene.event != :finale
-    or ((couplet == lyrics.moral(0)) == nobody_is_dead
-      and (couplet == lyrics.moral(2)) == several_are_dead)
+    or ((couplet == lyrics.moral(:nobody)) == nobody_is_dead
+      and (couplet == lyrics.moral(:several)) == several_are_dead)
 }
 
 spec fn is_dead(who: Singer, world: World) -> Bool { world.roles[Int(who)].condition == :ghost }
@@ -148,13 +146,29 @@ pub proof fn an_exile_gets_a_vow(opera: Opera, now: Size, exile: Singer, survivo
     and vow.voice == :solo(dearest)
 }
 
-// The first of the couplets that have been sung least.
-fn freshest(couplets: [Text], sung: [List<Verse>]) -> Text {
-  couplets.min_by(couplet => sung.count(scene => scene.any(verse => verse.couplet == couplet)))
+// Every couplet is chosen here. `spent` has one entry for each time that one has been used.
+fn sing(turns: [Part], edit spent: List<Text>) -> List<Verse> {
+  claim result.map(verse => verse.voice) == turns.map(part => part.voice)
+  claim every i, verse in result { turns[i].couplets.has(verse.couplet) }
+
+  var sung = List<Verse>()
+  for part in turns {
+    couplet = freshest(part.couplets, spent)
+    sung.push(Verse { voice: part.voice, couplet })
+    spent.push(couplet)
+    if not part.stands_in_for.is_empty() { spent.push(freshest(part.stands_in_for, spent)) }
+  }
+
+  sung
+}
+
+// The first of those that have been spent least often.
+fn freshest(couplets: [Text], spent: [Text]) -> Text {
+  couplets.min_by(couplet => spent.count(other => other == couplet))
     else panic("a part has no words")
 }
 
-fn parts(scene: Scene, endings: [Ending], sung: [List<Verse>]) -> List<Part> {
+fn parts(scene: Scene, endings: [Ending]) -> List<Part> {
   proved require if scene.event == :finale { endings.map(ending => ending.who) == Singer.all }
 
   claim every part in result { can_sing(part.voice, scene.after) }
@@ -185,31 +199,42 @@ fn parts(scene: Scene, endings: [Ending], sung: [List<Verse>]) -> List<Part> {
     }
     :explanation(who, excuse) => {
       dearest = absences.reaction(who, excuse, scene.before)?.who
-      laments = if excuse == :exile { vows(dearest, world, sung) } else { lyrics.laments(excuse) }
-      chorus(lyrics.proclamations(excuse)) + solo(dearest, laments, world)
+      chorus(lyrics.proclamations(excuse)) + lament(dearest, excuse, world)
     }
     :deed(scheme) => deed_parts(scheme, world)
     :intermezzo => chorus([lyrics.intermezzo])
     :prompt(prompt) => solo(prompt.singer(), lyrics.asides(prompt), world)
     :homecoming(who, greeter) => {
       excuse = scene.before.role(who).excuse else return []
-      keeps_throne = excuse == :exile and world.has_won(who, :throne)
-      entrances = if keeps_throne { lyrics.entrances_to_keep } else { lyrics.entrances(excuse) }
-      solo(who, entrances, world) + solo(greeter, lyrics.greetings(excuse), world)
+      entrance(who, excuse, world) + solo(greeter, lyrics.greetings(excuse), world)
     }
-    :finale => endings.map(ending => farewell(ending, world))
-      + chorus([lyrics.moral(Singer.all.count(who => world.role(who).condition == :ghost))])
+    :finale => endings.map(ending => farewell(ending, world)) + chorus([lyrics.moral(toll(world))])
   }
 }
 
-// The vows to win the throne take turns. A vow to keep it uses up a turn too, so that it doesn't
-// change what a later dearest sings.
-fn vows(dearest: Singer?, world: World, sung: [List<Verse>]) -> List<Text> {
-  if dearest is some(who) and world.has_won(who, :throne) { return lyrics.vows_to_keep }
-  to_win = lyrics.laments(:exile)
-  all_vows = to_win + lyrics.vows_to_keep
-  turn = sung.count(scene => scene.any(verse => all_vows.has(verse.couplet)))
-  [to_win[turn % to_win.size]]
+// An exile brings a passion for the throne, and whoever has it already sings of keeping it.
+fn keeps_throne(who: Singer, excuse: Excuse, world: World) -> Bool {
+  excuse == :exile and world.has_won(who, :throne)
+}
+
+// When the first links were shared, every exile's dearest vowed to win the throne, and those vows
+// took turns. A vow to keep it still spends the one that it stands in for, so that in an old link,
+// the next dearest sings the same vow to win it as they did then.
+fn lament(dearest: Singer?, excuse: Excuse, world: World) -> List<Part> {
+  if dearest is some(who) and keeps_throne(who, excuse, world) {
+    solo(who, lyrics.vows_to_keep, world, stands_in_for: lyrics.laments(excuse))
+  } else {
+    solo(dearest, lyrics.laments(excuse), world)
+  }
+}
+
+// Unlike a vow, an entrance to keep the throne spends no other. Links depend on that too.
+fn entrance(who: Singer, excuse: Excuse, world: World) -> List<Part> {
+  if keeps_throne(who, excuse, world) {
+    solo(who, lyrics.entrances_to_keep, world)
+  } else {
+    solo(who, lyrics.entrances(excuse), world)
+  }
 }
 
 fn deed_parts(scheme: Scheme, world: World) -> List<Part> {
@@ -229,6 +254,15 @@ fn deed_parts(scheme: Scheme, world: World) -> List<Part> {
   solo(scheme.who, calls, world) + answer
 }
 
+// A ghost counts whether it's in the drawer or in the dishwasher.
+fn toll(world: World) -> Toll {
+  match Singer.all.count(who => world.role(who).condition == :ghost) {
+    0 => :nobody
+    1 => :one
+    else => :several
+  }
+}
+
 // A borrowed utensil never sings, so the peas take its farewell.
 fn farewell(ending: Ending, world: World) -> Part {
   voice = if world.is_borrowed(ending.who) { Voice.chorus } else { Voice.solo(ending.who) }
@@ -236,9 +270,14 @@ fn farewell(ending: Ending, world: World) -> Part {
 }
 
 // Every other solo is handed out here, and only to a singer who's in the drawer.
-fn solo(singer: Singer?, couplets: List<Text>, world: World) -> List<Part> {
+fn solo(
+  singer: Singer?,
+  couplets: List<Text>,
+  world: World,
+  stands_in_for: List<Text> = [],
+) -> List<Part> {
   who = singer else return []
-  if world.is_borrowed(who) { [] } else { [Part { voice: :solo(who), couplets }] }
+  if world.is_borrowed(who) { [] } else { [Part { voice: :solo(who), couplets, stands_in_for }] }
 }
 
 fn chorus(couplets: List<Text>) -> List<Part> { [Part { voice: :chorus, couplets }] }
