@@ -1,23 +1,13 @@
-// The performance that's on stage. Only the player's moves are saved, and the opera is replayed
-// from them, so nothing that's found in storage can break its rules.
-import json { Json, RawJson }
+// The performance that's on stage.
 import storage
 import ./rules/opera { Move, Opera }
 import ./rules/season { Night }
+import ./saves { Saved }
 import ./words/score
-
-// A move that couldn't be read is none. It keeps its place, so that its night still gets a notice
-// after another has been saved.
-data Saved { night: Night = :monday, moves: Map<Night, List<Move?>> = Map() }
-Saved is Json
-
-// A save whose moves have yet to be read, one at a time.
-data Skimmed { night: Night = :monday, moves: Map<Night, List<RawJson>> = Map() }
-Skimmed is Json
 
 pub type Loss = unreadable | cut_short(Night)
 
-live store = storage.slot("season", Saved {}, from_text: read_season)
+live store = storage.slot("season", Saved {}, from_text: saves.from_text)
 
 var has_unreadable_notice = false
 
@@ -49,38 +39,14 @@ task track_unreadable {
     (@has_unreadable_notice or @store.is_unreadable) and @store.value.moves.is_empty()
 }
 
-// JSON's reader skips a field that it doesn't know, so a save in which the word "moves" is damaged
-// would pass for an empty season. Every evening's first move is "go_on", which gives it away.
-fn read_season(text: Str) -> Saved? {
-  saved = json.try_decode<Saved>(text) else try salvage(text)
-  if saved.moves.is_empty() and text.contains("go_on") { none } else { saved }
-}
-
-// Reads a save in which nothing is amiss but some of the moves.
-fn salvage(text: Str) -> Saved? {
-  skimmed = try json.try_decode<Skimmed>(text)
-  var saved = Saved { night: skimmed.night }
-  for night, moves in skimmed.moves {
-    saved.moves[night] = moves.map(move => json.try_decode<Move>(move.text()))
-  }
-
-  saved
-}
-
 pub fn dismiss(lost: Loss) {
   match lost {
     :unreadable => @has_unreadable_notice = false
-    :cut_short(night) => @dismissed[night] = saved_moves(night)
+    :cut_short(night) => @dismissed[night] = saves.moves_on(night, @store.value)
   }
 }
 
-fn saved_moves(night: Night) -> List<Move?> { @store.value.moves.get(night) else [] }
-
-pub fn performance_on(night: Night) -> Opera {
-  var readable = List<Move>()
-  for move in saved_moves(night) { readable.push(move else break) }
-  Opera.replay(night, readable)
-}
+pub fn performance_on(night: Night) -> Opera { saves.replay(night, @store.value) }
 
 pub fn play(move: Move) {
   var next = copy @performance
@@ -98,6 +64,6 @@ pub fn start_over(night: Night) { save(night, []) }
 pub fn attend(night: Night) { @store.change(saved => saved.night = night) }
 
 fn save(night: Night, moves: List<Move>) {
-  @store.change(saved => saved.moves[night] = moves.map(move => some(move)))
+  @store.change(saved => saves.record(edit saved, night, moves))
   @dismissed.swap_remove(night)
 }

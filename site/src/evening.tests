@@ -1,6 +1,7 @@
 import test_tabs { BrowserTab, css, open_blank_tab, open_tab, wait }
 import ./playing { play_monday, scene_title }
 import ./rules/ticket
+import ./saves { save_of, written }
 
 with test_tabs
 
@@ -61,9 +62,8 @@ test "each night keeps its own libretto and its own stars" {
 
 test "a save that gives the borrowed tenor a scene is cut short, and can be played on" {
   tab = open_tab("/")
-  var saved = Saved {}
-  saved.moves[:monday] = [:go_on, :explain(:exile), :follow(:zuppo), :follow(:dolcina)]
-  tab.store(:local, "season", json.encode(saved))
+  moves = written([:go_on, :explain(:exile), :follow(:zuppo), :follow(:dolcina)])
+  tab.store(:local, "season", save_of(:monday, [(:monday, moves)]))
   expect scene_title(tab) == "Zuppo is exiled"
   playing.play(tab, "meringa")
   expect scene_title(tab) == "Meringa fetches the honey"
@@ -100,12 +100,26 @@ test "the show goes on when nothing can be saved" {
 }
 
 const unreadable_notice = "Your saved evenings couldn't be read, so the season starts afresh."
-const monday_notice = "Part of Monday's performance couldn't be replayed. It goes on from here."
 
-// Monday gives a scene to the borrowed tenor. Wednesday is sound, and is on stage.
-const spoiled_monday = `{"night":"wednesday","moves":[`
-  + `["monday",["go_on",{"explain":"exile"},{"follow":"zuppo"},{"follow":"dolcina"}]],`
-  + `["wednesday",["go_on",{"explain":"enchantment"},{"follow":"coltello"}]]]}`
+fn cut_short_notice(day: Str) -> Text {
+  "Part of {day}'s performance couldn't be replayed. It goes on from here."
+}
+
+// Monday gives a scene to the borrowed tenor. Wednesday is on stage, and ends with this move.
+fn spoiled_monday(last: Move = :follow(:coltello)) -> Text {
+  save_of(:wednesday, [
+    (:monday, written([:go_on, :explain(:exile), :follow(:zuppo), :follow(:dolcina)])),
+    (:wednesday, written([:go_on, :explain(:enchantment), last])),
+  ])
+}
+
+// Monday is finished and on stage. Friday has something that isn't a move among its moves.
+fn misprinted_friday(misprint: Text) -> Text {
+  save_of(:monday, [
+    (:monday, written(ticket.opera_of("monday-oxpdsddoxfozafrfoefomoxvmfmommo").moves())),
+    (:friday, written([:go_on, :explain(:exile)]) + [misprint] + written([:follow(:mestolo)])),
+  ])
+}
 
 fn open_with(season: Str) -> BrowserTab {
   tab = open_blank_tab()
@@ -140,11 +154,11 @@ test "a first visit or a sound save gets no notice" {
 }
 
 test "a save with no moves, or an unreadable first one, opens at its night's overture" {
-  (moves, is_cut_short) = each(("[]", false), (`[["friday",[42]]]`, true))
-  tab = open_with(`{"night":"friday","moves":` + moves + "}")
+  is_cut_short = each(false, true)
+  tab = open_with(save_of(:friday, if is_cut_short { [(:friday, ["42"])] } else { [] }))
   expect tab.is_visible("Così Fan Tutti-Frutti") and scene_title(tab) == "A love duet"
   expect tab.is_disabled("Undo")
-  expect notices(tab) == if is_cut_short { [friday_notice] } else { [] }
+  expect notices(tab) == if is_cut_short { [cut_short_notice("Friday")] } else { [] }
 }
 
 test "a save whose moves are under a damaged name is unreadable, and not just empty" {
@@ -154,12 +168,12 @@ test "a save whose moves are under a damaged name is unreadable, and not just em
 }
 
 test "a night that's cut short gets a notice when it comes on stage" {
-  tab = open_with(spoiled_monday)
+  tab = open_with(spoiled_monday())
   wednesday = tab.screen()
   expect tab.is_visible("The Magic Whisk") and notices(tab).is_empty()
   playing.attend(tab, :monday)
   expect scene_title(tab) == "Zuppo is exiled"
-  expect notices(tab) == [monday_notice]
+  expect notices(tab) == [cut_short_notice("Monday")]
   playing.play(tab, "meringa")
   expect notices(tab).is_empty()
   tab.reload()
@@ -168,34 +182,21 @@ test "a night that's cut short gets a notice when it comes on stage" {
   expect tab.screen() == wednesday
 }
 
-// Monday is finished and on stage. Friday has something that isn't a move among its moves.
-fn season_with(misprint: Str) -> Text {
-  monday = ticket.opera_of("monday-oxpdsddoxfozafrfoefomoxvmfmommo")
-  `{"night":"monday","moves":[["monday",`
-    + json.encode(monday.moves())
-    + "],"
-    + `["friday",["go_on",{"explain":"exile"},`
-    + misprint
-    + `,{"follow":"mestolo"}]]]}`
-}
-
-const friday_notice = "Part of Friday's performance couldn't be replayed. It goes on from here."
-
 test "a move that can't be read cuts its own night short, and no other" {
-  tab = open_with(season_with(each(`{"follow":"nobody"}`, "42")))
+  tab = open_with(misprinted_friday(each(`{"follow":"nobody"}`, "42")))
   expect scene_title(tab) == "Finale" and tab.texts(css(".stars")) == ["★★★"]
   expect notices(tab).is_empty()
   playing.attend(tab, :friday)
-  expect scene_title(tab) == "Zuppo is exiled" and notices(tab) == [friday_notice]
+  expect scene_title(tab) == "Zuppo is exiled" and notices(tab) == [cut_short_notice("Friday")]
 }
 
 test "the notice of an unreadable move outlasts moves on other nights, and ends with its own" {
-  tab = open_with(season_with(`{"follow":"nobody"}`))
+  tab = open_with(misprinted_friday(`{"follow":"nobody"}`))
   tab.click("Undo")
   tab.reload()
   expect scene_title(tab) == "Mestolo rallies the peas" and notices(tab).is_empty()
   playing.attend(tab, :friday)
-  expect notices(tab) == [friday_notice]
+  expect notices(tab) == [cut_short_notice("Friday")]
   playing.play(tab, "mestolo")
   tab.reload()
   expect scene_title(tab) == "Mestolo serenades Forchetta" and notices(tab).is_empty()
@@ -224,16 +225,16 @@ test "a saved prompt is replayed" {
 }
 
 test "a save with a second prompt in one act is cut short there" {
-  var saved = Saved {}
-  saved.moves[:monday] = [
+  moves: List<Move> = [
     :go_on,
     :explain(:exile),
     :prompt(:slip(:forchetta, :vinegar)),
     :follow(:forchetta),
     :prompt(:slip(:meringa, :honey)),
   ]
-  tab = open_with(json.encode(saved))
-  expect scene_title(tab) == "Forchetta poisons Coltello" and notices(tab) == [monday_notice]
+  tab = open_with(save_of(:monday, [(:monday, written(moves))]))
+  expect scene_title(tab) == "Forchetta poisons Coltello"
+    and notices(tab) == [cut_short_notice("Monday")]
 }
 
 test "a night gets a notice just when some of its saved moves weren't replayed" (
@@ -246,72 +247,38 @@ test "a night gets a notice just when some of its saved moves weren't replayed" 
   var moves = opera.random_opera(night, seed).moves()
   moves.truncate(Int(played) % (moves.size + 1))
   moves.extend(added)
-  var saved = Saved { night }
-  saved.moves[night] = moves.map(move => some(move))
-  tab = open_with(json.encode(saved))
+  tab = open_with(save_of(night, [(night, written(moves))]))
   if Opera.replay(night, moves).moves() == moves {
     expect notices(tab).is_empty()
   } else {
-    expect notices(tab) == [monday_notice.replace("Monday", night.day)]
+    expect notices(tab) == [cut_short_notice(night.day)]
   }
-}
-
-// The other night is on stage, and is written after the damaged one.
-fn season_of(damaged: Night, written: [Text], other: Night, moves: List<Move>) -> Text {
-  `{"night":"`
-    + other.name
-    + `","moves":[["`
-    + damaged.name
-    + `",[`
-    + written.join(",")
-    + `]],["`
-    + other.name
-    + `",`
-    + json.encode(moves)
-    + "]]}"
-}
-
-test "whatever is put among one night's moves, every move is read, and the gap is saved again" (
-  damaged: Night,
-  before: List<Move>,
-  junk: json.Sample,
-  after: List<Move>,
-  other_moves: List<Move>,
-) {
-  misprint = junk.tree().json()
-  other = Night.all[(Int(damaged) + 1) % Night.all.size]
-  written = before.map(json.encode<Move>) + [misprint] + after.map(json.encode<Move>)
-  var expected = Saved { night: other }
-  expected.moves[damaged] = before.map(move => some(move))
-    + [json.try_decode<Move>(misprint)]
-    + after.map(move => some(move))
-  expected.moves[other] = other_moves.map(move => some(move))
-  expect read_season(season_of(damaged, written, other, other_moves)) == expected
-  expect read_season(json.encode(expected)) == expected
 }
 
 test "wherever a night has an unreadable move, it goes on from there with a notice" {
   set_time_limit(120s)
   evening = opera.random_opera(:friday, 1)
-  var written = evening.moves().map(json.encode<Move>)
-  place = each(0, 1, 12, written.size - 1, written.size)
-  written.insert(place, each("null", `{"prompt":{"slip":["zuppo"]}}`))
-  tab = open_with(season_of(:friday, written, :monday, [:go_on, :explain(:death)]))
+  var moves = written(evening.moves())
+  place = each(0, 1, 12, moves.size - 1, moves.size)
+  moves.insert(place, each("null", `{"prompt":{"slip":["zuppo"]}}`))
+  tab = open_with(save_of(:monday, [
+    (:friday, moves),
+    (:monday, written([:go_on, :explain(:death)])),
+  ]))
   expect scene_title(tab) == "Zuppo is presumed dead" and notices(tab).is_empty()
 
   // Saving another night mustn't hush the loss up.
   tab.click("Undo")
   tab.reload()
   playing.attend(tab, :friday)
-  expect notices(tab) == [friday_notice]
+  expect notices(tab) == [cut_short_notice("Friday")]
   tab.click("Libretto")
   expect tab.count(css(".plate")) == place + 1
 }
 
 test "whichever character of a save is lost, its moves are kept or the player is told" {
   set_time_limit(5m)
-  sound =
-    `{"night":"monday","moves":[["monday",["go_on",{"explain":"exile"},{"follow":"meringa"}]]]}`
+  sound = save_of(:monday, [(:monday, written([:go_on, :explain(:exile), :follow(:meringa)]))])
   tab = open_tab("/")
   for at in 0..sound.size {
     tab.store(:local, "season", sound[..at] + sound[at + 1..], is_heard: false)
@@ -321,7 +288,8 @@ test "whichever character of a save is lost, its moves are kept or the player is
 }
 
 test "a notice stays until it's dismissed, whatever else the player looks at" {
-  (season, notice) = each(("rubbish", unreadable_notice), (spoiled_monday, monday_notice))
+  (season, notice) =
+    each(("rubbish", unreadable_notice), (spoiled_monday(), cut_short_notice("Monday")))
   tab = open_with(season)
   for night in [Night.monday, :friday, :monday] { playing.attend(tab, night) }
   wait(10m)
@@ -335,7 +303,8 @@ test "a notice stays until it's dismissed, whatever else the player looks at" {
 }
 
 test "a move ends a notice in every tab, or in its own if it can't be saved" {
-  (season, notice) = each(("rubbish", unreadable_notice), (spoiled_monday, monday_notice))
+  (season, notice) =
+    each(("rubbish", unreadable_notice), (spoiled_monday(), cut_short_notice("Monday")))
   is_full = each(false, true)
   tab = open_with(season)
   other = open_tab("/")
@@ -350,12 +319,12 @@ test "a move ends a notice in every tab, or in its own if it can't be saved" {
 test "dismissing one notice doesn't hide the next" {
   tab = open_with("rubbish")
   tab.click("Dismiss")
-  for wrong_move in [`{"follow":"zuppo"}`, `"go_on"`] {
-    tab.store(:local, "season", spoiled_monday.replace(`{"follow":"coltello"}`, wrong_move))
-    expect notices(tab) == [monday_notice.replace("Monday", "Wednesday")]
+  for wrong_move in [Move.follow(:zuppo), :go_on] {
+    tab.store(:local, "season", spoiled_monday(last: wrong_move))
+    expect notices(tab) == [cut_short_notice("Wednesday")]
     tab.click("Dismiss")
     playing.attend(tab, :monday)
-    expect notices(tab) == [monday_notice]
+    expect notices(tab) == [cut_short_notice("Monday")]
     tab.click("Dismiss")
     playing.play(tab, "meringa")
   }
@@ -375,7 +344,7 @@ test "on a phone, a notice comes into view, covers nothing, and isn't printed" {
   tab = open_with(old_save.replace(`"wednesday",["go_on",`, `"saturday",[`))
   tab.resize(360, 740)
   tab.click("On to Saturday")
-  expect notices(tab) == [monday_notice.replace("Monday", "Saturday")]
+  expect notices(tab) == [cut_short_notice("Saturday")]
   box = tab.bounding_box(css(".notice"))
   expect box.y >= 0.0 and box.y + box.height <= 740.0
   expect not box.overlaps(tab.bounding_box(css(".auditorium")))
