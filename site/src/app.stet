@@ -5,6 +5,7 @@ import widgets/toasts
 import widgets/tooltips
 import ./art/paints { Paints }
 import ./evening
+import ./notices
 import ./views/bookstall { Bookstall, SharedLibretto }
 import ./views/choices { Choices }
 import ./views/libretto { Libretto }
@@ -56,7 +57,7 @@ view Theater() {
     <Toolbar on.curtain_up={@screen = :stage}/>
   </header>
   <main>
-    if evening.loss is some(loss) { <Notice key={loss} loss={loss}/> }
+    if notices.current is some(loss) { <Notice key={loss} loss={loss}/> }
     <tabs.Panel id="screens" class="screen">
       match @screen {
         :stage => <div class="auditorium">

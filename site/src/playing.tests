@@ -1,5 +1,5 @@
 // Helpers for the page tests.
-import test_tabs { BrowserTab, css, open_tab }
+import test_tabs { BrowserTab, css, open_blank_tab, open_tab }
 import ./rules/cast { Singer }
 import ./rules/critic
 import ./rules/opera { Move }
@@ -36,6 +36,14 @@ pub fn open_after(code: Str) -> BrowserTab {
   tab
 }
 
+// Opens the page in a browser that already holds this text as its save.
+pub fn open_with(season: Str) -> BrowserTab {
+  tab = open_blank_tab()
+  tab.store(:local, "season", season)
+  tab.visit("/")
+  tab
+}
+
 pub fn play_move(tab: BrowserTab, move: Move) {
   match move {
     :go_on => tab.click(css(".cue"))
@@ -58,6 +66,8 @@ pub fn give(tab: BrowserTab, prompt: Prompt) {
 }
 
 pub fn scene_title(tab: BrowserTab) -> Text { tab.texts(css(".surtitles h2")).join("") }
+
+pub fn notices_shown(tab: BrowserTab) -> List<Text> { tab.texts(css(".notice [role=alert]")) }
 
 // The steps on this singer's card.
 pub fn steps_of(who: Singer, tab: BrowserTab) -> List<Text> {

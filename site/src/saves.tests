@@ -1,3 +1,11 @@
+// This is in the form that people's browsers already hold, and has every kind of move.
+pub const old_save = `{"night":"friday","moves":[["friday",["go_on",{"explain":"exile"},`
+  + `{"follow":"mestolo"},{"follow":"mestolo"},"go_on",{"explain":"death"},{"follow":"forchetta"},`
+  + `"go_on",{"follow":"dolcina"},{"follow":"dolcina"},"go_on",{"explain":"exile"},`
+  + `{"follow":"dolcina"},"go_on",{"follow":"zuppo"},"go_on",{"explain":"enchantment"},`
+  + `{"follow":"meringa"},"go_on",{"follow":"dolcina"},{"follow":"meringa"},"go_on"]],`
+  + `["wednesday",["go_on",{"explain":"enchantment"},{"follow":"coltello"}]]]}`
+
 // For any test: the text of a save, given the JSON of each night's moves, which may be damaged.
 pub fn save_of(on_stage: Night, nights: [(Night, List<Text>)]) -> Text {
   entries = nights.map(((night, moves)) => "[{json.encode(night)},[{moves.join(",")}]]")

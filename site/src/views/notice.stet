@@ -1,5 +1,5 @@
 // Tells the player what was lost in loading their saved evenings.
-import ../evening { Loss }
+import ../notices { Loss }
 
 table wording(loss: Loss) -> Text {
   :unreadable       => "Your saved evenings couldn't be read, so the season starts afresh."
@@ -10,6 +10,6 @@ pub view Notice(loss: Loss) {
   // On a phone, the choices are a long way below this.
   <div id="notice" class="notice alert warning" on.mount={Window.scroll_into_view("notice")}>
     <p role="alert">{wording(loss)}</p>
-    <button class="ghost" on.click={evening.dismiss(loss)}>"Dismiss"</button>
+    <button class="ghost" on.click={notices.dismiss(loss)}>"Dismiss"</button>
   </div>
 }
