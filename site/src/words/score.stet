@@ -56,6 +56,7 @@ pub fn verses(opera: Opera) -> List<List<Verse>> {
   }
 
   claim never panics
+  claim terminates
 
   endings = if opera.is_over() { finale.endings(opera) } else { [] }
   proof lyrics.farewells_differ()
